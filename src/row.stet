@@ -9,6 +9,15 @@ pub type Stage = Int where 2 <= it <= 33  // How many bells are rung.
 
 pub fn symbol(bell: Bell) -> Char { Char(symbols[bell]) }
 
+// The bell or the place that a symbol stands for, if there is one at this stage.
+pub fn named(char: Char, stage: Stage) -> Bell? {
+  for bell in 0..stage {
+    if symbol(bell) == char { return bell }
+  }
+
+  none
+}
+
 // The order in which the bells sound. Rule 1: each of them sounds once.
 pub type Row { pub readonly bells: List<Bell> }
   claim 2 <= @bells.size <= 33
