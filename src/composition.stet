@@ -1,0 +1,52 @@
+// A composition, and its expansion into rows. One run through the pattern is a lead.
+import ./row { Change, Row, Stage }
+
+// The letter of a lead that has no call.
+pub const plain: Char = 'p'
+
+// Changes that are rung in place of the pattern's, from `start` changes into a lead.
+pub data Call { start: Size, changes: List<Change> }
+
+pub data Pattern { stage: Stage, changes: List<Change>, calls: Map<Char, Call> = Map() }
+  where changes.size > 0
+
+// The change that's rung `offset` changes into a lead that has this letter.
+pub fn Pattern.change(self, letter: Char, offset: Size) -> read Change {
+  require offset < @changes.size
+
+  if @calls.get(letter) is some(call) and call.start <= offset < call.start + call.changes.size {
+    return call.changes[offset - call.start]
+  }
+
+  @changes[offset]
+}
+
+// `leads` has a letter for each lead, and `length` counts changes. The last lead may be cut short.
+pub data Composition { title: Text, pattern: Pattern, leads: List<Char>, length: Size }
+
+pub fn Composition.lead_size(self) -> Size { @pattern.changes.size }
+
+// The change that follows row `at`.
+pub fn Composition.change(self, at: Size) -> read Change {
+  @pattern.change(@leads[at / @lead_size()], at % @lead_size())
+}
+
+// Every row of a composition. Row 0 is the rounds that it starts from.
+pub type Ringing { pub readonly rows: List<Row> }
+  claim @rows.size > 0 and @rows[0].is_rounds()
+  claim every at in 1..@rows.size { row.is_step(@rows[at - 1], @rows[at]) }
+
+pub fn Composition.ring(self) -> Ringing {
+  // Rule 5: each row comes from the one before it, by the change that the conductor chose.
+  claim result.rows.size == @length + 1
+  claim every each in result.rows { each.bells.size == @pattern.stage }
+  claim every at in 0..@length {
+    every place, bell in result.rows[at + 1].bells {
+      bell == result.rows[at].bells[row.source(@change(at).swaps, place)]
+    }
+  }
+
+  var rows: List<Row> = [row.rounds(@pattern.stage)]
+  for at in 0..@length { rows.push(rows[at].after(@change(at))) }
+  Ringing { rows }
+}
