@@ -66,6 +66,16 @@ pub data Change { swaps: List<Bell> }
 
 pub fn Change.fits(self, stage: Int) -> Bool { @swaps.all(place => place + 1 < stage) }
 
+// The place that the bell in `place` moves to.
+pub fn Change.moves(self, place: Bell) -> Bell {
+  for first in @swaps {
+    if first == place { return place + 1 }
+    if first + 1 == place { return first }
+  }
+
+  place
+}
+
 // Rule 2: no bell moves more than one place.
 pub spec fn is_step(from: Row, to: Row) -> Bool {
   from.bells.size == to.bells.size and every was, bell in from.bells {

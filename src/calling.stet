@@ -1,0 +1,173 @@
+// Turns a conductor's list of calls, such as "5(2M 2W 3H)" or "p p b s ...", into a letter for each
+// lead.
+import scan
+import ./composition { Composition, Pattern, plain }
+import ./notation { Mistake }
+import ./row { Bell, Stage }
+
+// The call that's made at a position that has no letter before it.
+pub const bob: Char = 'b'
+
+const digits = ascii_set("0123456789")
+const max_steps = 1 << 48  // No list can be longer.
+
+// A lead with this letter. If there's a position, plain leads come first, until that lead would
+// leave the tenor there.
+data Step { letter: Char, position: Char? }
+
+// The place that each calling position stands for: In, Before, Fourths, Fifths, Middle, Wrong and
+// Home.
+table place_named(position: Char, stage: Stage) -> Int? {
+  'I' | _ => 1
+  'B' | _ => 2
+  'F' | _ => 3
+  'V' | _ => 4
+  'M' | _ => stage - 3
+  'W' | _ => stage - 2
+  'H' | _ => stage - 1
+  _   | _ => none
+}
+
+pub type Calling {
+  pattern: Pattern,
+  tenor_place: Bell,
+  leads: List<Char> = [],
+  rings_on: Bool = false,  // The calls ended with "...".
+}
+
+pub fn Calling.new(take pattern: Pattern) -> Calling {
+  tenor_place = pattern.stage - 1
+  Calling { pattern, tenor_place }
+}
+
+// Adds a line of calls to those before it.
+pub fn Calling.add(edit self, line: Str) {
+  (calls, after_dots) = line.cut_text("...")
+  if @rings_on or (after_dots is some(rest) and not rest.is_blank()) {
+    fail Mistake { message: "nothing can follow the three dots" }
+  }
+
+  for step in parse_steps(calls) { @take_step(step) }
+  @rings_on = after_dots is not none
+}
+
+pub fn Calling.finish(take self, title: Str) -> Composition {
+  lead_size = @pattern.changes.size
+  rounds_at = if @rings_on { @next_rounds() } else { none }
+  length = rounds_at else (@leads.size * lead_size)
+  @leads.grow_to(length.ceil_div(lead_size), plain)
+  Composition { title, pattern: @pattern, leads: @leads, length }
+}
+
+fn Calling.take_step(edit self, step: Step) {
+  if step.letter != plain and not @pattern.calls.has(step.letter) {
+    fail Mistake { message: "no call has been given the letter {step.letter}" }
+  }
+
+  if step.position is some(position) {
+    place = place_named(position, @pattern.stage) else fail Mistake {
+      message: "{position} isn't a calling position: use I, B, F, V, M, W or H",
+    }
+
+    start = @tenor_place
+    while @tenor_after(step.letter) != place {
+      @add_lead(plain)
+      if @tenor_place == start {
+        fail Mistake { message: "{step.letter} never puts the tenor at {position} from here" }
+      }
+    }
+  }
+
+  @add_lead(step.letter)
+}
+
+fn Calling.add_lead(edit self, letter: Char) {
+  @tenor_place = @tenor_after(letter)
+  @leads.push(letter)
+}
+
+fn Calling.tenor_after(self, letter: Char) -> Bell {
+  var place = @tenor_place
+  for offset in 0..@pattern.changes.size { place = @pattern.change(letter, offset).moves(place) }
+  place
+}
+
+// The first row that's rounds, once the last lead's call has been made, if plain leads ever reach
+// it.
+fn Calling.next_rounds(self) -> Size? {
+  lead_size = @pattern.changes.size
+  listed = @leads.size * lead_size
+  earliest = if @leads.last() is some(letter) and @pattern.calls.get(letter) is some(call) {
+    listed - lead_size + call.start + 1
+  } else {
+    listed
+  }
+
+  var current = row.rounds(@pattern.stage), course_start = row.rounds(@pattern.stage), at = 0
+  loop {
+    letter = @leads.get(at / lead_size) else plain
+    current = current.after(@pattern.change(letter, at % lead_size))
+    at += 1
+    if at >= earliest and current.is_rounds() { return at }
+    if at == listed { course_start = current }
+    if at > listed and at % lead_size == 0 and current == course_start { return none }
+  }
+}
+
+// Writes out the counts and the brackets.
+fn parse_steps(text: Str) -> List<Step> {
+  var input = scan.new(text), steps = List<Step>()
+  var open_groups = List<(Size, Size)>()  // Each one's first step, and its count.
+  while input.skip_to_token() is not none {
+    if input.eat(")") {
+      (first, count) = open_groups.pop() else fail Mistake { message: "a ) has no ( before it" }
+      repeat(edit steps, first, count)
+      continue
+    }
+
+    count = parse_count(edit input)
+    if input.eat_token("(") {
+      open_groups.push((steps.size, count))
+    } else {
+      steps.push(parse_step(edit input))
+      repeat(edit steps, steps.size - 1, count)
+    }
+  }
+
+  if not open_groups.is_empty() { fail Mistake { message: "a ( isn't closed on this line" } }
+  steps
+}
+
+fn parse_count(edit input: scan.Scanner) -> Size {
+  written = input.eat_while(digits)
+  if written.is_empty() { return 1 }
+  if written.to_int() is some(number) and Size.of(number) is some(count) and count > 0 {
+    return count
+  }
+
+  fail Mistake { message: "a call can't be made {written} times" }
+}
+
+fn parse_step(edit input: scan.Scanner) -> Step {
+  first = input.next() else fail Mistake { message: "expected a call after the number" }
+  if first is 'A'..='Z' { return Step { letter: bob, position: first } }
+  if first is not 'a'..='z' {
+    fail Mistake { message: "expected a call, but found {first}" }
+  }
+
+  Step {
+    letter: first,
+    position: if input.peek() is some('A'..='Z') { input.next() } else { none },
+  }
+}
+
+// Makes the steps from `first` on happen `count` times in all.
+fn repeat(edit steps: List<Step>, first: Size, count: Size) {
+  group = copy steps[first..]
+  if group.is_empty() { fail Mistake { message: "there's no call between ( and )" } }
+  if count > (max_steps - first) / group.size {
+    fail Mistake { message: "that's more calls than any computer could hold" }
+  }
+
+  for _ in 1..count { steps.extend(group) }
+}
