@@ -1,0 +1,74 @@
+import ./samples
+import ./truth { Truth }
+
+const minor = "bells: 6\npattern: x16x16x16,12\n"
+
+// How many changes it has, whether it comes round, and how many rows repeat.
+fn outcome(text: Str) -> (Size, Bool, Size) {
+  found = Truth.new(parse(text).ring())
+  (found.last(), found.comes_round(), found.repeats.size)
+}
+
+fn problem_in(text: Str) -> Text {
+  _ = parse(text) catch problem { return "{problem}" }
+  ""
+}
+
+test "the samples are sound, at their known lengths" {
+  expect outcome(samples.middleton) == (5056, true, 0)
+  expect outcome(samples.bob_minor) == (720, true, 0)
+  expect outcome(samples.grandsire) == (120, true, 0)
+  expect outcome(samples.bristol) == (960, true, 0)
+}
+
+test "the flawed peal comes round, but repeats" {
+  expect outcome(samples.flawed) == (5600, true, 80)
+}
+
+test "with no calls it's the plain course" {
+  expect outcome(minor) == (60, true, 0) and parse(minor).title == "Untitled"
+}
+
+test "lines can come in any order, with comments, CR LF and a byte-order mark" {
+  text = "\u{feff}calls: 3H\r\n\r\n # A note\r\nbob : 4\r\ntitle: No. 1: Ähm\r\n{minor}"
+  expect outcome(text) == (180, true, 0) and parse(text).title == "No. 1: Ähm"
+}
+
+test "a call can come in the middle of a lead, as in Stedman" {
+  stedman = "bells: 7\npattern: 3.1.7.3.1.3,1\ncall e: 5 at 3\ncall l: 5 at 9\n"
+  expect parse(stedman).pattern.calls['l'].start == 8
+  expect "{parse(stedman + "calls: e").ring().rows[3]}" == "3241576"
+  expect outcome(stedman) == (84, true, 0)
+}
+
+test "a mistake is refused with its line" {
+  expect problem_in("") == "it needs a line such as bells: 8"
+  expect problem_in("bells: 8") == "it needs a line such as pattern: x18x18x18x18,12"
+  expect problem_in("bells: {each("1", "34", "six")}") == "line 1: there can be from 2 to 33 bells"
+  expect problem_in("bells: 6\n\npattern: x18") == "line 3: 8 isn't a place on 6 bells"
+}
+
+test "a mistake after the pattern is refused with its line" {
+  (lines, problem) = each(
+    ("3H", "line 3: expected a name, a colon and a value"),
+    ("cals: 3H", "line 3: expected title, bells, pattern, bob, single, call or calls"),
+    ("calls:", "line 3: there's nothing after the colon"),
+    ("bells: 6", "line 3: line 1 has already given this"),
+    ("bob: 14\ncall b: 16", "line 4: line 3 has already given this"),
+    ("call p: 14", "line 3: a call needs one small letter, other than p"),
+    ("call ab: 14", "line 3: a call needs one small letter, other than p"),
+    ("bob: x16x16x16x16,12", "line 3: this call is longer than the pattern"),
+    ("bob: x14 at 12", "line 3: this call has to start at a change from 1 to 11"),
+    ("bob: x14 at 0", "line 3: this call has to start at a change from 1 to 11"),
+    ("calls: p\ncalls: s", "line 4: no call has been given the letter s"),
+  )
+  expect problem_in(minor + lines) == problem
+}
+
+test "a damaged file is read or refused, and never crashes" (at: u8, stray: Char, cut: Bool) {
+  var chars = samples.grandsire.char_list()
+  position = chars.size - 1 - Int(at) % 90
+  if cut { _ = chars.remove(position) } else { chars[position] = stray }
+  found = parse(chars.map(char => "{char}").join("")) catch _ { return }
+  expect found.ring().rows.size == found.length + 1
+}
