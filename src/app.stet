@@ -1,14 +1,12 @@
-// The state of the viewer. This module knows nothing about the screen.
-import ./row { Change, Row }
+// The state of the viewer, and what the user can do to it. This module knows nothing about the
+// screen.
+import ./score { Score }
 
-pub type App { pub readonly rows: List<Row> }
+// The score is frozen because the state is copied for each key.
+pub type App { pub readonly score: Frozen<Score>, pub readonly cursor: Size = 0 }
+  claim @cursor < @score.truth.rows.size
 
-// Plain hunt on four bells.
-pub fn App.new() -> App {
-  var rows: List<Row> = [row.rounds(4)]
-  for at in 0..8 {
-    rows.push(rows[at].after(Change { swaps: if at % 2 == 0 { [0, 2] } else { [1] } }))
-  }
+pub fn App.new(take score: Score) -> App { App { score: Frozen.of(score) } }
 
-  App { rows }
-}
+// The cursor stops at the first row and at the last.
+pub fn App.move_by(edit self, rows: Int) { @cursor = (@cursor + rows).clamp(0, @score.last()) }

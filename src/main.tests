@@ -1,9 +1,10 @@
 // These tests run the real main on a fake terminal. Time is simulated, so waiting takes no time.
 import sockets { FakeSignals }
-import system { FakeEnv, FakeLog, FakeStdin, FakeStdout }
+import system { FakeDisk, FakeEnv, FakeLog, FakeStdin, FakeStdout }
 import unix { FakeTerminal }
 
 with Env = FakeEnv.new(),
+  Fs, Disk, FileInfo, FileControl = FakeDisk.new(),
   Log = FakeLog.new(),
   Signals = FakeSignals.new(),
   Stdin = FakeStdin { input: [], stays_open: true },
@@ -15,7 +16,7 @@ test "q quits, and the terminal is put back" {
   run_as_written()
   Stdin.after(2s, "q")
   expect main() == 0 and Terminal.mode is :normal
-  expect Stdout.out.contains("2143")
+  expect Stdout.out.contains("Cambridge")
 }
 
 test "Ctrl-C isn't a success" {
@@ -34,4 +35,20 @@ test "the terminal is put back after SIGTERM" {
 test "it says so if there's no terminal" {
   Terminal.attached = false
   expect main() == 1 and Log.lines.any(line => line.contains("can't use the terminal"))
+}
+
+test "it shows the file that it's given" {
+  run_as_written()
+  Fs.files["touch.txt"] = copy "title: Hunting\nbells: 4\npattern: x14".bytes
+  Env.arguments = ["touch.txt"]
+  Stdin.after(1s, "q")
+  expect main() == 0 and Stdout.out.contains("Hunting") and Stdout.out.contains("Sound")
+}
+
+test "a file that's missing or has a mistake is reported" {
+  run_as_written()
+  Env.arguments = ["touch.txt"]
+  expect main() == 1 and Log.lines.last() == "longline: touch.txt: no such file or folder"
+  Fs.files["touch.txt"] = copy "bells: 4\npattern: x16".bytes
+  expect main() == 1 and Log.lines.last() == "longline: line 2: 6 isn't a place on 4 bells"
 }

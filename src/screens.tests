@@ -1,0 +1,35 @@
+// Runs the view with no terminal, for other modules' tests.
+import extra/term_ui as ui
+import extra/tui { Frame }
+import ./app { App }
+import ./score { Score }
+import ./source
+import ./view
+
+pub const up = "\x1b[A"
+pub const down = "\x1b[B"
+pub const right = "\x1b[C"
+pub const left = "\x1b[D"
+pub const home = "\x1b[H"
+pub const end = "\x1b[F"
+pub const page_up = "\x1b[5~"
+pub const page_down = "\x1b[6~"
+
+pub const minimus = "bells: 4\npattern: x14x14,12\nbob: 14\nsingle: 1234\n"
+
+pub fn app_for(text: Str) -> App {
+  App.new(Score.new(source.parse(text) catch problem { panic("{problem}") }))
+}
+
+pub fn frame_after(edit app: App, keys: Str, size: (Int, Int) = (80, 24)) -> Frame {
+  var session = ui.Session.new(size)
+  session.send_keys(keys)
+  session.render((edit provider) => with ui.View = edit provider { view.show(edit app) })
+}
+
+// The lines of the screen, after these keys are typed at this composition.
+pub fn screen_after(text: Str, keys: Str, size: (Int, Int) = (80, 24)) -> List<Text> {
+  var app = app_for(text)
+  frame = frame_after(edit app, keys, size)
+  frame.runs().map(runs => copy runs.map(run => run.text).join("").trim_end())
+}
