@@ -4,6 +4,7 @@ import extra/tui { Style }
 pub const muted = Style { dim: true }
 pub const strong = Style { bold: true }
 pub const cursor = Style { reverse: true, bold: true }
+pub const line = Style { color: :numbered(33), bold: true }
 pub const call = Style { color: :numbered(170), bold: true }
 pub const good = Style { color: :green, bold: true }
 pub const bad = Style { color: :numbered(196), bold: true }

@@ -1,21 +1,60 @@
 // The closest zoom level, with a line of the screen for each row.
 import extra/tui { Frame, Style }
 import ./app { App }
+import ./dots
 import ./look
+import ./path { Area }
 import ./row
 
 // Where a list of rows goes on the screen.
-data Listing { left: Int, number_width: Size, place_width: Size }
+data Listing { left: Int, number_width: Size, stage: Size, place_width: Size }
 
 fn Listing.bells_column(self) -> Int { @left + @number_width + 5 }
+fn Listing.bells_width(self) -> Size { @stage * @place_width }
+fn Listing.path_column(self) -> Int { @bells_column() + @bells_width() + 1 }
+fn Listing.marks_column(self) -> Int { @path_column() + @bells_width() }
 
 pub fn draw(edit frame: Frame, app: App) {
   score = app.score
-  listing = Listing { left: 1, number_width: "{score.last()}".size, place_width: 2 }
+  roomy = Listing {
+    left: 1,
+    number_width: "{score.last()}".size,
+    stage: score.stage,
+    place_width: 2,
+  }
+
+  listing = if roomy.marks_column() <= frame.columns {
+    roomy
+  } else {
+    Listing { ..roomy, place_width: 1 }
+  }
+
   first = look.first_shown(app.cursor, score.last() + 1, frame.rows)
   for at in first..min(first + frame.rows, score.last() + 1) {
     draw_row(edit frame, app, listing, at - first, at)
   }
+
+  // The path starts and ends a row out of sight, so that it runs to the edges.
+  area = Area {
+    left: listing.path_column(),
+    top: 0,
+    columns: listing.bells_width(),
+    lines: frame.rows,
+  }
+
+  last = min(first + frame.rows, score.last())
+  path.draw(
+    edit frame,
+    app,
+    area,
+    max(first - 1, 0),
+    last,
+    with_treble: true,
+    (at, place) => (
+      place * listing.place_width * dots.cell_width + 1,
+      (at - first) * dots.cell_height + 1,
+    ),
+  )
 }
 
 fn draw_row(edit frame: Frame, app: App, listing: Listing, line: Int, at: Size) {
@@ -39,6 +78,7 @@ fn draw_row(edit frame: Frame, app: App, listing: Listing, line: Int, at: Size) 
       frame.append(" ".repeat(listing.place_width - 1), Style { underline })
     }
 
-    frame.append("{row.symbol(bell)}", Style { underline })
+    style = if bell == app.bell { look.line } else { Style {} }
+    frame.append("{row.symbol(bell)}", Style { ..style, underline })
   }
 }

@@ -1,5 +1,5 @@
 import ./samples
-import ./screens { end, minimus, right, screen_after }
+import ./screens { app_for, columns_in_style, end, frame_after, minimus, right, screen_after }
 
 test "rows are listed with their numbers, and a call is beside the row that it alters" {
   screen = screen_after(minimus + "calls: s p", "")
@@ -11,4 +11,19 @@ test "rows are listed with their numbers, and a call is beside the row that it a
 test "the list scrolls to keep the cursor in sight" {
   expect screen_after(samples.middleton, right)[12].starts_with(" ▸  32    1 5 7 3 8 2 6 4")
   expect screen_after(samples.middleton, end)[20].starts_with(" ▸5056  - 1 2 3 4 5 6 7 8")
+}
+
+test "the traced bell is picked out, and its path passes through its place in every row" {
+  var app = app_for(samples.middleton)
+  frame = frame_after(edit app, each("1", "5", "8"))
+  for at in 0..18 {
+    blue = columns_in_style(frame, 3 + at, look.line)
+    place = app.score.truth.rows[at].place_of(app.bell)
+    expect blue[0] == 10 + 2 * place and blue.has(27 + 2 * place)
+    expect blue[1..].all(column => (column - 27 - 2 * place).abs() <= 1)
+  }
+}
+
+test "the bells close up on a narrow screen" {
+  expect screen_after(samples.bristol, "", (50, 24))[3].starts_with(" ▸  0    1234567890ET ")
 }

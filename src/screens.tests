@@ -1,6 +1,6 @@
 // Runs the view with no terminal, for other modules' tests.
 import extra/term_ui as ui
-import extra/tui { Frame }
+import extra/tui { Frame, Style }
 import ./app { App }
 import ./score { Score }
 import ./source
@@ -32,4 +32,17 @@ pub fn screen_after(text: Str, keys: Str, size: (Int, Int) = (80, 24)) -> List<T
   var app = app_for(text)
   frame = frame_after(edit app, keys, size)
   frame.runs().map(runs => copy runs.map(run => run.text).join("").trim_end())
+}
+
+// The columns of a line that have this style's color.
+pub fn columns_in_style(frame: Frame, line: Size, style: Style) -> List<Int> {
+  var columns = List<Int>(), column = 0
+  for run in frame.runs()[line] {
+    for _ in run.text.chars {
+      if run.style.color == style.color { columns.push(column) }
+      column += 1
+    }
+  }
+
+  columns
 }

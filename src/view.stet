@@ -3,12 +3,12 @@ import extra/term_ui as ui
 import extra/tui { Run }
 import ./app { App }
 import ./look
+import ./row
 import ./rows_view
-import ./score { Score }
 import ./truth { Truth }
 
 pub fn show(edit app: App) {
-  header(app.score)
+  header(app)
   ui.separator()
   ui.with_size((_, lines) => {
     ui.canvas((edit frame) => rows_view.draw(edit frame, app))
@@ -17,8 +17,9 @@ pub fn show(edit app: App) {
 
   ui.separator()
   ui.label(" {describe_cursor(app)}")
-  ui.label(" arrows move  q quit", style: look.muted)
+  ui.label(" arrows move  b bell  q quit", style: look.muted)
 
+  choose_bell(edit app)
   if ui.is_pressed(:char('q')) { ui.quit() }
 }
 
@@ -34,7 +35,18 @@ fn move_cursor(edit app: App, across: Int, down: Int, page: Int) {
   if ui.is_pressed(:end) { app.move_by(app.score.last() - app.cursor) }
 }
 
-fn header(score: Score) {
+fn choose_bell(edit app: App) {
+  if ui.is_pressed(:char('b')) { app.trace_next(1) }
+  if ui.is_pressed(:char('B')) { app.trace_next(-1) }
+  for bell in 0..app.score.stage {
+    if row.symbol(bell).is_digit() and ui.is_pressed(:char(row.symbol(bell))) {
+      app.trace_bell(bell)
+    }
+  }
+}
+
+fn header(app: App) {
+  score = app.score
   counts =
     "{score.last().with_noun("change", "changes")}, {score.calls.size.with_noun("call", "calls")}"
   ui.row(gap: 2, padding: (1, 0), () => {
@@ -44,6 +56,7 @@ fn header(score: Score) {
 
   ui.row(gap: 2, padding: (1, 0), () => {
     ui.styled_text([verdict(score.truth)], wraps: false, width: :fill)
+    ui.label("bell {row.symbol(app.bell)}", style: look.line)
   })
 }
 

@@ -25,3 +25,9 @@ test "the keys move by a row, a lead and a page, and stop at the ends" {
   expect status_after(end + down).starts_with(" Row 5056: 12345678, lead 158, bob")
   expect status_after(end + home).starts_with(" Row 0: ")
 }
+
+test "a digit picks the bell to trace, and b steps round them all" {
+  (keys, bell) = each(("", "8"), ("3", "3"), ("9", "8"), ("b", "1"), ("1B", "8"), ("2bb", "4"))
+  expect screen_after(samples.middleton, keys)[1].ends_with("bell {bell}")
+  expect screen_after(samples.bristol, "0b")[1].ends_with("bell E")
+}
