@@ -9,6 +9,8 @@ pub const call = Style { color: :numbered(170), bold: true }
 pub const good = Style { color: :green, bold: true }
 pub const bad = Style { color: :numbered(196), bold: true }
 
+pub const repeat_mark = "✗"
+
 // Ringers write a bob as a dash.
 pub fn call_mark(letter: Char) -> Text {
   if letter == 'b' { "-" } else { "{letter}" }

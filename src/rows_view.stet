@@ -5,6 +5,7 @@ import ./dots
 import ./look
 import ./path { Area }
 import ./row
+import ./score { Score }
 
 // Where a list of rows goes on the screen.
 data Listing { left: Int, number_width: Size, stage: Size, place_width: Size }
@@ -13,6 +14,7 @@ fn Listing.bells_column(self) -> Int { @left + @number_width + 5 }
 fn Listing.bells_width(self) -> Size { @stage * @place_width }
 fn Listing.path_column(self) -> Int { @bells_column() + @bells_width() + 1 }
 fn Listing.marks_column(self) -> Int { @path_column() + @bells_width() }
+fn Listing.link_column(self) -> Int { @marks_column() + 2 }
 
 pub fn draw(edit frame: Frame, app: App) {
   score = app.score
@@ -32,7 +34,12 @@ pub fn draw(edit frame: Frame, app: App) {
   first = look.first_shown(app.cursor, score.last() + 1, frame.rows)
   for at in first..min(first + frame.rows, score.last() + 1) {
     draw_row(edit frame, app, listing, at - first, at)
+    if link_of(score, at) is some((other, style)) {
+      frame.put(listing.link_column(), at - first, "= {other}", style)
+    }
   }
+
+  draw_other_occurrence(edit frame, app, listing, app.cursor - first)
 
   // The path starts and ends a row out of sight, so that it runs to the edges.
   area = Area {
@@ -57,6 +64,41 @@ pub fn draw(edit frame: Frame, app: App) {
   )
 }
 
+// Another occurrence of a row, which is the earlier one if there's a choice.
+fn link_of(score: Score, at: Size) -> (Size, Style)? {
+  if score.truth.earlier[at] is some(other) {
+    return (other, if score.has_repeat_in(at, at + 1) { look.bad } else { look.good })
+  }
+
+  (try score.truth.later[at], look.muted)
+}
+
+// If there's room, lists the rows around the other end of the cursor's link, level with the cursor.
+fn draw_other_occurrence(edit frame: Frame, app: App, beside: Listing, cursor_line: Int) {
+  (other, style) = link_of(app.score, app.cursor) else return
+  wide = Listing { ..beside, left: beside.link_column() + beside.number_width + 4 }
+  listing = if wide.path_column() <= frame.columns {
+    wide
+  } else {
+    Listing { ..wide, place_width: 1 }
+  }
+
+  if listing.path_column() > frame.columns { return }
+
+  for line in 0..frame.rows {
+    at = other + line - cursor_line
+    if 0 <= at <= app.score.last() { draw_row(edit frame, app, listing, line, at) }
+  }
+
+  arrow = "─".repeat(beside.number_width + 4)
+  frame.put(
+    beside.link_column(),
+    cursor_line,
+    "{arrow}▶{"{other}".pad_start(listing.number_width)}",
+    style,
+  )
+}
+
 fn draw_row(edit frame: Frame, app: App, listing: Listing, line: Int, at: Size) {
   score = app.score
   number = "{at}".pad_start(listing.number_width)
@@ -66,8 +108,12 @@ fn draw_row(edit frame: Frame, app: App, listing: Listing, line: Int, at: Size) 
     frame.put(listing.left + 1, line, number, look.muted)
   }
 
-  for call in score.calls_in(at, at + 1) {
-    frame.put(listing.bells_column() - 2, line, look.call_mark(call.letter), look.call)
+  if score.call_in(at, at + 1) is some(letter) {
+    frame.put(listing.bells_column() - 2, line, look.call_mark(letter), look.call)
+  }
+
+  if score.has_repeat_in(at, at + 1) {
+    frame.put(listing.bells_column() - 3, line, look.repeat_mark, look.bad)
   }
 
   // Ringers rule a line under the treble's last row of a lead.

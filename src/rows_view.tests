@@ -2,10 +2,10 @@ import ./samples
 import ./screens { app_for, columns_in_style, end, frame_after, minimus, right, screen_after }
 
 test "rows are listed with their numbers, and a call is beside the row that it alters" {
-  screen = screen_after(minimus + "calls: s p", "")
-  expect screen[3].starts_with(" ▸ 0    1 2 3 4")
-  expect screen[4].starts_with("   1    2 1 4 3")
-  expect screen[11].starts_with("   8  s 1 3 2 4")
+  screen = screen_after(minimus + "calls: b", "")
+  expect screen[3].starts_with(" ▸0    1 2 3 4")
+  expect screen[4].starts_with("  1    2 1 4 3")
+  expect screen[11].starts_with("  8  - 1 2 3 4")
 }
 
 test "the list scrolls to keep the cursor in sight" {
@@ -17,7 +17,8 @@ test "the traced bell is picked out, and its path passes through its place in ev
   var app = app_for(samples.middleton)
   frame = frame_after(edit app, each("1", "5", "8"))
   for at in 0..18 {
-    blue = columns_in_style(frame, 3 + at, look.line)
+    // Further right, the end of the composition is listed, since row 0 links to it.
+    blue = columns_in_style(frame, 3 + at, look.line).filter(column => column < 53)
     place = app.score.truth.rows[at].place_of(app.bell)
     expect blue[0] == 10 + 2 * place and blue.has(27 + 2 * place)
     expect blue[1..].all(column => (column - 27 - 2 * place).abs() <= 1)
@@ -26,4 +27,10 @@ test "the traced bell is picked out, and its path passes through its place in ev
 
 test "the bells close up on a narrow screen" {
   expect screen_after(samples.bristol, "", (50, 24))[3].starts_with(" ▸  0    1234567890ET ")
+}
+
+test "a repeat is marked, and its earlier occurrence is listed level with it" {
+  screen = screen_after(minimus + "calls: 4p", "r")
+  expect screen[13].starts_with("  25 ✗  2 1 4 3") and screen[13].contains("= 1     1    2 1 4 3")
+  expect screen[12].starts_with(" ▸24 ✗  1 2 3 4") and screen[12].ends_with("──▶ 0    1 2 3 4")
 }

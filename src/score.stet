@@ -1,17 +1,16 @@
 // All that's worked out about a composition when it's loaded, so that drawing is quick.
 import ./composition { Composition }
+import ./marks
 import ./row { Stage }
 import ./truth { Truth }
-
-// A call, at the first row that it alters.
-pub data CallMark { at: Size, letter: Char }
 
 pub type Score {
   pub readonly title: Text,
   pub readonly stage: Stage,
   pub readonly lead_size: Size,
   pub readonly truth: Truth,
-  pub readonly calls: List<CallMark>,
+  pub readonly leads: List<Char>,
+  pub readonly calls: List<Size>,  // The first row that each call alters.
 }
 
 pub fn Score.new(written: Composition) -> Score {
@@ -20,7 +19,8 @@ pub fn Score.new(written: Composition) -> Score {
     stage: written.pattern.stage,
     lead_size: written.lead_size(),
     truth: Truth.new(written.ring()),
-    calls: call_marks(written),
+    leads: written.leads,
+    calls: call_rows(written),
   }
 }
 
@@ -30,19 +30,27 @@ pub fn Score.last(self) -> Size { @truth.last() }
 // A lead ends with the row that the next one starts from. Row 0 counts as part of the first.
 pub fn Score.lead_of(self, at: Size) -> Size { max(at - 1, 0) / @lead_size }
 
-// The calls that are made in the rows `first..end`.
-pub fn Score.calls_in(self, first: Int, end: Int) -> [CallMark] {
-  @calls[
-    @calls.partition_point(call => call.at < first)..@calls.partition_point(call => call.at < end)
-  ]
+// The letter of the first call that's made in the rows `first..end`.
+pub fn Score.call_in(self, first: Int, end: Int) -> Char? {
+  at = try marks.within(@calls, first, end).first()
+  @leads[@lead_of(at)]
 }
 
-fn call_marks(written: Composition) -> List<CallMark> {
-  var marks = List<CallMark>()
+pub fn Score.has_repeat_in(self, first: Int, end: Int) -> Bool {
+  require first <= end
+
+  // Rule 6: however many rows share a cell of the screen, a repeat among them is found.
+  claim result == any at in first..end { truth.is_repeat(@truth.rows, at) }
+
+  marks.has_any(@truth.repeats, first, end)
+}
+
+fn call_rows(written: Composition) -> List<Size> {
+  var rows = List<Size>()
   for lead, letter in written.leads {
     call = written.pattern.calls.get(letter) else continue
-    marks.push(CallMark { at: lead * written.lead_size() + call.start + 1, letter })
+    rows.push(lead * written.lead_size() + call.start + 1)
   }
 
-  marks
+  rows
 }

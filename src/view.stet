@@ -8,6 +8,11 @@ import ./rows_view
 import ./truth { Truth }
 
 pub fn show(edit app: App) {
+  ui.intercept_keys(_ => {
+    app.notice.clear()
+    false
+  })
+
   header(app)
   ui.separator()
   ui.with_size((_, lines) => {
@@ -16,10 +21,11 @@ pub fn show(edit app: App) {
   })
 
   ui.separator()
-  ui.label(" {describe_cursor(app)}")
-  ui.label(" arrows move  b bell  q quit", style: look.muted)
+  status_line(app)
+  ui.label(" arrows move  b bell  r repeat  c call  q quit", style: look.muted)
 
   choose_bell(edit app)
+  jump(edit app)
   if ui.is_pressed(:char('q')) { ui.quit() }
 }
 
@@ -33,6 +39,15 @@ fn move_cursor(edit app: App, across: Int, down: Int, page: Int) {
   if ui.is_pressed(:page_down) { app.move_by(page) }
   if ui.is_pressed(:home) { app.move_by(-app.cursor) }
   if ui.is_pressed(:end) { app.move_by(app.score.last() - app.cursor) }
+}
+
+fn jump(edit app: App) {
+  if ui.is_pressed(:char('r')) { app.go_to_next(:repeat, :forward) }
+  if ui.is_pressed(:char('R')) { app.go_to_next(:repeat, :backward) }
+  if ui.is_pressed(:char('c')) { app.go_to_next(:call, :forward) }
+  if ui.is_pressed(:char('C')) { app.go_to_next(:call, :backward) }
+  if ui.is_pressed(:enter) { app.follow_link(:backward) }
+  if ui.is_pressed(:backspace) { app.follow_link(:forward) }
 }
 
 fn choose_bell(edit app: App) {
@@ -77,13 +92,29 @@ fn verdict(truth: Truth) -> Run {
   Run { text: "✗ Not sound: {faults.join(", and ")}", style: look.bad }
 }
 
-fn describe_cursor(app: App) -> Text {
-  score = app.score
-  var text =
-    "Row {app.cursor}: {score.truth.rows[app.cursor]}, lead {score.lead_of(app.cursor) + 1}"
-  for call in score.calls_in(app.cursor, app.cursor + 1) {
-    text.add(", {look.call_name(call.letter)}")
+fn status_line(app: App) {
+  if not app.notice.is_empty() { return ui.label(" {app.notice}", style: look.strong) }
+
+  (score, at) = (app.score, app.cursor)
+  var runs: List<Run> = [Run { text: " Row {at}: {score.truth.rows[at]}" }]
+  if score.truth.earlier[at] is some(other) {
+    runs.push(
+      if score.has_repeat_in(at, at + 1) {
+        Run { text: ", repeats row {other} (Enter)", style: look.bad }
+      } else {
+        Run { text: ", comes round", style: look.good }
+      }
+    )
   }
 
-  text
+  if score.truth.later[at] is some(other) {
+    runs.push(Run { text: ", again at {other} (Backspace)" })
+  }
+
+  runs.push(Run { text: ", lead {score.lead_of(at) + 1}" })
+  if score.call_in(at, at + 1) is some(letter) {
+    runs.push(Run { text: ", {look.call_name(letter)}", style: look.call })
+  }
+
+  ui.styled_text(runs, wraps: false)
 }

@@ -18,11 +18,12 @@ test "the verdict says why a composition isn't sound" {
 }
 
 test "the keys move by a row, a lead and a page, and stop at the ends" {
-  expect status_after(up + left + page_up).starts_with(" Row 0: 12345678, lead 1")
+  expect status_after(up + left + page_up)
+    .starts_with(" Row 0: 12345678, again at 5056 (Backspace), lead 1")
   expect status_after(down + down + up).starts_with(" Row 1: 21436587, lead 1")
   expect status_after(right + right + left).starts_with(" Row 32: 15738264, lead 1")
   expect status_after(page_down).starts_with(" Row 18: ")
-  expect status_after(end + down).starts_with(" Row 5056: 12345678, lead 158, bob")
+  expect status_after(end + down).starts_with(" Row 5056: 12345678, comes round, lead 158, bob")
   expect status_after(end + home).starts_with(" Row 0: ")
 }
 
@@ -30,4 +31,23 @@ test "a digit picks the bell to trace, and b steps round them all" {
   (keys, bell) = each(("", "8"), ("3", "3"), ("9", "8"), ("b", "1"), ("1B", "8"), ("2bb", "4"))
   expect screen_after(samples.middleton, keys)[1].ends_with("bell {bell}")
   expect screen_after(samples.bristol, "0b")[1].ends_with("bell E")
+}
+
+test "r finds a repeat, Enter follows its link, and Backspace comes back" {
+  stumble = "bells: 4\npattern: x14.14x\ncalls: p"
+  expect screen_after(stumble, "r")[22] == " Row 3: 2143, repeats row 1 (Enter), lead 1"
+  expect screen_after(stumble, "r\r")[22] == " Row 1: 2143, again at 3 (Backspace), lead 1"
+  expect screen_after(stumble, "r\r\x7f") == screen_after(stumble, "R")
+}
+
+test "c steps through the calls" {
+  expect status_after("c").starts_with(" Row 64: ") and status_after("c").ends_with("lead 2, bob")
+  expect status_after("ccC") == status_after("c") and status_after("C") == status_after(end)
+}
+
+test "a key that can do nothing says why, until the next key" {
+  expect status_after("r") == " There are no repeats."
+  expect status_after("\r\r") == " This row hasn't been rung before."
+  expect status_after(down + "\x7f") == " This row isn't rung again."
+  expect status_after("r" + down).starts_with(" Row 1: ")
 }

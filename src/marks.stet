@@ -1,0 +1,47 @@
+// Finds marks, such as repeats or calls, in a rising list of the rows that have them.
+
+// The marks in the rows `first..end`.
+pub fn within(marks: [Size], first: Int, end: Int) -> [Size] {
+  require first <= end
+  claim if marks.is_sorted() {
+    every mark in result { first <= mark < end and marks.has(mark) }
+  }
+
+  claim if marks.is_sorted() {
+    every mark in marks {
+      if first <= mark < end { result.has(mark) }
+    }
+  }
+
+  marks[marks.partition_point(mark => mark < first)..marks.partition_point(mark => mark < end)]
+}
+
+pub fn has_any(marks: [Size], first: Int, end: Int) -> Bool {
+  require first <= end
+  claim if marks.is_sorted() {
+    result == any mark in marks { first <= mark < end }
+  }
+
+  not within(marks, first, end).is_empty()
+}
+
+pub type Direction = forward | backward
+
+// The nearest other mark in this direction, going round to the far end if there's none.
+pub fn next(marks: [Size], from: Size, direction: Direction) -> Size? {
+  match direction {
+    :forward => marks.get(marks.partition_point(mark => mark <= from)) else marks.first()
+    :backward => marks.get(marks.partition_point(mark => mark < from) - 1) else marks.last()
+  }
+}
+
+test "a range has its first row and not its end" {
+  expect within([2, 5, 9], 2, 9) == [2, 5]
+  expect not has_any([2, 5, 9], 3, 5) and has_any([2, 5, 9], 3, 6)
+}
+
+test "a search goes round the ends" {
+  expect next([2, 5, 9], 2, :forward) == 5 and next([2, 5, 9], 9, :forward) == 2
+  expect next([2, 5, 9], 6, :backward) == 5 and next([2, 5, 9], 2, :backward) == 9
+  expect next([], 0, each(Direction.all)) is none
+}
