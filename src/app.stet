@@ -4,7 +4,7 @@ import ./marks { Direction }
 import ./row { Bell }
 import ./score { Score }
 
-pub type Mark = repeat | call
+pub type Mark = repeat | call | run
 
 // The score is frozen because the state is copied for each key.
 pub type App {
@@ -38,6 +38,7 @@ pub fn App.go_to_next(edit self, mark: Mark, direction: Direction) {
   rows: [Size] = match mark {
     :repeat => @score.truth.repeats
     :call => @score.calls
+    :run => @score.runs
   }
 
   found = marks.next(rows, @cursor, direction) else return @notice.add("There are no {mark.name}s.")

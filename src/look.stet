@@ -6,9 +6,11 @@ pub const strong = Style { bold: true }
 pub const cursor = Style { reverse: true, bold: true }
 pub const line = Style { color: :numbered(33), bold: true }
 pub const call = Style { color: :numbered(170), bold: true }
+pub const run = Style { color: :numbered(178), bold: true }
 pub const good = Style { color: :green, bold: true }
 pub const bad = Style { color: :numbered(196), bold: true }
 
+pub const run_mark = "♪"
 pub const repeat_mark = "✗"
 
 // Ringers write a bob as a dash.

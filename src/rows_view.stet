@@ -3,6 +3,7 @@ import extra/tui { Frame, Style }
 import ./app { App }
 import ./dots
 import ./look
+import ./music
 import ./path { Area }
 import ./row
 import ./score { Score }
@@ -34,6 +35,10 @@ pub fn draw(edit frame: Frame, app: App) {
   first = look.first_shown(app.cursor, score.last() + 1, frame.rows)
   for at in first..min(first + frame.rows, score.last() + 1) {
     draw_row(edit frame, app, listing, at - first, at)
+    if score.runs_in(at, at + 1) > 0 {
+      frame.put(listing.marks_column(), at - first, look.run_mark, look.run)
+    }
+
     if link_of(score, at) is some((other, style)) {
       frame.put(listing.link_column(), at - first, "= {other}", style)
     }
@@ -118,13 +123,15 @@ fn draw_row(edit frame: Frame, app: App, listing: Listing, line: Int, at: Size) 
 
   // Ringers rule a line under the treble's last row of a lead.
   underline = (at + 1) % score.lead_size == 0
+  runs: List<music.Run> = if at > 0 { music.runs_in(score.truth.rows[at]) } else { [] }
   frame.put(listing.bells_column(), line, "", Style {})
   for place, bell in score.truth.rows[at].bells {
     if place > 0 {
       frame.append(" ".repeat(listing.place_width - 1), Style { underline })
     }
 
-    style = if bell == app.bell { look.line } else { Style {} }
+    is_in_run = runs.any(run => run.first <= place < run.end)
+    style = if bell == app.bell { look.line } else if is_in_run { look.run } else { Style {} }
     frame.append("{row.symbol(bell)}", Style { ..style, underline })
   }
 }

@@ -34,3 +34,11 @@ test "a repeat is marked, and its earlier occurrence is listed level with it" {
   expect screen[13].starts_with("  25 ✗  2 1 4 3") and screen[13].contains("= 1     1    2 1 4 3")
   expect screen[12].starts_with(" ▸24 ✗  1 2 3 4") and screen[12].ends_with("──▶ 0    1 2 3 4")
 }
+
+test "m finds a run, whose bells are picked out and marked" {
+  var app = app_for(minimus)
+  frame = frame_after(edit app, "1m")
+  expect app.cursor == 4 and frame.text().lines()[7].contains("4 3 2 1")
+  expect columns_in_style(frame, 7, look.run) == [8, 10, 12, 25]
+  expect columns_in_style(frame, 3, look.run).is_empty()
+}

@@ -1,6 +1,7 @@
 // All that's worked out about a composition when it's loaded, so that drawing is quick.
 import ./composition { Composition }
 import ./marks
+import ./music
 import ./row { Stage }
 import ./truth { Truth }
 
@@ -11,16 +12,19 @@ pub type Score {
   pub readonly truth: Truth,
   pub readonly leads: List<Char>,
   pub readonly calls: List<Size>,  // The first row that each call alters.
+  pub readonly runs: List<Size>,   // The rows that have a run.
 }
 
 pub fn Score.new(written: Composition) -> Score {
+  found = Truth.new(written.ring())
   Score {
     title: written.title,
     stage: written.pattern.stage,
     lead_size: written.lead_size(),
-    truth: Truth.new(written.ring()),
     leads: written.leads,
     calls: call_rows(written),
+    runs: music.rows_with_runs(found.rows),
+    truth: found,
   }
 }
 
@@ -35,6 +39,8 @@ pub fn Score.call_in(self, first: Int, end: Int) -> Char? {
   at = try marks.within(@calls, first, end).first()
   @leads[@lead_of(at)]
 }
+
+pub fn Score.runs_in(self, first: Int, end: Int) -> Size { marks.within(@runs, first, end).size }
 
 pub fn Score.has_repeat_in(self, first: Int, end: Int) -> Bool {
   require first <= end

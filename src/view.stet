@@ -22,7 +22,7 @@ pub fn show(edit app: App) {
 
   ui.separator()
   status_line(app)
-  ui.label(" arrows move  b bell  r repeat  c call  q quit", style: look.muted)
+  ui.label(" arrows move  b bell  r repeat  m music  c call  q quit", style: look.muted)
 
   choose_bell(edit app)
   jump(edit app)
@@ -46,6 +46,8 @@ fn jump(edit app: App) {
   if ui.is_pressed(:char('R')) { app.go_to_next(:repeat, :backward) }
   if ui.is_pressed(:char('c')) { app.go_to_next(:call, :forward) }
   if ui.is_pressed(:char('C')) { app.go_to_next(:call, :backward) }
+  if ui.is_pressed(:char('m')) { app.go_to_next(:run, :forward) }
+  if ui.is_pressed(:char('M')) { app.go_to_next(:run, :backward) }
   if ui.is_pressed(:enter) { app.follow_link(:backward) }
   if ui.is_pressed(:backspace) { app.follow_link(:forward) }
 }
@@ -62,8 +64,11 @@ fn choose_bell(edit app: App) {
 
 fn header(app: App) {
   score = app.score
-  counts =
-    "{score.last().with_noun("change", "changes")}, {score.calls.size.with_noun("call", "calls")}"
+  counts = [
+    score.last().with_noun("change", "changes"),
+    score.calls.size.with_noun("call", "calls"),
+    "{score.runs.size.with_commas()} {look.run_mark}",
+  ].join(", ")
   ui.row(gap: 2, padding: (1, 0), () => {
     ui.label(score.title, style: look.strong, width: :fill)
     ui.label(counts, style: look.muted)

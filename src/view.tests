@@ -6,7 +6,7 @@ fn status_after(keys: Str) -> Text { screen_after(samples.middleton, keys)[22] }
 test "the header gives the title and the verdict" {
   screen = screen_after(samples.middleton, "")
   expect screen[0].starts_with(" Cambridge Surprise Major, by Middleton")
-  expect screen[0].contains("5,056 changes, 32 calls")
+  expect screen[0].contains("5,056 changes, 32 calls, 167 ♪")
   expect screen[1].starts_with(" ✓ Sound: it comes round, and no other row repeats")
 }
 
