@@ -6,12 +6,19 @@ import ./score { Score }
 
 pub type Mark = repeat | call | run
 
+// From the closest to the farthest.
+pub type Zoom = rows | leads
+
+// How many rows the arrows and the page keys move by, which depends on the zoom and the screen.
+pub data Steps { across: Int, down: Int, page: Int }
+
 // The score is frozen because the state is copied for each key.
 pub type App {
   pub readonly score: Frozen<Score>,
   pub readonly cursor: Size = 0,
   pub readonly bell: Bell,  // The one that's traced.
-  pub notice: Text = "",    // Why the last key did nothing.
+  pub readonly zoom: Zoom = :rows,
+  pub notice: Text = "",  // Why the last key did nothing.
 }
   claim @bell < @score.stage
   claim @cursor < @score.truth.rows.size
@@ -24,6 +31,16 @@ pub fn App.new(take score: Score) -> App {
 
 // The cursor stops at the first row and at the last.
 pub fn App.move_by(edit self, rows: Int) { @cursor = (@cursor + rows).clamp(0, @score.last()) }
+
+// A positive number zooms out.
+pub fn App.zoom_by(edit self, levels: Int) {
+  // Rule 6: zooming doesn't lose the user's place.
+  claim @cursor == old @cursor and @bell == old @bell
+
+  if Zoom.all.get(Int(@zoom) + levels) is some(zoom) { @zoom = zoom }
+}
+
+pub fn App.linked_row(self) -> Size? { @score.link_from(@cursor) }
 
 pub fn App.trace_bell(edit self, bell: Bell) {
   require bell < @score.stage

@@ -1,5 +1,6 @@
 // The colors and the marks that every zoom level shares.
 import extra/tui { Style }
+import ./score { Score }
 
 pub const muted = Style { dim: true }
 pub const strong = Style { bold: true }
@@ -12,10 +13,12 @@ pub const bad = Style { color: :numbered(196), bold: true }
 
 pub const run_mark = "♪"
 pub const repeat_mark = "✗"
+pub const link_mark = "◆"
 
-// Ringers write a bob as a dash.
-pub fn call_mark(letter: Char) -> Text {
-  if letter == 'b' { "-" } else { "{letter}" }
+// The link from a row is a fault, the return to rounds, or a pointer to what comes later.
+pub fn link(score: Score, at: Size) -> Style {
+  if score.has_repeat_in(at, at + 1) { return bad }
+  if score.truth.earlier[at] is not none { good } else { muted }
 }
 
 pub fn call_name(letter: Char) -> Text {

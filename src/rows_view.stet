@@ -1,6 +1,6 @@
 // The closest zoom level, with a line of the screen for each row.
 import extra/tui { Frame, Style }
-import ./app { App }
+import ./app { App, Steps }
 import ./dots
 import ./look
 import ./music
@@ -16,6 +16,10 @@ fn Listing.bells_width(self) -> Size { @stage * @place_width }
 fn Listing.path_column(self) -> Int { @bells_column() + @bells_width() + 1 }
 fn Listing.marks_column(self) -> Int { @path_column() + @bells_width() }
 fn Listing.link_column(self) -> Int { @marks_column() + 2 }
+
+pub fn steps(score: Score, lines: Size) -> Steps {
+  Steps { across: score.lead_size, down: 1, page: lines }
+}
 
 pub fn draw(edit frame: Frame, app: App) {
   score = app.score
@@ -39,8 +43,8 @@ pub fn draw(edit frame: Frame, app: App) {
       frame.put(listing.marks_column(), at - first, look.run_mark, look.run)
     }
 
-    if link_of(score, at) is some((other, style)) {
-      frame.put(listing.link_column(), at - first, "= {other}", style)
+    if score.link_from(at) is some(other) {
+      frame.put(listing.link_column(), at - first, "= {other}", look.link(score, at))
     }
   }
 
@@ -69,18 +73,9 @@ pub fn draw(edit frame: Frame, app: App) {
   )
 }
 
-// Another occurrence of a row, which is the earlier one if there's a choice.
-fn link_of(score: Score, at: Size) -> (Size, Style)? {
-  if score.truth.earlier[at] is some(other) {
-    return (other, if score.has_repeat_in(at, at + 1) { look.bad } else { look.good })
-  }
-
-  (try score.truth.later[at], look.muted)
-}
-
 // If there's room, lists the rows around the other end of the cursor's link, level with the cursor.
 fn draw_other_occurrence(edit frame: Frame, app: App, beside: Listing, cursor_line: Int) {
-  (other, style) = link_of(app.score, app.cursor) else return
+  other = app.linked_row() else return
   wide = Listing { ..beside, left: beside.link_column() + beside.number_width + 4 }
   listing = if wide.path_column() <= frame.columns {
     wide
@@ -100,7 +95,7 @@ fn draw_other_occurrence(edit frame: Frame, app: App, beside: Listing, cursor_li
     beside.link_column(),
     cursor_line,
     "{arrow}▶{"{other}".pad_start(listing.number_width)}",
-    style,
+    look.link(app.score, app.cursor),
   )
 }
 
@@ -114,7 +109,7 @@ fn draw_row(edit frame: Frame, app: App, listing: Listing, line: Int, at: Size) 
   }
 
   if score.call_in(at, at + 1) is some(letter) {
-    frame.put(listing.bells_column() - 2, line, look.call_mark(letter), look.call)
+    frame.put(listing.bells_column() - 2, line, "{letter}", look.call)
   }
 
   if score.has_repeat_in(at, at + 1) {

@@ -34,6 +34,9 @@ pub fn Score.last(self) -> Size { @truth.last() }
 // A lead ends with the row that the next one starts from. Row 0 counts as part of the first.
 pub fn Score.lead_of(self, at: Size) -> Size { max(at - 1, 0) / @lead_size }
 
+// Another occurrence of a row, which is the earlier one if there's a choice.
+pub fn Score.link_from(self, at: Size) -> Size? { @truth.earlier[at] else @truth.later[at] }
+
 // The letter of the first call that's made in the rows `first..end`.
 pub fn Score.call_in(self, first: Int, end: Int) -> Char? {
   at = try marks.within(@calls, first, end).first()

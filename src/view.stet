@@ -1,7 +1,8 @@
 // What the screen shows, and what each key does.
 import extra/term_ui as ui
-import extra/tui { Run }
-import ./app { App }
+import extra/tui { Frame, Run }
+import ./app { App, Steps }
+import ./leads_view
 import ./look
 import ./row
 import ./rows_view
@@ -15,28 +16,43 @@ pub fn show(edit app: App) {
 
   header(app)
   ui.separator()
-  ui.with_size((_, lines) => {
-    ui.canvas((edit frame) => rows_view.draw(edit frame, app))
-    move_cursor(edit app, across: app.score.lead_size, down: 1, page: lines)
+  ui.with_size((columns, lines) => {
+    ui.canvas((edit frame) => draw(edit frame, app))
+    move_cursor(edit app, steps(app, columns, lines))
   })
 
   ui.separator()
   status_line(app)
-  ui.label(" arrows move  b bell  r repeat  m music  c call  q quit", style: look.muted)
+  ui.label(" - + zoom  b bell  r repeat  m music  c call  q quit", style: look.muted)
 
   choose_bell(edit app)
   jump(edit app)
+  if ui.is_pressed(:char('-')) { app.zoom_by(1) }
+  if ui.is_pressed(:char('+')) or ui.is_pressed(:char('=')) { app.zoom_by(-1) }
   if ui.is_pressed(:char('q')) { ui.quit() }
 }
 
-// Each step is a number of rows.
-fn move_cursor(edit app: App, across: Int, down: Int, page: Int) {
-  if ui.is_pressed(:left) { app.move_by(-across) }
-  if ui.is_pressed(:right) { app.move_by(across) }
-  if ui.is_pressed(:up) { app.move_by(-down) }
-  if ui.is_pressed(:down) { app.move_by(down) }
-  if ui.is_pressed(:page_up) { app.move_by(-page) }
-  if ui.is_pressed(:page_down) { app.move_by(page) }
+fn draw(edit frame: Frame, app: App) {
+  match app.zoom {
+    :rows => rows_view.draw(edit frame, app)
+    :leads => leads_view.draw(edit frame, app)
+  }
+}
+
+fn steps(app: App, columns: Size, lines: Size) -> Steps {
+  match app.zoom {
+    :rows => rows_view.steps(app.score, lines)
+    :leads => leads_view.steps(app.score, columns, lines)
+  }
+}
+
+fn move_cursor(edit app: App, step: Steps) {
+  if ui.is_pressed(:left) { app.move_by(-step.across) }
+  if ui.is_pressed(:right) { app.move_by(step.across) }
+  if ui.is_pressed(:up) { app.move_by(-step.down) }
+  if ui.is_pressed(:down) { app.move_by(step.down) }
+  if ui.is_pressed(:page_up) { app.move_by(-step.page) }
+  if ui.is_pressed(:page_down) { app.move_by(step.page) }
   if ui.is_pressed(:home) { app.move_by(-app.cursor) }
   if ui.is_pressed(:end) { app.move_by(app.score.last() - app.cursor) }
 }
@@ -76,6 +92,7 @@ fn header(app: App) {
 
   ui.row(gap: 2, padding: (1, 0), () => {
     ui.styled_text([verdict(score.truth)], wraps: false, width: :fill)
+    ui.label(app.zoom.name, style: look.muted)
     ui.label("bell {row.symbol(app.bell)}", style: look.line)
   })
 }
