@@ -3,6 +3,7 @@ import ./composition { Composition }
 import ./marks
 import ./music
 import ./row { Stage }
+import ./sections { Course }
 import ./truth { Truth }
 
 pub type Score {
@@ -13,6 +14,8 @@ pub type Score {
   pub readonly leads: List<Char>,
   pub readonly calls: List<Size>,  // The first row that each call alters.
   pub readonly runs: List<Size>,   // The rows that have a run.
+  pub readonly courses: List<Course>,
+  pub readonly parts: Size,
 }
 
 pub fn Score.new(written: Composition) -> Score {
@@ -24,6 +27,8 @@ pub fn Score.new(written: Composition) -> Score {
     leads: written.leads,
     calls: call_rows(written),
     runs: music.rows_with_runs(found.rows),
+    courses: sections.courses(written, found.rows),
+    parts: sections.part_count(written.leads),
     truth: found,
   }
 }
@@ -33,6 +38,13 @@ pub fn Score.last(self) -> Size { @truth.last() }
 
 // A lead ends with the row that the next one starts from. Row 0 counts as part of the first.
 pub fn Score.lead_of(self, at: Size) -> Size { max(at - 1, 0) / @lead_size }
+
+pub fn Score.course_of(self, at: Size) -> Course {
+  @courses[@courses.partition_point(course => course.rows.last < at)]
+}
+
+pub fn Score.part_size(self) -> Size { @leads.size / @parts * @lead_size }
+pub fn Score.part_of(self, at: Size) -> Size { max(at - 1, 0) / @part_size() }
 
 // Another occurrence of a row, which is the earlier one if there's a choice.
 pub fn Score.link_from(self, at: Size) -> Size? { @truth.earlier[at] else @truth.later[at] }

@@ -6,6 +6,7 @@ import ./leads_view
 import ./look
 import ./row
 import ./rows_view
+import ./score { Score }
 import ./truth { Truth }
 
 pub fn show(edit app: App) {
@@ -133,10 +134,17 @@ fn status_line(app: App) {
     runs.push(Run { text: ", again at {other} (Backspace)" })
   }
 
-  runs.push(Run { text: ", lead {score.lead_of(at) + 1}" })
   if score.call_in(at, at + 1) is some(letter) {
     runs.push(Run { text: ", {look.call_name(letter)}", style: look.call })
   }
 
-  ui.styled_text(runs, wraps: false)
+  ui.row(gap: 2, () => {
+    ui.styled_text(runs, wraps: false, width: :fill)
+    ui.label("{section_name(score, at)} ", style: look.muted)
+  })
+}
+
+fn section_name(score: Score, at: Size) -> Text {
+  part = if score.parts > 1 { "part {score.part_of(at) + 1}/{score.parts}, " } else { "" }
+  "{part}course {score.course_of(at).name()}, lead {score.lead_of(at) + 1}"
 }

@@ -1,7 +1,14 @@
 import ./samples
 import ./screens { down, end, home, left, minimus, page_down, page_up, right, screen_after, up }
 
-fn status_after(keys: Str) -> Text { screen_after(samples.middleton, keys)[22] }
+// The status line, with a bar in place of the gap in it.
+fn status_after(keys: Str, text: Str = samples.middleton) -> Text {
+  screen_after(text, keys)[22]
+    .split_text("  ")
+    .filter(part => not part.is_blank())
+    .map(part => part.trim())
+    .join(" | ")
+}
 
 test "the header gives the title and the verdict" {
   screen = screen_after(samples.middleton, "")
@@ -19,12 +26,13 @@ test "the verdict says why a composition isn't sound" {
 
 test "the keys move by a row, a lead and a page, and stop at the ends" {
   expect status_after(up + left + page_up)
-    .starts_with(" Row 0: 12345678, again at 5056 (Backspace), lead 1")
-  expect status_after(down + down + up).starts_with(" Row 1: 21436587, lead 1")
-  expect status_after(right + right + left).starts_with(" Row 32: 15738264, lead 1")
-  expect status_after(page_down).starts_with(" Row 18: ")
-  expect status_after(end + down).starts_with(" Row 5056: 12345678, comes round, lead 158, bob")
-  expect status_after(end + home).starts_with(" Row 0: ")
+    .starts_with("Row 0: 12345678, again at 5056 (Backspace) | course A, lead 1")
+  expect status_after(down + down + up).starts_with("Row 1: 21436587 | course A, lead 1")
+  expect status_after(right + right + left).starts_with("Row 32: 15738264 | course A, lead 1")
+  expect status_after(page_down).starts_with("Row 18: ")
+  expect status_after(end + down)
+    .starts_with("Row 5056: 12345678, comes round, bob | course B, lead 158")
+  expect status_after(end + home).starts_with("Row 0: ")
 }
 
 test "a digit picks the bell to trace, and b steps round them all" {
@@ -35,19 +43,25 @@ test "a digit picks the bell to trace, and b steps round them all" {
 
 test "r finds a repeat, Enter follows its link, and Backspace comes back" {
   stumble = "bells: 4\npattern: x14.14x\ncalls: p"
-  expect screen_after(stumble, "r")[22] == " Row 3: 2143, repeats row 1 (Enter), lead 1"
-  expect screen_after(stumble, "r\r")[22] == " Row 1: 2143, again at 3 (Backspace), lead 1"
+  expect status_after("r", stumble) == "Row 3: 2143, repeats row 1 (Enter) | course A, lead 1"
+  expect status_after("r\r", stumble) == "Row 1: 2143, again at 3 (Backspace) | course A, lead 1"
   expect screen_after(stumble, "r\r\x7f") == screen_after(stumble, "R")
 }
 
 test "c steps through the calls" {
-  expect status_after("c").starts_with(" Row 64: ") and status_after("c").ends_with("lead 2, bob")
+  expect status_after("c").starts_with("Row 64: ")
+    and status_after("c").ends_with("bob | course A, lead 2")
   expect status_after("ccC") == status_after("c") and status_after("C") == status_after(end)
 }
 
 test "a key that can do nothing says why, until the next key" {
-  expect status_after("r") == " There are no repeats."
-  expect status_after("\r\r") == " This row hasn't been rung before."
-  expect status_after(down + "\x7f") == " This row isn't rung again."
-  expect status_after("r" + down).starts_with(" Row 1: ")
+  expect status_after("r") == "There are no repeats."
+  expect status_after("\r\r") == "This row hasn't been rung before."
+  expect status_after(down + "\x7f") == "This row isn't rung again."
+  expect status_after("r" + down).starts_with("Row 1: ")
+}
+
+test "the status line names the part" {
+  expect status_after("r", samples.flawed)
+    == "Row 1124: 65124837, repeats row 582 (Enter) | part 2/5, course A, lead 36"
 }

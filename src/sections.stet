@@ -1,0 +1,47 @@
+// Finds the sections that a composition repeats: its courses and its parts.
+import ./composition { Composition, plain }
+import ./row { Row }
+
+// The rows after `start`, up to and including `last`.
+pub data Stretch { start: Size, last: Size }
+
+pub fn Stretch.size(self) -> Size { @last - @start }
+
+// A course lasts until a lead ends with the tenor back in last place. Courses that have the same
+// calls in the same leads are of one kind, and kinds are numbered as they first appear.
+pub data Course { rows: Stretch, kind: Size }
+
+pub fn courses(written: Composition, rows: [Row]) -> List<Course> {
+  tenor = written.pattern.stage - 1
+  var found = List<Course>(), kinds = Map<List<Char>, Size>(), first_lead = 0
+  for leads_done in 1..=written.leads.size {
+    last = min(leads_done * written.lead_size(), written.length)
+    if last < written.length and rows[last].bells[tenor] != tenor { continue }
+
+    unused_kind = kinds.size
+    kind = kinds.get_or_insert(copy written.leads[first_lead..leads_done], unused_kind)
+    found.push(Course { rows: Stretch { start: first_lead * written.lead_size(), last }, kind })
+    first_lead = leads_done
+  }
+
+  found
+}
+
+// A to Z, and then A2 to Z2, and so on.
+pub fn Course.name(self) -> Text {
+  letter = Char(u8(65 + @kind % 26))
+  if @kind < 26 { "{letter}" } else { "{letter}{@kind / 26 + 1}" }
+}
+
+// The most parts that the leads divide into, with the same calls in each. A plain course is one
+// part.
+pub fn part_count(leads: [Char]) -> Size {
+  if leads.all(letter => letter == plain) { return 1 }
+  for size in 1..leads.size {
+    if leads.size % size == 0 and leads[size..] == leads[..leads.size - size] {
+      return leads.size / size
+    }
+  }
+
+  1
+}
