@@ -7,10 +7,10 @@ import ./score { Score }
 pub type Mark = repeat | call | run
 
 // From the closest to the farthest.
-pub type Zoom = rows | leads
+pub type Zoom = rows | leads | courses
 
 // How many rows the arrows and the page keys move by, which depends on the zoom and the screen.
-pub data Steps { across: Int, down: Int, page: Int }
+pub data Steps { across: Int, up: Int = 1, down: Int = 1, page: Int }
 
 // The score is frozen because the state is copied for each key.
 pub type App {

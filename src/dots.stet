@@ -13,6 +13,8 @@ pub fn Dots.new(columns: Size, lines: Size) -> Dots {
   Dots { columns, lines, cells: List.filled(columns * lines, u8(0)) }
 }
 
+pub fn middle_of(cell: (Int, Int)) -> (Int, Int) { (cell.0 * cell_width, cell.1 * cell_height + 1) }
+
 // The line is straight, and whatever falls outside the picture is left out.
 pub fn Dots.line(edit self, from: (Int, Int), to: (Int, Int)) {
   (across, down) = (to.0 - from.0, to.1 - from.1)

@@ -26,7 +26,7 @@ fn Layout.new(score: Score, columns: Size, lines: Size) -> Layout {
 
 pub fn steps(score: Score, columns: Size, lines: Size) -> Steps {
   layout = Layout(score, columns, lines)
-  Steps { across: layout.span, down: 1, page: layout.span * layout.shown }
+  Steps { across: layout.span, page: layout.span * layout.shown }
 }
 
 pub fn draw(edit frame: Frame, app: App) {

@@ -1,6 +1,7 @@
 // The colors and the marks that every zoom level shares.
 import extra/tui { Style }
 import ./score { Score }
+import ./sections { Course }
 
 pub const muted = Style { dim: true }
 pub const strong = Style { bold: true }
@@ -19,6 +20,18 @@ pub const link_mark = "◆"
 pub fn link(score: Score, at: Size) -> Style {
   if score.has_repeat_in(at, at + 1) { return bad }
   if score.truth.earlier[at] is not none { good } else { muted }
+}
+
+// These can be told apart on a dark screen or a light one.
+const course_colors: [u8; 7] = [37, 208, 99, 70, 211, 110, 137]
+
+pub fn course(which: Course) -> Style {
+  Style { color: :numbered(course_colors[which.kind % course_colors.size]) }
+}
+
+// For a cell that stands for several rows, of which this many have a run.
+pub fn runs_mark(count: Size) -> Str {
+  if count > 1 { "♫" } else { run_mark }
 }
 
 pub fn call_name(letter: Char) -> Text {

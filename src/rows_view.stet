@@ -17,9 +17,7 @@ fn Listing.path_column(self) -> Int { @bells_column() + @bells_width() + 1 }
 fn Listing.marks_column(self) -> Int { @path_column() + @bells_width() }
 fn Listing.link_column(self) -> Int { @marks_column() + 2 }
 
-pub fn steps(score: Score, lines: Size) -> Steps {
-  Steps { across: score.lead_size, down: 1, page: lines }
-}
+pub fn steps(score: Score, lines: Size) -> Steps { Steps { across: score.lead_size, page: lines } }
 
 pub fn draw(edit frame: Frame, app: App) {
   score = app.score

@@ -46,6 +46,8 @@ pub fn Score.course_of(self, at: Size) -> Course {
 pub fn Score.part_size(self) -> Size { @leads.size / @parts * @lead_size }
 pub fn Score.part_of(self, at: Size) -> Size { max(at - 1, 0) / @part_size() }
 
+pub fn Score.has_come_round_at(self, at: Size) -> Bool { at == @last() and @truth.comes_round() }
+
 // Another occurrence of a row, which is the earlier one if there's a choice.
 pub fn Score.link_from(self, at: Size) -> Size? { @truth.earlier[at] else @truth.later[at] }
 

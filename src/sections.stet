@@ -7,6 +7,13 @@ pub data Stretch { start: Size, last: Size }
 
 pub fn Stretch.size(self) -> Size { @last - @start }
 
+pub fn Stretch.split(self, longest: Size) -> List<Stretch> {
+  List.filled_by(@size().ceil_div(longest), piece => Stretch {
+    start: @start + piece * longest,
+    last: min(@start + (piece + 1) * longest, @last),
+  })
+}
+
 // A course lasts until a lead ends with the tenor back in last place. Courses that have the same
 // calls in the same leads are of one kind, and kinds are numbered as they first appear.
 pub data Course { rows: Stretch, kind: Size }

@@ -4,6 +4,7 @@ import extra/tui { Frame, Run }
 import ./app { App, Steps }
 import ./leads_view
 import ./look
+import ./map_view
 import ./row
 import ./rows_view
 import ./score { Score }
@@ -37,6 +38,7 @@ fn draw(edit frame: Frame, app: App) {
   match app.zoom {
     :rows => rows_view.draw(edit frame, app)
     :leads => leads_view.draw(edit frame, app)
+    :courses => map_view.draw(edit frame, app, map_view.by_course(app.score, frame.rows))
   }
 }
 
@@ -44,13 +46,14 @@ fn steps(app: App, columns: Size, lines: Size) -> Steps {
   match app.zoom {
     :rows => rows_view.steps(app.score, lines)
     :leads => leads_view.steps(app.score, columns, lines)
+    :courses => map_view.steps(app, map_view.by_course(app.score, lines), columns, lines)
   }
 }
 
 fn move_cursor(edit app: App, step: Steps) {
   if ui.is_pressed(:left) { app.move_by(-step.across) }
   if ui.is_pressed(:right) { app.move_by(step.across) }
-  if ui.is_pressed(:up) { app.move_by(-step.down) }
+  if ui.is_pressed(:up) { app.move_by(-step.up) }
   if ui.is_pressed(:down) { app.move_by(step.down) }
   if ui.is_pressed(:page_up) { app.move_by(-step.page) }
   if ui.is_pressed(:page_down) { app.move_by(step.page) }

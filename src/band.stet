@@ -1,0 +1,84 @@
+// A band is a stretch of rows laid across the screen, with several rows to a cell.
+import extra/tui { Frame, Style }
+import ./app { App }
+import ./dots
+import ./look
+import ./path { Area }
+import ./sections { Stretch }
+
+// `width` cells stand for `span` rows. Bands that share those line up, though one may end early.
+pub data Band { rows: Stretch, span: Size, width: Size }
+  where 0 < width <= span and rows.start < rows.last <= rows.start + span
+
+pub fn Band.cell_count(self) -> Size { @cell_of(@rows.last) + 1 }
+
+// Row 0 comes before any change, and goes with the first cell of the first band.
+pub fn Band.cell_of(self, at: Size) -> Size { max(at - @rows.start - 1, 0) * @width / @span }
+
+// A cell stands for the rows from its own edge up to the next cell's.
+pub fn Band.edge(self, cell: Size) -> Size {
+  min(@rows.start + (cell * @span).ceil_div(@width), @rows.last) + 1
+}
+
+// Rule 6: no row falls between two cells.
+pub proof fn every_row_has_a_cell(band: Band, at: Size) {
+  require band.rows.start < at <= band.rows.last
+  claim band.cell_of(at) < band.cell_count() <= band.width
+  claim band.edge(band.cell_of(at)) <= at < band.edge(band.cell_of(at) + 1)
+}
+
+// A line in each course's color, with the course's name at its start and each call where it's made.
+pub fn Band.draw_sections(self, edit frame: Frame, app: App, left: Int, line: Int) {
+  score = app.score
+  for cell in 0..@cell_count() {
+    frame.put(left + cell, line, "━", look.course(score.course_of(@edge(cell))))
+  }
+
+  // A name is drawn only if it leaves room to see the course.
+  for cell in 0..@cell_count() {
+    course = score.course_of(@edge(cell))
+    is_first_cell = cell == 0 or @edge(cell - 1) <= course.rows.start
+    if is_first_cell and @edge(cell + course.name().size) <= course.rows.last {
+      frame.put(left + cell, line, course.name(), Style { ..look.course(course), reverse: true })
+    }
+
+    if score.call_in(@edge(cell), @edge(cell + 1)) is some(letter) {
+      frame.put(left + cell, line, "{letter}", look.call)
+    }
+  }
+}
+
+pub fn Band.draw_runs(self, edit frame: Frame, app: App, left: Int, line: Int) {
+  for cell in 0..@cell_count() {
+    count = app.score.runs_in(@edge(cell), @edge(cell + 1))
+    if count > 0 {
+      frame.put(left + cell, line, look.runs_mark(count), look.run)
+    }
+  }
+}
+
+pub fn Band.draw_repeats(self, edit frame: Frame, app: App, left: Int, line: Int) {
+  for cell in 0..@cell_count() {
+    if app.score.has_repeat_in(@edge(cell), @edge(cell + 1)) {
+      frame.put(left + cell, line, look.repeat_mark, look.bad)
+    }
+  }
+}
+
+// The path runs from left to right, with the first place at the top.
+pub fn Band.draw_path(self, edit frame: Frame, app: App, left: Int, top: Int, lines: Size) {
+  area = Area { left, top, columns: @cell_count(), lines }
+  dots_per_place = lines * dots.cell_height / app.score.stage
+  path.draw(
+    edit frame,
+    app,
+    area,
+    @rows.start,
+    @rows.last,
+    with_treble: false,
+    (at, place) => (
+      (at - @rows.start) * (@width * dots.cell_width - 1) / @span,
+      place * dots_per_place,
+    ),
+  )
+}

@@ -1,0 +1,116 @@
+// The farthest zoom levels, which stack bands so that repeating sections line up.
+import extra/tui { Frame }
+import ./app { App, Steps }
+import ./band { Band }
+import ./dots { Dots }
+import ./look
+import ./score { Score }
+import ./sections { Stretch }
+
+// A band's runs, its sections and its repeats. Its path comes below those.
+const lines_without_path = 3
+
+// `span` is the number of rows across the screen, and `pitch` the lines from one band to the next.
+pub data Layout { stretches: List<Stretch>, span: Size, path_lines: Size, pitch: Size }
+
+// A band for each course. One that's longer than any plain course is continued on another band.
+pub fn by_course(score: Score, lines: Size) -> Layout {
+  stretches = score.courses.flat_map(course => course.rows.split(score.stage * score.lead_size))
+  span = stretches.map(stretch => stretch.size()).max() else panic("a composition has a course")
+
+  // The path is drawn large if three bands still fit.
+  path_lines = max(path_height(score, lines / 3), min(path_height(score, lines), least_path(score)))
+  Layout { stretches, span, path_lines, pitch: path_lines + lines_without_path }
+}
+
+fn least_path(score: Score) -> Size { score.stage.ceil_div(dots.cell_height) }
+
+// The lines for the path in a band this tall, with two dots to a place, or one, or none.
+fn path_height(score: Score, band_lines: Size) -> Size {
+  min(max(band_lines - lines_without_path, 0) / least_path(score), 2) * least_path(score)
+}
+
+pub fn steps(app: App, layout: Layout, columns: Size, lines: Size) -> Steps {
+  here = layout.index_of(app.cursor)
+  rows_per_cell = layout.span.ceil_div(layout.band(app.score, here, columns).width)
+  Steps {
+    across: max(app.score.lead_size, rows_per_cell),
+    up: app.cursor - layout.level_with(app.cursor, here - 1),
+    down: layout.level_with(app.cursor, here + 1) - app.cursor,
+    page: layout.span * layout.shown(lines),
+  }
+}
+
+pub fn draw(edit frame: Frame, app: App, layout: Layout) {
+  score = app.score
+  (count, shown) = (layout.stretches.size, layout.shown(frame.rows))
+  first = look.first_shown(layout.index_of(app.cursor), count, shown)
+  left = heading_width(score, frame.columns)
+  cursor = layout.spot(score, app.cursor, first, frame.columns)
+  linked = app.linked_row().map(other => layout.spot(score, other, first, frame.columns))
+  if linked is some(other) { draw_link(edit frame, app, cursor, other) }
+
+  // One more band is drawn if there's room for its marks, though its path may be cut off.
+  for index in first..min(first + shown + 1, count) {
+    top = (index - first) * layout.pitch
+    if index > first and top + lines_without_path > frame.rows { break }
+
+    each = layout.band(score, index, frame.columns)
+    frame.put(1, top, "{each.rows.start}", look.muted)
+    if left > score.stage + 1 {
+      frame.put(1, top + 1, "{score.truth.rows[each.rows.start]}", look.strong)
+    }
+
+    each.draw_runs(edit frame, app, left, top)
+    each.draw_sections(edit frame, app, left, top + 1)
+    each.draw_repeats(edit frame, app, left, top + 2)
+    each.draw_path(edit frame, app, left, top + lines_without_path, layout.path_lines)
+  }
+
+  if linked is some((column, line)) and line + 1 < frame.rows {
+    frame.put(column, line, look.link_mark, look.link(score, app.cursor))
+  }
+
+  frame.put(cursor.0, cursor.1, "▾", look.cursor)
+}
+
+// A line from the cursor toward the other occurrence of its row, unless that's the return to
+// rounds.
+fn draw_link(edit frame: Frame, app: App, from: (Int, Int), to: (Int, Int)) {
+  if app.cursor == 0 or app.score.has_come_round_at(app.cursor) { return }
+
+  var picture = Dots.new(frame.columns, frame.rows)
+  picture.line(dots.middle_of(from), dots.middle_of(to))
+  picture.paint(edit frame, 0, 0, look.link(app.score, app.cursor))
+}
+
+// Each band is headed by the number of the row that it starts from, and by that row if there's
+// room.
+fn heading_width(score: Score, columns: Size) -> Size {
+  max("{score.last()}".size, if score.stage * 6 <= columns { score.stage } else { 0 }) + 2
+}
+
+fn Layout.shown(self, lines: Size) -> Size { max(lines / @pitch, 1) }
+
+fn Layout.index_of(self, at: Size) -> Size {
+  @stretches.partition_point(stretch => stretch.last < at)
+}
+
+fn Layout.band(self, score: Score, index: Size, columns: Size) -> Band {
+  width = (columns - heading_width(score, columns) - 1).clamp(1, @span)
+  Band { rows: @stretches[index], span: @span, width }
+}
+
+// The column and the line of a row, when band `first` is at the top. It may be off the screen.
+fn Layout.spot(self, score: Score, at: Size, first: Size, columns: Size) -> (Int, Int) {
+  index = @index_of(at)
+  column = heading_width(score, columns) + @band(score, index, columns).cell_of(at)
+  (column, (index - first) * @pitch + 1)
+}
+
+// The row that's as far along band `index` as `at` is along its own, or `at` if there's no such
+// band.
+fn Layout.level_with(self, at: Size, index: Int) -> Size {
+  other = @stretches.get(index) else return at
+  min(other.start + max(at - @stretches[@index_of(at)].start, 1), other.last)
+}
