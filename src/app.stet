@@ -7,7 +7,7 @@ import ./score { Score }
 pub type Mark = repeat | call | run
 
 // From the closest to the farthest.
-pub type Zoom = rows | leads | courses
+pub type Zoom = rows | leads | courses | whole
 
 // How many rows the arrows and the page keys move by, which depends on the zoom and the screen.
 pub data Steps { across: Int, up: Int = 1, down: Int = 1, page: Int }

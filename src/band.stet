@@ -42,8 +42,9 @@ pub fn Band.draw_sections(self, edit frame: Frame, app: App, left: Int, line: In
       frame.put(left + cell, line, course.name(), Style { ..look.course(course), reverse: true })
     }
 
+    // A call has its course's color, so that sections still show when every cell has a call.
     if score.call_in(@edge(cell), @edge(cell + 1)) is some(letter) {
-      frame.put(left + cell, line, "{letter}", look.call)
+      frame.put(left + cell, line, "{letter}", Style { ..look.course(course), bold: true })
     }
   }
 }

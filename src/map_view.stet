@@ -10,6 +10,9 @@ import ./sections { Stretch }
 // A band's runs, its sections and its repeats. Its path comes below those.
 const lines_without_path = 3
 
+// With more rows than this to a cell, the path is only a smear.
+const most_rows_per_path_cell = 6
+
 // `span` is the number of rows across the screen, and `pitch` the lines from one band to the next.
 pub data Layout { stretches: List<Stretch>, span: Size, path_lines: Size, pitch: Size }
 
@@ -21,6 +24,27 @@ pub fn by_course(score: Score, lines: Size) -> Layout {
   // The path is drawn large if three bands still fit.
   path_lines = max(path_height(score, lines / 3), min(path_height(score, lines), least_path(score)))
   Layout { stretches, span, path_lines, pitch: path_lines + lines_without_path }
+}
+
+// Everything at once. Each band has whole parts, so that they line up, or else whole leads.
+pub fn whole(score: Score, columns: Size, lines: Size) -> Layout {
+  most_bands = max(lines / lines_without_path, 1)
+  (unit, count) = if score.parts > 1 {
+    (score.part_size(), score.parts)
+  } else {
+    (score.lead_size, score.leads.size)
+  }
+
+  // A short composition fills a band before it starts another.
+  units_per_band = max(count.ceil_div(most_bands), band_room(score, columns) / unit)
+  span = min(units_per_band * unit, score.last())
+  stretches = Stretch { start: 0, last: score.last() }.split(span)
+
+  band_lines = lines / stretches.size
+  is_path_clear = span <= band_room(score, columns) * most_rows_per_path_cell
+  path_lines = if is_path_clear { path_height(score, band_lines) } else { 0 }
+  tight = path_lines + lines_without_path
+  Layout { stretches, span, path_lines, pitch: if band_lines > tight { tight + 1 } else { tight } }
 }
 
 fn least_path(score: Score) -> Size { score.stage.ceil_div(dots.cell_height) }
@@ -90,6 +114,10 @@ fn heading_width(score: Score, columns: Size) -> Size {
   max("{score.last()}".size, if score.stage * 6 <= columns { score.stage } else { 0 }) + 2
 }
 
+fn band_room(score: Score, columns: Size) -> Size {
+  max(columns - heading_width(score, columns) - 1, 1)
+}
+
 fn Layout.shown(self, lines: Size) -> Size { max(lines / @pitch, 1) }
 
 fn Layout.index_of(self, at: Size) -> Size {
@@ -97,7 +125,7 @@ fn Layout.index_of(self, at: Size) -> Size {
 }
 
 fn Layout.band(self, score: Score, index: Size, columns: Size) -> Band {
-  width = (columns - heading_width(score, columns) - 1).clamp(1, @span)
+  width = min(band_room(score, columns), @span)
   Band { rows: @stretches[index], span: @span, width }
 }
 

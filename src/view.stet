@@ -39,6 +39,7 @@ fn draw(edit frame: Frame, app: App) {
     :rows => rows_view.draw(edit frame, app)
     :leads => leads_view.draw(edit frame, app)
     :courses => map_view.draw(edit frame, app, map_view.by_course(app.score, frame.rows))
+    :whole => map_view.draw(edit frame, app, map_view.whole(app.score, frame.columns, frame.rows))
   }
 }
 
@@ -47,6 +48,7 @@ fn steps(app: App, columns: Size, lines: Size) -> Steps {
     :rows => rows_view.steps(app.score, lines)
     :leads => leads_view.steps(app.score, columns, lines)
     :courses => map_view.steps(app, map_view.by_course(app.score, lines), columns, lines)
+    :whole => map_view.steps(app, map_view.whole(app.score, columns, lines), columns, lines)
   }
 }
 
