@@ -2,6 +2,7 @@
 import extra/term_ui as ui
 import extra/tui { Frame, Run }
 import ./app { App, Steps }
+import ./help
 import ./leads_view
 import ./look
 import ./map_view
@@ -25,13 +26,18 @@ pub fn show(edit app: App) {
 
   ui.separator()
   status_line(app)
-  ui.label(" - + zoom  b bell  r repeat  m music  c call  q quit", style: look.muted)
+  ui.label(
+    " - + zoom  b bell  r repeat  m music  c call  Enter link  ? help  q quit",
+    style: look.muted,
+  )
 
   choose_bell(edit app)
   jump(edit app)
   if ui.is_pressed(:char('-')) { app.zoom_by(1) }
   if ui.is_pressed(:char('+')) or ui.is_pressed(:char('=')) { app.zoom_by(-1) }
   if ui.is_pressed(:char('q')) { ui.quit() }
+  if ui.is_pressed(:char('?')) { app.shows_help = true }
+  if app.shows_help and help.show() { app.shows_help = false }
 }
 
 fn draw(edit frame: Frame, app: App) {

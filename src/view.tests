@@ -65,3 +65,9 @@ test "the status line names the part" {
   expect status_after("r", samples.flawed)
     == "Row 1124: 65124837, repeats row 582 (Enter) | part 2/5, course A, lead 36"
 }
+
+test "? explains the keys and the marks, and takes the keys until it's closed" {
+  shown = screen_after(samples.middleton, "?").join("\n")
+  expect shown.contains("zoom out or in") and shown.contains("have the same calls")
+  expect screen_after(samples.middleton, "?-c?") == screen_after(samples.middleton, "")
+}
