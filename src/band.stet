@@ -27,14 +27,15 @@ pub proof fn every_row_has_a_cell(band: Band, at: Size) {
   claim band.edge(band.cell_of(at)) <= at < band.edge(band.cell_of(at) + 1)
 }
 
-// A line in each course's color, with the course's name at its start and each call where it's made.
-pub fn Band.draw_sections(self, edit frame: Frame, app: App, left: Int, line: Int) {
-  score = app.score
+pub fn Band.draw_courses(self, edit frame: Frame, app: App, left: Int, line: Int) {
   for cell in 0..@cell_count() {
-    frame.put(left + cell, line, "━", look.course(score.course_of(@edge(cell))))
+    frame.put(left + cell, line, "━", look.course(app.score.course_of(@edge(cell))))
   }
+}
 
-  // A name is drawn only if it leaves room to see the course.
+// Each course's name at its start, if that leaves room to see the course, and each call's letter.
+pub fn Band.draw_labels(self, edit frame: Frame, app: App, left: Int, line: Int) {
+  score = app.score
   for cell in 0..@cell_count() {
     course = score.course_of(@edge(cell))
     is_first_cell = cell == 0 or @edge(cell - 1) <= course.rows.start

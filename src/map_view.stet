@@ -86,7 +86,8 @@ pub fn draw(edit frame: Frame, app: App, layout: Layout) {
     }
 
     each.draw_runs(edit frame, app, left, top)
-    each.draw_sections(edit frame, app, left, top + 1)
+    each.draw_courses(edit frame, app, left, top + 1)
+    each.draw_labels(edit frame, app, left, top + 1)
     each.draw_repeats(edit frame, app, left, top + 2)
     each.draw_path(edit frame, app, left, top + lines_without_path, layout.path_lines)
   }
@@ -96,6 +97,18 @@ pub fn draw(edit frame: Frame, app: App, layout: Layout) {
   }
 
   frame.put(cursor.0, cursor.1, "▾", look.cursor)
+}
+
+// The whole composition on one line, which shows where a closer view has got to.
+pub fn draw_overview(edit frame: Frame, app: App) {
+  (last, width) = (app.score.last(), frame.columns)
+  if width == 0 { return }
+
+  overview = Band { rows: Stretch { start: 0, last }, span: last, width: min(width, last) }
+  frame.put(0, 0, "─".repeat(width), look.muted)
+  overview.draw_courses(edit frame, app, 0, 0)
+  overview.draw_repeats(edit frame, app, 0, 0)
+  frame.put(overview.cell_of(app.cursor), 0, "▴", look.cursor)
 }
 
 // A line from the cursor toward the other occurrence of its row, unless that's the return to

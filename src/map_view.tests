@@ -1,5 +1,5 @@
 import ./samples
-import ./screens { app_for, down, frame_after, right, screen_after, up }
+import ./screens { app_for, down, frame_after, minimus, right, screen_after, up }
 
 test "each course has a band, with its first row, its name and its calls" {
   screen = screen_after(samples.bob_minor, "--")
@@ -42,4 +42,9 @@ test "the whole view marks the cells that have a repeat, and no others" (wide: u
   }
 
   expect marked == expected and marked.size > 0
+}
+
+test "the overview shows the cursor and the repeats at every zoom level" {
+  overview = screen_after(minimus + "calls: 4p", down + down + "-".repeat(each(0..4)))[21]
+  expect overview == "━▴" + "━".repeat(21) + "✗".repeat(9) + "─".repeat(48)
 }

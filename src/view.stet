@@ -24,7 +24,7 @@ pub fn show(edit app: App) {
     move_cursor(edit app, steps(app, columns, lines))
   })
 
-  ui.separator()
+  ui.canvas(height: :fixed(1), (edit frame) => map_view.draw_overview(edit frame, app))
   status_line(app)
   ui.label(
     " - + zoom  b bell  r repeat  m music  c call  Enter link  ? help  q quit",
