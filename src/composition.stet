@@ -13,6 +13,10 @@ pub data Pattern { stage: Stage, changes: List<Change>, calls: Map<Char, Call> =
 // The change that's rung `offset` changes into a lead that has this letter.
 pub fn Pattern.change(self, letter: Char, offset: Size) -> read Change {
   require offset < @changes.size
+  claim match @calls.get(letter) {
+    some(call) if call.changes.get(offset - call.start) is some(called) => result == called
+    else => result == @changes[offset]
+  }
 
   if @calls.get(letter) is some(call) and call.start <= offset < call.start + call.changes.size {
     return call.changes[offset - call.start]

@@ -19,6 +19,9 @@ pub type Score {
 }
 
 pub fn Score.new(written: Composition) -> Score {
+  // What's checked and shown is what was rung, so rules 1, 2 and 5 carry over.
+  claim result.truth.rows == written.ring().rows
+
   found = Truth.new(written.ring())
   Score {
     title: written.title,

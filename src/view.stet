@@ -11,6 +11,8 @@ import ./rows_view
 import ./score { Score }
 import ./truth { Truth }
 
+const sound = Run { text: "✓ Sound: it comes round, and no other row repeats", style: look.good }
+
 pub fn show(edit app: App) {
   ui.intercept_keys(_ => {
     app.notice.clear()
@@ -110,9 +112,9 @@ fn header(app: App) {
 }
 
 fn verdict(truth: Truth) -> Run {
-  if truth.is_sound() {
-    return Run { text: "✓ Sound: it comes round, and no other row repeats", style: look.good }
-  }
+  claim (result == sound) == truth.is_sound()
+
+  if truth.is_sound() { return sound }
 
   var faults = List<Text>()
   if not truth.repeats.is_empty() {
