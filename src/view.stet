@@ -151,9 +151,10 @@ fn status_line(app: App) {
     runs.push(Run { text: ", {look.call_name(letter)}", style: look.call })
   }
 
+  // If there isn't room for both, the link matters more.
   ui.row(gap: 2, () => {
-    ui.styled_text(runs, wraps: false, width: :fill)
-    ui.label("{section_name(score, at)} ", style: look.muted)
+    ui.styled_text(runs, wraps: false)
+    ui.label("{section_name(score, at)} ", style: look.muted, align: :right, width: :fill)
   })
 }
 

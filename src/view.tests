@@ -1,5 +1,7 @@
 import ./samples
-import ./screens { down, end, home, left, minimus, page_down, page_up, right, screen_after, up }
+import ./screens {
+  app_for, frame_after, down, end, home, left, minimus, page_down, page_up, right, screen_after, up,
+}
 
 // The status line, with a bar in place of the gap in it.
 fn status_after(keys: Str, text: Str = samples.middleton) -> Text {
@@ -70,4 +72,75 @@ test "? explains the keys and the marks, and takes the keys until it's closed" {
   shown = screen_after(samples.middleton, "?").join("\n")
   expect shown.contains("zoom out or in") and shown.contains("have the same calls")
   expect screen_after(samples.middleton, "?-c?") == screen_after(samples.middleton, "")
+}
+
+test "a narrow status line keeps the link" {
+  expect screen_after(samples.flawed, "r", (50, 24))[22].contains("repeats row 582 (Enter)")
+}
+
+const all_keys: List<Text> = [
+  up,
+  down,
+  left,
+  right,
+  home,
+  end,
+  page_up,
+  page_down,
+  "-",
+  "--",
+  "+",
+  "r",
+  "R",
+  "m",
+  "M",
+  "c",
+  "C",
+  "b",
+  "B",
+  "1",
+  "0",
+  "\r",
+  "\x7f",
+  "??",
+]
+
+// Ordinary ones, the fewest and the most bells, a single change, and a tenor that never moves.
+const odd_compositions: List<Text> = [
+  samples.bob_minor,
+  samples.grandsire + "calls: b p ...",
+  "bells: 2\npattern: x\ncalls: 40p",
+  "bells: 33\npattern: Z.1\nbob: 3\ncalls: 3(20p b)",
+  "bells: 3\npattern: 1\ncalls: p",
+  "bells: 6\npattern: 56.16.56.16.56,1256\nbob: 1456\ncalls: 9(b p)",
+]
+
+type Keys = List<u8> where it.size <= 12
+
+test "no keys crash any screen, and the cursor is always in sight" (
+  which: u8,
+  columns: u8,
+  lines: u8,
+  keys: Keys,
+) {
+  var app = app_for(odd_compositions[which % odd_compositions.size])
+  size = (Int(columns) % 130, Int(lines) % 50)
+  for key in keys {
+    screen = frame_after(edit app, all_keys[key % all_keys.size], size).text().lines()
+    if size.0 >= 20 and size.1 >= 9 {
+      expect screen[3..size.1 - 3].any(line => line.contains("▸") or line.contains("▾"))
+      expect screen[size.1 - 2].starts_with(" Row {app.cursor}: ") or not app.notice.is_empty()
+    }
+  }
+}
+
+test "every zoom level shows a repeat that the cursor is on" (columns: u8, lines: u8, skips: u8) {
+  var app = app_for(samples.grandsire + "calls: b p ...")
+  size = (20 + Int(columns) % 110, 9 + Int(lines) % 40)
+  _ = frame_after(edit app, "r".repeat(1 + skips % 20), size)
+  repeat = app.cursor
+  for key in ["+", "-", "-", "-"] {
+    screen = frame_after(edit app, key, size).text().lines()
+    expect app.cursor == repeat and screen[3..size.1 - 3].any(line => line.contains("✗"))
+  }
 }
