@@ -169,5 +169,7 @@ fn repeat(edit steps: List<Step>, first: Size, count: Size) {
     fail Mistake { message: "that's more calls than any computer could hold" }
   }
 
+  // Asking for it all now makes an absurd count fail at once, and not after memory has filled.
+  steps.reserve((count - 1) * group.size)
   for _ in 1..count { steps.extend(group) }
 }

@@ -1,7 +1,7 @@
-// Types into the built program, PROGRAM, on a terminal of its own, and checks what it draws.
-//
-// Keep this to starting, a key or two and quitting. Test whole screens with a ui.Session.
+// Types into the built program, PROGRAM, on a terminal of its own, and checks what it draws. The
+// composition has a million rows, far more than any band could ring.
 import exec
+import io
 import net
 import settings
 import tasks
@@ -15,7 +15,26 @@ fn wait_for(terminal: net.Conn, edit screen: tui.Pane, text: Str) {
   }
 }
 
+// Middleton's sound 5,600, rung 180 times over.
+const million_rows = """
+  bells: 8
+  pattern: x38x14x1258x36x14x58x16x78,12
+  bob: 14
+  calls: 180(5(2M 2W 3H))
+  """
+
+// Each group of keys, and what the screen shows after it.
+const session: List<(Text, Text)> = [
+  ("", "Not sound: 1,002,400 rows repeat"),
+  ("R", "Row 1007999: 13246587, repeats row 1002399"),
+  ("-\r", "Row 1002399: 13246587, repeats row 996799"),
+  ("-\r", "Row 996799: 13246587, repeats row 991199"),
+  ("-3", "whole  bell 3"),
+  ("\x7f", "Row 1002399: "),
+]
+
 fn main() {
+  io.save("long.txt", million_rows)
   program = settings.program("PROGRAM") else panic("PROGRAM isn't set")
   options = exec.Start {
     input: :terminal,
@@ -25,11 +44,14 @@ fn main() {
     input_permit: exec.any_input(),
   }
 
-  // To pass arguments, write "{program} ARG" in place of `program`.
-  :started(child) = exec.start(program, options) else panic("it didn't start")
+  :started(child) = exec.start("{program} long.txt", options) else panic("it didn't start")
   terminal = Exec.stream(child, :input) else panic("it has no terminal")
   var screen = tui.Pane.new(80, 24, 0)
-  wait_for(terminal, edit screen, "80 rows repeat")
+  for (keys, expected) in session {
+    terminal.add(keys.bytes)
+    wait_for(terminal, edit screen, expected)
+  }
+
   terminal.add("q".bytes)
 
   // Read to the end, since it can't end while the terminal's buffer is full.
