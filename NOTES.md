@@ -11,3 +11,17 @@
 4. Every repeat links to its earlier occurrence, and a link never leads to a different row.
 5. The rows are the ones that I wrote: my pattern, altered by my calls at the moments that I chose. A file with a mistake is refused, and never guessed at.
 6. Zooming out never hides a repeat, and never loses my place.
+
+## Other rules
+- Row 0 is the starting order. A lead, a course or a part includes the row that it ends with.
+- A row that's rung three times or more links to its nearest occurrences. The last row isn't counted as a repeat if it's rounds, but rounds anywhere else is.
+- Exactly the leads that are listed are rung, even if rounds comes up sooner. `...` adds no leads if plain ones would never reach rounds, and it may cut the last listed lead short once that lead's call has begun.
+- A change may leave out its first place or its last, so `4` on eight bells is `14`. Any other gap, and `x` on an odd number of bells, is a mistake.
+- A comment has a line to itself, and a bracket closes on the line that it opens on.
+- A run is four or more consecutive bells, up or down, anywhere in a row. The header counts the rows that have one, apart from row 0.
+- A course ends when a lead leaves the tenor in last place. Courses with the same calls in the same leads share a letter and a color.
+- A composition has parts if its leads' calls repeat exactly from start to end, however they were written.
+- A call is marked at the row that its first change makes. Where several share a cell, the first is shown.
+- The viewer starts by tracing the tenor. The searches for a repeat, a run or a call go round from one end to the other.
+- There's no limit on length but memory, of which a row takes about 150 bytes.
+- A file that can't be read, or has a mistake, is reported before the screen opens, with exit code 1. A composition that isn't sound is no error.
