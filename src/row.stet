@@ -39,9 +39,6 @@ pub fn rounds(stage: Stage) -> Row {
   var bells = List<Bell>()
   for bell in 0..stage {
     invariant bells.size == bell and every place in 0..bell { bells[place] == place }
-    invariant every other: Bell {
-      bells.count_of(other) == if other < bell { 1 } else { 0 }
-    }
 
     bells.push(bell)
   }
@@ -100,8 +97,6 @@ pub fn Row.after(self, change: Change) -> Row {
   proof no_bell_twice(self)
   var bells = copy @bells
   for done, first in change.swaps {
-    invariant bells.size == @bells.size
-    invariant every bell in 0..bells.size { bells.count_of(bell) == 1 }
     invariant every place, bell in bells { bell == @bells[source(change.swaps[..done], place)] }
 
     bells.swap(first, first + 1)

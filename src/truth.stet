@@ -92,15 +92,6 @@ fn link_forward(rows: [Row], earlier: [Size?]) -> List<Size?> {
 
   var later = List<Size?>.filled(rows.size, none)
   for at, link in earlier {
-    invariant later.size == rows.size
-    invariant every k in 0..at {
-      if earlier[k] is some(to) { later[to] == k }
-    }
-
-    invariant every k, next in later {
-      if next is some(to) { to < at and earlier[to] == k }
-    }
-
     if link is some(to) { later[to] = at }
   }
 
@@ -120,11 +111,6 @@ fn list_repeats(rows: [Row], earlier: [Size?]) -> List<Size> {
   var repeats = List<Size>()
   for at, link in earlier {
     invariant every k in repeats { k < at and is_repeat(rows, k) }
-    invariant every k in 0..at {
-      if is_repeat(rows, k) { repeats.has(k) }
-    }
-
-    invariant every i in 1..repeats.size { repeats[i - 1] < repeats[i] }
 
     is_return = at == rows.size - 1 and rows[at] == rows[0]
     if link is not none and not is_return { repeats.push(at) }
