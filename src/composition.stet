@@ -35,6 +35,13 @@ pub fn Composition.change(self, at: Size) -> read Change {
   @pattern.change(@leads[at / @lead_size()], at % @lead_size())
 }
 
+// The leads are rung one after another, each from its first change.
+pub proof fn leads_are_rung_in_order(written: Composition, lead: Size, offset: Size, at: Size) {
+  require lead < written.leads.size, offset < written.pattern.changes.size
+  require at == lead * written.pattern.changes.size + offset
+  claim written.change(at) == written.pattern.change(written.leads[lead], offset)
+}
+
 // Every row of a composition. Row 0 is the rounds that it starts from.
 pub type Ringing { pub readonly rows: List<Row> }
   claim @rows.size > 0 and @rows[0].is_rounds()
