@@ -1,3 +1,5 @@
+import random
+import ./model { Item, Plan, Touch }
 import ./samples
 import ./truth { Truth }
 
@@ -71,4 +73,64 @@ test "a damaged file is read or refused, and never crashes" (at: u8, stray: Char
   if cut { _ = chars.remove(position) } else { chars[position] = stray }
   found = parse(chars.map(char => "{char}").join("")) catch _ { return }
   expect found.ring().rows.size == found.length + 1
+}
+
+// What the program rings for this file, or none if it can't reach one of the positions.
+fn touch_of(text: Str) -> Touch? {
+  written = parse(text) catch problem {
+    expect problem.message.contains(" never puts the tenor at ")
+    return none
+  }
+
+  Touch { orders: written.ring().rows.map(each => "{each}".char_list()), leads: written.leads }
+}
+
+// The file's text is there so that a failure shows it.
+fn expect_as_modeled(plan: Plan) {
+  text = plan.text()
+  expect (text, touch_of(text)) == (text, plan.ring())
+}
+
+test "positions, counts, brackets and three dots match the model" (seed: Int) {
+  var rng = random.new(seed)
+  for _ in 0..10 { expect_as_modeled(model.any_plan(edit rng, most_bells: 12)) }
+}
+
+test "each position is in its own place, on any number of bells" {
+  // Each lead is two changes of plain hunt, which bring the tenor to every place in turn.
+  (stage, position) = (each(2..=33), each("IBFVMWH".char_list()))
+  hunt: List<model.Places> = if stage % 2 == 0 { [[], [1, stage]] } else { [[stage], [1]] }
+  plan = Plan {
+    stage,
+    pattern: hunt,
+    calls: [model.Call { letter: 'b', at: 2, changes: [hunt[1]] }],
+    lines: [[Item.position('b', position)]],
+  }
+
+  expect_as_modeled(plan)
+  if stage >= 5 { expect plan.ring() is not none }
+}
+
+test "three dots match the model for every short touch on three bells" {
+  changes: List<model.Places> = [[1], [3], [1, 2, 3]]
+  for pattern in changes.flat_map(a => changes.flat_map(b => changes.map(c => [a, b, c]))) {
+    for (at, call) in [1, 2, 3].flat_map(at => changes.map(call => (at, call))) {
+      for leads in ["", "p", "b", "pp", "pb", "bp", "bb"] {
+        expect_as_modeled(Plan {
+          stage: 3,
+          pattern,
+          calls: [model.Call { letter: 'b', at, changes: [call] }],
+          lines: leads.char_list().map(letter => [Item.lead(letter)]),
+          rings_on: true,
+        })
+      }
+    }
+  }
+}
+
+test "three dots cut the last lead short only once its call has begun" {
+  // Rounds comes up at row 2 in a plain lead.
+  stumble = "bells: 4\npattern: xx14.14\ncalls: b ...\n"
+  expect parse(stumble + "bob: x at 2").length == 2
+  expect parse(stumble + "bob: 14 at 3").length == 4
 }
