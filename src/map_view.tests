@@ -1,4 +1,6 @@
+import ./app { Zoom }
 import ./samples
+import ./scenes { Scene, any_scene }
 import ./screens { app_for, down, frame_after, minimus, right, screen_after, up }
 
 test "each course has a band, with its first row, its name and its calls" {
@@ -47,4 +49,122 @@ test "the whole view marks the cells that have a repeat, and no others" (wide: u
 test "the overview shows the cursor and the repeats at every zoom level" {
   overview = screen_after(minimus + "calls: 4p", down + down + "-".repeat(each(0..4)))[21]
   expect overview == "━▴" + "━".repeat(21) + "✗".repeat(9) + "─".repeat(48)
+}
+
+// A band as it's read from the screen. It has the rows after `start`, up to and including `last`.
+data Drawn { top: Int, left: Int, start: Size, last: Size, width: Size, span: Size }
+
+fn Drawn.column(self, at: Size) -> Int { @left + max(at - @start - 1, 0) * @width / @span }
+fn Drawn.has(self, at: Size) -> Bool { (@start < at or @start == 0) and at <= @last }
+
+// Each band is found by the number at its head. They have to follow on from each other, and the
+// whole view's have to run from the first row to the last.
+fn bands_in(scene: Scene) -> List<Drawn> {
+  score = scene.app.score
+  var heads = List<(Int, Size)>(), top = 0
+  while top < scene.view.size {
+    if scenes.text_of(scene.view[top][1..]).cut(' ').0.to_int() is some(start) {
+      heads.push((top, start))
+      top += 2
+    }
+
+    top += 1
+  }
+
+  starts = heads.map(head => head.1)
+  edges = (if scene.app.zoom is :whole { starts } else { course_starts(score) }) + [score.last()]
+  first = edges.find(starts[0]) else panic("no course starts at row {starts[0]}")
+  expect edges[0] == 0 and edges[first..].first_items(starts.size) == starts
+
+  sizes = List.filled_by(edges.size - 1, index => edges[index + 1] - edges[index])
+  span = sizes.max() else panic("there are no bands")
+  var left = if scene.view[1][1].char == ' ' { 1 } else { 1 + score.stage }
+  while scene.view[1][left].char == ' ' { left += 1 }
+  List.filled_by(heads.size, index => Drawn {
+    top: heads[index].0,
+    left,
+    start: starts[index],
+    last: edges[first + index + 1],
+    width: min(scene.columns - left - 1, span),
+    span,
+  })
+}
+
+// A course is continued on another band after as many leads as there are bells.
+fn course_starts(score: Score) -> List<Size> {
+  var starts = List<Size>()
+  for course in score.courses {
+    for start in course.rows.start..course.rows.last by score.stage * score.lead_size {
+      starts.push(start)
+    }
+  }
+
+  starts
+}
+
+test "every band on the screen marks its repeats and its runs, and nothing else" (seed: Int) {
+  scene = any_scene(seed, each(Zoom.courses, :whole))
+  var marks = Map<(Int, Int), Char>()
+  for band in bands_in(scene) {
+    for at in scene.app.score.truth.repeats.filter(at => band.has(at)) {
+      marks[(band.column(at), band.top + 2)] = '✗'
+    }
+
+    for at in scene.app.score.runs.filter(at => band.has(at)) {
+      spot = (band.column(at), band.top)
+      marks[spot] = if marks.has(spot) { '♫' } else { '♪' }
+    }
+  }
+
+  expect scene.spots("✗♪♫") == marks
+}
+
+test "the calls, the cursor and the other end of its link are in their rows' cells" (seed: Int) {
+  scene = any_scene(seed, each(Zoom.courses, :whole))
+  (bands, cursor) = (bands_in(scene), scene.app.cursor)
+  var marks = Map<(Int, Int), Char>()
+  for band in bands {
+    for at in reverse scene.app.score.calls.filter(at => band.has(at)) {
+      marks[(band.column(at), band.top + 1)] = try scene.call(at)
+    }
+
+    if scene.link(cursor) is some(other) and band.has(other) {
+      marks[(band.column(other), band.top + 1)] = '◆'
+    }
+  }
+
+  here = try bands.first_where(band => band.has(cursor))
+  marks[(here.column(cursor), here.top + 1)] = '▾'
+  expect scene.spots("bs◆▾") == marks
+}
+
+test "a band is headed by its first row, and has its courses' colors to its end" (seed: Int) {
+  scene = any_scene(seed, each(Zoom.courses, :whole))
+  score = scene.app.score
+  for band in bands_in(scene) {
+    cells = scene.view[band.top + 1]
+    heading = scenes.text_of(cells[..band.left]).trim()
+    expect heading == "{score.truth.rows[band.start]}"
+      or (heading == "" and scene.columns < score.stage * 6)
+
+    for at in band.start + 1..=band.last {
+      cell = cells[band.column(at)]
+      is_first_in_cell = at == band.start + 1 or band.column(at - 1) < band.column(at)
+      if is_first_in_cell and cell.char == '━' {
+        expect cell.style == look.course(try score.courses.first_where(one => at <= one.rows.last))
+      }
+
+      expect cell.char != ' '
+    }
+
+    expect not cells[band.column(band.last) + 1..].any(cell => cell.char == '━')
+  }
+}
+
+test "the courses view shows as many bands as there's room for" (seed: Int) {
+  scene = any_scene(seed, :courses)
+  (bands, lines) = (bands_in(scene), scene.view.size)
+  pitch = by_course(scene.app.score, lines).pitch
+  for index, band in bands { expect band.top == index * pitch }
+  expect bands.size >= min(lines / pitch, course_starts(scene.app.score).size)
 }

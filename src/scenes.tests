@@ -1,0 +1,90 @@
+// Draws any composition on any screen, with the cursor anywhere, so that other modules' tests can
+// read the screen back. They compare it with the score's rows and lists, whose links and repeats
+// are proved, and don't call the functions that the views use to search those.
+import random { Rng }
+import extra/tui { Style }
+import ./app { App, Zoom }
+import ./model
+import ./samples
+import ./score { Score }
+import ./screens
+import ./source
+
+pub data Cell { char: Char, style: Style }
+
+// `view` is the part of the screen that zooms, between the header and the overview.
+pub data Scene {
+  app: App,
+  columns: Size,
+  view: List<List<Cell>>,
+  overview: List<Cell>,
+  status: Text,
+}
+
+pub fn any_scene(seed: Int, zoom: Zoom) -> Scene {
+  var rng = random.stream(seed, Int(zoom)), app = App.new(any_score(edit rng))
+  on_repeat = if rng.chance(0.5) { rng.choice(app.score.truth.repeats) } else { none }
+  anywhere = rng.below(app.score.last() + 1)
+  app.move_by(on_repeat else [0, app.score.last(), anywhere, anywhere][rng.below(4)])
+  app.trace_bell(rng.below(app.score.stage))
+  app.zoom_by(Int(zoom))
+  scene_of(app, (20 + rng.below(110), 9 + rng.below(42)))
+}
+
+// Generated compositions mostly have many repeats, and the flawed peal has few.
+fn any_score(edit rng: Rng) -> Score {
+  loop {
+    text: Text = match rng.below(8) {
+      0 => samples.flawed
+      1 => samples.bob_minor
+      2 | 3 => model.any_plan(edit rng, most_bells: 33).text()
+      else => model.any_plan(edit rng, most_bells: 8).text()
+    }
+
+    return Score.new(source.parse(text) catch _ { continue })
+  }
+}
+
+pub fn scene_of(take app: App, size: (Int, Int)) -> Scene {
+  (columns, lines) = size
+  var cells = List<List<Cell>>()
+  for runs in screens.frame_after(edit app, "", size).runs() {
+    var line =
+      runs.flat_map(run => run.text.char_list().map(char => Cell { char, style: run.style }))
+    line.grow_to(columns, Cell { char: ' ', style: Style {} })
+    cells.push(line)
+  }
+
+  Scene {
+    app,
+    columns,
+    view: cells[3..lines - 3],
+    overview: cells[lines - 3],
+    status: text_of(cells[lines - 2]),
+  }
+}
+
+pub fn text_of(cells: [Cell]) -> Text { cells.map(cell => "{cell.char}").join("") }
+
+// The column and the line of each cell of the view that has one of these characters.
+pub fn Scene.spots(self, chars: Str) -> Map<(Int, Int), Char> {
+  var found = Map<(Int, Int), Char>()
+  for line, cells in @view {
+    for column, cell in cells {
+      if chars.char_list().has(cell.char) { found[(column, line)] = cell.char }
+    }
+  }
+
+  found
+}
+
+// The nearest earlier occurrence of a row, or else the nearest later one.
+pub fn Scene.link(self, at: Size) -> Size? {
+  @app.score.truth.earlier[at] else @app.score.truth.later[at]
+}
+
+// The letter of the call that a row is marked with.
+pub fn Scene.call(self, at: Size) -> Char? {
+  score = @app.score
+  if score.calls.has(at) { score.leads[(at - 1) / score.lead_size] } else { none }
+}
