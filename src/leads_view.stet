@@ -90,6 +90,10 @@ fn draw_marks(edit frame: Frame, app: App, left: Int, line: Int, first: Int, end
 
   if score.call_in(first, end) is some(letter) { frame.put(left - 1, line, "{letter}", look.call) }
 
-  if score.has_repeat_in(first, end) { frame.put(right, line, look.repeat_mark, look.bad) }
+  // Rule 6: a column that's wider than the screen is the only one, and has its repeats at the left.
+  if score.has_repeat_in(first, end) {
+    frame.put(if right < frame.columns { right } else { 0 }, line, look.repeat_mark, look.bad)
+  }
+
   if score.runs_in(first, end) > 0 { frame.put(right + 1, line, look.run_mark, look.run) }
 }

@@ -1,4 +1,5 @@
 import ./samples
+import ./scenes { Scene, any_scene }
 import ./screens { down, minimus, right, screen_after }
 
 test "each column has a lead, under its first row" {
@@ -24,4 +25,69 @@ test "repeats and runs are marked beside their lines, and so is the other end of
   expect screen[5..21].map(line => line.contains("✗"))
     == List.filled(11, false) + List.filled(5, true)
   expect screen[6].ends_with("♪") and screen[16].ends_with("✗♪")
+}
+
+test "a repeat is marked on the left if the screen is too narrow for it on the right" {
+  screen = screen_after("bells: 33\npattern: Z.1\ncalls: 40p", "r-", (36, 14))
+  expect screen[6].starts_with("   ") and screen[7].starts_with("✗▸ ")
+}
+
+// A column as it's read from the screen. It has the rows after `start`, up to and including `last`.
+data Drawn { left: Int, start: Size, last: Size }
+
+fn Drawn.has(self, at: Size) -> Bool { (@start < at or @start == 0) and at <= @last }
+fn Drawn.line(self, at: Size) -> Int { 1 + (at - @start).ceil_div(2) }
+
+// Each column is found by the number at its head, and has to follow on from the one before.
+fn columns_in(scene: Scene) -> List<Drawn> {
+  (score, heads) = (scene.app.score, scenes.text_of(scene.view[0]))
+  span = Layout(score, scene.columns, scene.view.size).span
+  var found = List<Drawn>()
+  for left in 1..heads.size {
+    if heads[left - 1] == ' ' and heads[left..].cut(' ').0.to_int() is some(start) {
+      expect if found.last() is some(before) { start == before.last }
+      found.push(Drawn { left, start, last: min(start + span, score.last()) })
+    }
+  }
+
+  found
+}
+
+test "every column on the screen marks its repeats and its runs, and nothing else" (seed: Int) {
+  scene = any_scene(seed, :leads)
+  score = scene.app.score
+  var marks = Map<(Int, Int), Char>()
+  for column in columns_in(scene) {
+    beside = column.left + score.stage
+    for at in score.truth.repeats.filter(at => column.has(at)) {
+      marks[(if beside < scene.columns { beside } else { 0 }, column.line(at))] = '✗'
+    }
+
+    for at in score.runs.filter(at => column.has(at) and beside + 1 < scene.columns) {
+      marks[(beside + 1, column.line(at))] = '♪'
+    }
+  }
+
+  expect scene.spots("✗♪") == marks
+}
+
+test "the calls, the cursor and the other end of its link are on their rows' lines" (seed: Int) {
+  scene = any_scene(seed, :leads)
+  (columns, cursor) = (columns_in(scene), scene.app.cursor)
+  var marks = Map<(Int, Int), Char>()
+  for column in columns {
+    heading = scenes.text_of(scene.view[1][column.left..].first_items(scene.app.score.stage))
+    expect "{scene.app.score.truth.rows[column.start]}".starts_with(heading)
+    for at in reverse scene.app.score.calls.filter(at => column.has(at)) {
+      marks[(column.left - 1, column.line(at))] = try scene.call(at)
+    }
+
+    if scene.link(cursor) is some(other) and column.has(other) {
+      marks[(column.left - 2, column.line(other))] = '◆'
+    }
+  }
+
+  here = try columns.first_where(column => column.has(cursor))
+  marks[(here.left - 2, here.line(cursor))] = '▸'
+  expect scene.spots("bs◆▸") == marks
 }

@@ -28,7 +28,8 @@ pub fn any_scene(seed: Int, zoom: Zoom) -> Scene {
   app.move_by(on_repeat else [0, app.score.last(), anywhere, anywhere][rng.below(4)])
   app.trace_bell(rng.below(app.score.stage))
   app.zoom_by(Int(zoom))
-  scene_of(app, (20 + rng.below(110), 9 + rng.below(42)))
+  columns = 20 + rng.below(if rng.chance(0.3) { 12 } else { 110 })
+  scene_of(app, (columns, 9 + rng.below(42)))
 }
 
 // Generated compositions mostly have many repeats, and the flawed peal has few.
