@@ -16,6 +16,7 @@ fn Listing.bells_width(self) -> Size { @stage * @place_width }
 fn Listing.path_column(self) -> Int { @bells_column() + @bells_width() + 1 }
 fn Listing.marks_column(self) -> Int { @path_column() + @bells_width() }
 fn Listing.link_column(self) -> Int { @marks_column() + 2 }
+fn Listing.end_column(self) -> Int { @link_column() + 2 + @number_width }
 
 pub fn steps(score: Score, lines: Size) -> Steps { Steps { across: score.lead_size, page: lines } }
 
@@ -28,7 +29,7 @@ pub fn draw(edit frame: Frame, app: App) {
     place_width: 2,
   }
 
-  listing = if roomy.marks_column() <= frame.columns {
+  listing = if roomy.end_column() <= frame.columns {
     roomy
   } else {
     Listing { ..roomy, place_width: 1 }
@@ -41,9 +42,7 @@ pub fn draw(edit frame: Frame, app: App) {
       frame.put(listing.marks_column(), at - first, look.run_mark, look.run)
     }
 
-    if score.link_from(at) is some(other) {
-      frame.put(listing.link_column(), at - first, "= {other}", look.link(score, at))
-    }
+    draw_link(edit frame, score, listing, at - first, at)
   }
 
   draw_other_occurrence(edit frame, app, listing, app.cursor - first)
@@ -69,6 +68,15 @@ pub fn draw(edit frame: Frame, app: App) {
       (at - first) * dots.cell_height + 1,
     ),
   )
+}
+
+// Rule 4: a link that doesn't fit is left out, since a part of its number would name another row.
+fn draw_link(edit frame: Frame, score: Score, listing: Listing, line: Int, at: Size) {
+  other = score.link_from(at) else return
+  link = "= {other}"
+  if listing.link_column() + link.size <= frame.columns {
+    frame.put(listing.link_column(), line, link, look.link(score, at))
+  }
 }
 
 // If there's room, lists the rows around the other end of the cursor's link, level with the cursor.

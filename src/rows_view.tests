@@ -1,4 +1,5 @@
 import ./samples
+import ./scenes { Scene, any_scene }
 import ./screens { app_for, columns_in_style, end, frame_after, minimus, right, screen_after }
 
 test "rows are listed with their numbers, and a call is beside the row that it alters" {
@@ -41,4 +42,78 @@ test "m finds a run, whose bells are picked out and marked" {
   expect app.cursor == 4 and frame.text().lines()[7].contains("4 3 2 1")
   expect columns_in_style(frame, 7, look.run) == [8, 10, 12, 25]
   expect columns_in_style(frame, 3, look.run).is_empty()
+}
+
+test "a link is never cut short, so that it seems to lead to another row" {
+  hunting = "bells: 16\npattern: x1D\ncalls: 600p"
+  expect screen_after(hunting, end)[19].contains(" = 1167 ")
+  expect screen_after(hunting, end, (51, 24))[19].ends_with(" = 1167")
+  expect not screen_after(hunting, end, (50, 24))[19].contains("=")
+}
+
+// The listing as it's read from the screen. `first` is the row on its top line.
+data Drawn { first: Size, count: Size, bells_column: Int, place_width: Int, path_column: Int }
+
+fn listing_in(scene: Scene) -> Drawn {
+  score = scene.app.score
+  cursor_line = scene.view.find_where(cells => cells[1].char == '▸') else panic("there's no cursor")
+  first = scene.app.cursor - cursor_line
+  bells_column = "{score.last()}".size + 6
+  place_width = if scene.view[0][bells_column + 1].char == ' ' { 2 } else { 1 }
+  Drawn {
+    first,
+    count: min(scene.view.size, score.last() + 1 - first),
+    bells_column,
+    place_width,
+    path_column: bells_column + score.stage * place_width + 1,
+  }
+}
+
+// A row's number, its marks and its bells, without any spaces.
+fn entry(scene: Scene, at: Size) -> Text {
+  truth = scene.app.score.truth
+  cursor = if at == scene.app.cursor { "▸" } else { "" }
+  repeat_mark = if truth.repeats.has(at) { "✗" } else { "" }
+  "{cursor}{at}{repeat_mark}{scene.call(at).map(letter => "{letter}") else ""}{truth.rows[at]}"
+}
+
+fn squeezed(cells: [scenes.Cell]) -> Text { scenes.text_of(cells).replace(" ", "") }
+
+test "every line has its own row, with that row's marks and its link" (seed: Int) {
+  scene = any_scene(seed, :rows)
+  (score, listing) = (scene.app.score, listing_in(scene))
+  run_column = listing.path_column + score.stage * listing.place_width
+  has_other_listing = not scene.spots("▶").is_empty()
+  for line in 0..listing.count {
+    (at, cells) = (listing.first + line, scene.view[line])
+    cut_off = max(listing.path_column - 1 - scene.columns, 0)
+    expected = entry(scene, at)
+    expect squeezed(cells.first_items(listing.path_column)) == expected[..expected.size - cut_off]
+    expect if cells.get(run_column) is some(cell) { (cell.char == '♪') == score.runs.has(at) }
+    if has_other_listing and at == scene.app.cursor { continue }
+
+    shown = scenes.text_of(cells).cut_text("= ").1.map(rest => copy rest.cut(' ').0)
+    link = scene.link(at).map(other => "{other}")
+    fits = link is some(number) and run_column + 4 + number.size <= scene.columns
+    expect shown == if fits { link } else { none }
+  }
+
+  for cells in scene.view[listing.count..] { expect squeezed(cells.first_items(run_column)) == "" }
+}
+
+test "the rows around the other end of the link are listed level with the cursor" (seed: Int) {
+  scene = any_scene(seed, :rows)
+  [(left, cursor_line)] = scene.spots("▶").keys() else {
+    // This many columns are room for both listings.
+    expect scene.link(scene.app.cursor) is none or scene.columns < 35 + 5 * scene.app.score.stage
+    return
+  }
+
+  other = try scene.link(scene.app.cursor)
+  expect scene.view[cursor_line][1].char == '▸'
+  for line, cells in scene.view {
+    at = other + line - cursor_line
+    expected = if 0 <= at <= scene.app.score.last() { entry(scene, at) } else { "" }
+    expect squeezed(cells[left..]) == if line == cursor_line { "▶{expected}" } else { expected }
+  }
 }

@@ -32,13 +32,15 @@ pub fn any_scene(seed: Int, zoom: Zoom) -> Scene {
   scene_of(app, (columns, 9 + rng.below(42)))
 }
 
-// Generated compositions mostly have many repeats, and the flawed peal has few.
+// Generated compositions have many repeats on few bells, and hardly any on many. So the flawed peal
+// is here for its few, and plain hunt for its repeats on the most bells.
 fn any_score(edit rng: Rng) -> Score {
   loop {
-    text: Text = match rng.below(8) {
+    text: Text = match rng.below(9) {
       0 => samples.flawed
       1 => samples.bob_minor
-      2 | 3 => model.any_plan(edit rng, most_bells: 33).text()
+      2 => "bells: 33\npattern: Z.1\nbob: 3\ncalls: 40p b"
+      3 | 4 => model.any_plan(edit rng, most_bells: 33).text()
       else => model.any_plan(edit rng, most_bells: 8).text()
     }
 
