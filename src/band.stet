@@ -69,7 +69,8 @@ pub fn Band.draw_repeats(self, edit frame: Frame, app: App, left: Int, line: Int
 
 // The path runs from left to right, with the first place at the top.
 pub fn Band.draw_path(self, edit frame: Frame, app: App, left: Int, top: Int, lines: Size) {
-  area = Area { left, top, columns: @cell_count(), lines }
+  // If the band ends early, its last dot can fall just after its last cell.
+  area = Area { left, top, columns: @width, lines }
   dots_per_place = lines * dots.cell_height / app.score.stage
   path.draw(
     edit frame,

@@ -91,3 +91,18 @@ test "the calls, the cursor and the other end of its link are on their rows' lin
   marks[(here.left - 2, here.line(cursor))] = '▸'
   expect scene.spots("bs◆▸") == marks
 }
+
+test "the path is the traced bell's place in every row, joined up" (seed: Int) {
+  scene = any_scene(seed, :leads)
+  var expected = Set<(Int, Int)>()
+  for column in columns_in(scene) {
+    // A place is two dots across, and a row two dots down.
+    for at in column.start + 1..=column.last {
+      (x, y) = (2 * column.left + scene.place(at), 8 + 2 * (at - column.start - 1))
+      expected.extend([(x + scene.place(at - 1), y), (x + scene.place(at), y + 1)])
+    }
+  }
+
+  expected.retain(dot => dot.0 < 2 * scene.columns)
+  expect scene.path_dots() == expected
+}

@@ -168,3 +168,43 @@ test "the courses view shows as many bands as there's room for" (seed: Int) {
   for index, band in bands { expect band.top == index * pitch }
   expect bands.size >= min(lines / pitch, course_starts(scene.app.score).size)
 }
+
+fn path_lines_in(scene: Scene) -> Size {
+  (score, lines) = (scene.app.score, scene.view.size)
+  if scene.app.zoom is :whole { return whole(score, scene.columns, lines).path_lines }
+  by_course(score, lines).path_lines
+}
+
+// Where rows share a cell, a row's dot may be in the cell beside its own.
+test "the path passes through the traced bell's place in every row, and nowhere else" (seed: Int) {
+  scene = any_scene(seed, each(Zoom.courses, :whole))
+  drawn = Set.of(scene.path_dots().map(dot => (dot.0 / 2, dot.1)))
+  dots_per_place = 4 * path_lines_in(scene) / scene.app.score.stage
+  var allowed = Set<(Int, Int)>()
+  for band in bands_in(scene).filter(_ => dots_per_place > 0) {
+    slack = if band.width < band.span { 1 } else { 0 }
+    for at in band.start + 1..=band.last {
+      from = 4 * (band.top + 3) + dots_per_place * scene.place(at - 1)
+      to = 4 * (band.top + 3) + dots_per_place * scene.place(at)
+      near = List.filled_by(1 + 2 * slack, index => band.column(at) - slack + index)
+      expect to >= 4 * scene.view.size or near.any(column => drawn.has((column, to)))
+      for column in band.column(at - 1) - slack..=band.column(at) + slack {
+        for y in min(from, to)..=max(from, to) { allowed.add((column, y)) }
+      }
+    }
+  }
+
+  expect drawn.difference(allowed).is_empty()
+}
+
+test "plain hunt is drawn from left to right, with the first place at the top" {
+  screen = screen_after("bells: 4\npattern: x14\ncalls: 4p", "1" + each("--", "---") + down)
+  expect screen[6..8] == ["      ⠱⡀   ⡠⠊⠉", "       ⠈⠢⠤⠊"]
+}
+
+test "the whole view has a path unless it would be a smear" {
+  (text, has_path) = each((samples.bob_minor, true), (samples.flawed, false))
+  var app = app_for(text)
+  app.zoom_by(3)
+  expect scenes.scene_of(app, (80, 50)).path_dots().is_empty() != has_path
+}

@@ -117,3 +117,32 @@ test "the rows around the other end of the link are listed level with the cursor
     expect squeezed(cells[left..]) == if line == cursor_line { "▶{expected}" } else { expected }
   }
 }
+
+test "the path has one dot at each height, from the bell's place in one row to the next" (
+  seed: Int,
+) {
+  scene = any_scene(seed, :rows)
+  (listing, last) = (listing_in(scene), scene.app.score.last())
+  var expected = Set<(Int, Int)>()
+  for y in 0..4 * scene.view.size {
+    // A row is four dots down, and has its own dot at the second of them.
+    quarters = 4 * listing.first + y - 1
+    if quarters < 0 or quarters > 4 * last { continue }
+
+    (at, part) = (quarters / 4, quarters % 4)
+    in_quarters = scene.place(at) * (4 - part) + scene.place(min(at + 1, last)) * part
+    x = 2 * listing.path_column + 1 + (in_quarters * listing.place_width + 1) / 2
+    if x < 2 * scene.columns { expected.add((x, y)) }
+  }
+
+  expect scene.path_dots() == expected
+}
+
+test "the treble's path is drawn faintly behind the traced bell's" {
+  var app = app_for(samples.middleton)
+  scene = scenes.scene_of(app, (80, 24))
+  for at, cells in scene.view {
+    treble = cells[27 + 2 * app.score.truth.rows[at].place_of(0)]
+    expect treble.char is '⠁'..='⣿' and treble.style == look.muted
+  }
+}

@@ -4,6 +4,7 @@
 import random { Rng }
 import extra/tui { Style }
 import ./app { App, Zoom }
+import ./look
 import ./model
 import ./samples
 import ./score { Score }
@@ -90,4 +91,25 @@ pub fn Scene.link(self, at: Size) -> Size? {
 pub fn Scene.call(self, at: Size) -> Char? {
   score = @app.score
   if score.calls.has(at) { score.leads[(at - 1) / score.lead_size] } else { none }
+}
+
+// Where the traced bell is in a row.
+pub fn Scene.place(self, at: Size) -> Int {
+  @app.score.truth.rows[at].bells.find(@app.bell) else panic("every row has every bell")
+}
+
+// The dots of the traced bell's path, counted from the view's top left. Unicode numbers a Braille
+// character's dots down each side, with the two lowest ones last.
+pub fn Scene.path_dots(self) -> Set<(Int, Int)> {
+  var found = Set<(Int, Int)>()
+  for line, cells in @view {
+    for column, cell in cells {
+      if cell.char is not '⠁'..='⣿' or cell.style != look.line { continue }
+      for bit, (x, y) in [(0, 0), (0, 1), (0, 2), (1, 0), (1, 1), (1, 2), (0, 3), (1, 3)] {
+        if ((Int(cell.char) >> bit) & 1) == 1 { found.add((2 * column + x, 4 * line + y)) }
+      }
+    }
+  }
+
+  found
 }
