@@ -1,5 +1,5 @@
 // The farthest zoom levels, which stack bands so that repeating sections line up.
-import extra/tui { Frame }
+import extra/tui { Frame, Style }
 import ./app { App, Steps }
 import ./band { Band }
 import ./dots { Dots }
@@ -108,7 +108,12 @@ pub fn draw_overview(edit frame: Frame, app: App) {
   frame.put(0, 0, "─".repeat(width), look.muted)
   overview.draw_courses(edit frame, app, 0, 0)
   overview.draw_repeats(edit frame, app, 0, 0)
-  frame.put(overview.cell_of(app.cursor), 0, "▴", look.cursor)
+
+  // Rule 6: the cursor takes the color of a repeat whose mark it covers.
+  cell = overview.cell_of(app.cursor)
+  covers_repeat = app.score.has_repeat_in(overview.edge(cell), overview.edge(cell + 1))
+  style = if covers_repeat { Style { ..look.cursor, color: look.bad.color } } else { look.cursor }
+  frame.put(cell, 0, "▴", style)
 }
 
 // A line from the cursor toward the other occurrence of its row, unless that's the return to

@@ -208,3 +208,23 @@ test "the whole view has a path unless it would be a smear" {
   app.zoom_by(3)
   expect scenes.scene_of(app, (80, 50)).path_dots().is_empty() != has_path
 }
+
+test "the cursor doesn't hide a repeat on the overview" {
+  var app = app_for("bells: 4\npattern: x14.14x\ncalls: p")
+  app.move_by(3)
+  cell = scenes.scene_of(app, (80, 24)).overview[2]
+  expect cell.char == '▴' and cell.style.color == look.bad.color
+}
+
+test "the overview has every repeat, however far off the screen it is" (seed: Int) {
+  scene = any_scene(seed, each(Zoom.all))
+  last = scene.app.score.last()
+  band = Drawn { top: 0, left: 0, start: 0, last, width: min(scene.columns, last), span: last }
+  with_repeats = Set.of(scene.app.score.truth.repeats.map(at => band.column(at)))
+  for column, cell in scene.overview {
+    is_cursor = column == band.column(scene.app.cursor)
+    expect (cell.char == '▴') == is_cursor
+    expect (cell.char == '✗') == (with_repeats.has(column) and not is_cursor)
+    expect (cell.style.color == look.bad.color) == with_repeats.has(column)
+  }
+}
