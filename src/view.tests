@@ -1,4 +1,6 @@
+import ./app { Zoom }
 import ./samples
+import ./scenes { any_scene, scene_of }
 import ./screens {
   app_for, frame_after, down, end, home, left, minimus, page_down, page_up, right, screen_after, up,
 }
@@ -142,5 +144,58 @@ test "every zoom level shows a repeat that the cursor is on" (columns: u8, lines
   for key in ["+", "-", "-", "-"] {
     screen = frame_after(edit app, key, size).text().lines()
     expect app.cursor == repeat and screen[3..size.1 - 3].any(line => line.contains("✗"))
+  }
+}
+
+test "the status line gives the cursor's row, its links and its call" (seed: Int) {
+  scene = scene_of(any_scene(seed, each(Zoom.all)).app, (200, 9))
+  (truth, at) = (scene.app.score.truth, scene.app.cursor)
+  var expected = " Row {at}: {truth.rows[at]}"
+  if truth.rows[..at].find_last_where(other => other == truth.rows[at]) is some(before) {
+    is_return = at == truth.rows.size - 1 and truth.rows[at] == truth.rows[0]
+    expected.add(if is_return { ", comes round" } else { ", repeats row {before} (Enter)" })
+  }
+
+  if truth.rows[at + 1..].find(truth.rows[at]) is some(skipped) {
+    expected.add(", again at {at + 1 + skipped} (Backspace)")
+  }
+
+  if scene.call(at) is some(letter) {
+    expected.add(if letter == 'b' { ", bob" } else { ", single" })
+  }
+
+  expect scene.status.cut_text("  ").0 == expected
+}
+
+test "the header's verdict follows from the rows, at every zoom level" (seed: Int) {
+  var app = any_scene(seed, each(Zoom.all)).app
+  rows = app.score.truth.rows.map(one => "{one}")
+  comes_round = rows.last() == rows[0]
+  repeats = rows.size - Set.of(rows).size - if comes_round { 1 } else { 0 }
+  line = frame_after(edit app, "", (200, 9)).text().lines()[1].replace(",", "")
+  expect line.starts_with(if comes_round and repeats == 0 { " ✓ Sound" } else { " ✗ Not sound" })
+  expect line.contains(": {repeats} row") == (repeats > 0)
+  expect line.contains("not in rounds") != comes_round
+}
+
+test "a search key goes to the nearest mark of its kind, and round the ends" (seed: Int) {
+  var app = any_scene(seed, Zoom.all[seed.floor_mod(4)]).app
+  (score, at) = (app.score, app.cursor)
+  for (keys, rows) in [("rR", score.truth.repeats), ("cC", score.calls), ("mM", score.runs)] {
+    var ahead = copy app, behind = copy app
+    _ = frame_after(edit ahead, keys[..1])
+    _ = frame_after(edit behind, keys[1..])
+    expect ahead.cursor == (rows.first_where(mark => mark > at) else rows.first() else at)
+    expect behind.cursor == (rows.last_where(mark => mark < at) else rows.last() else at)
+  }
+}
+
+test "the zoom keys change the level by one, and keep the row and the bell" (seed: Int) {
+  before = any_scene(seed, each(Zoom.all)).app
+  for (key, step) in [("-", 1), ("+", -1), ("=", -1)] {
+    var app = copy before
+    _ = frame_after(edit app, key)
+    expect Int(app.zoom) == (Int(before.zoom) + step).clamp(0, 3)
+    expect (app.cursor, app.bell) == (before.cursor, before.bell)
   }
 }
