@@ -60,3 +60,7 @@ test "the named places stay, and only an end may stay too" (stage: Stage, is_nam
     if not is_named[place] and 0 < place < stage - 1 { expect bell != place }
   }
 }
+
+test "every block between commas is rung forward and then back" {
+  expect parse("x14.12,34,16.56x", 6) == parse("x14.12.14x 34 16.56x56.16", 6)
+}

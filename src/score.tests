@@ -1,5 +1,7 @@
 // Compares all that's worked out from a file with a slow model, which is written from SPEC.md's
 // words and calls none of the program's code.
+import random
+import ./model
 import ./source
 
 type SmallStage = Int where 2 <= it <= 7
@@ -59,4 +61,43 @@ test "a file's rows, links and verdict match the model" (
     is_called = at > 0 and leads[(at - 1) / pattern.size] and (at - 1) % pattern.size == call_at
     expect (score.call_in(at, at + 1) is not none) == is_called
   }
+}
+
+test "a file's calls, runs, courses and parts match the model" (seed: Int) {
+  var rng = random.new(seed)
+  plan = model.any_plan(edit rng, most_bells: 9)
+  touch = plan.ring() else return
+  (score, lead, last) =
+    (Score.new(source.parse(plan.text())), plan.pattern.size, touch.orders.size - 1)
+
+  var calls = List<Size>(), ends = List<Size>()
+  for index, letter in touch.leads {
+    if plan.call_named(letter) is some(call) { calls.push(index * lead + call.at) }
+    end = min((index + 1) * lead, last)
+    if end == last or touch.orders[end].last() == touch.orders[0].last() { ends.push(end) }
+  }
+
+  expect score.calls == calls and calls.all(at => at <= last)
+  expect score.runs == List.filled_by(last, at => at + 1).filter(at => has_run(touch.orders[at]))
+  expect score.courses.map(course => course.rows.last) == ends
+  expect score.courses.map(course => course.rows.start) == [0] + ends[..ends.size - 1]
+
+  // Courses are of one kind if they have the same calls, and kinds are numbered as they appear.
+  var callings = List<List<Char>>()
+  for course in score.courses {
+    letters = copy touch.leads[course.rows.start / lead..course.rows.last.ceil_div(lead)]
+    callings.push_unique(letters)
+    expect course.kind == callings.find(letters)
+    for at in course.rows.start + 1..=course.rows.last { expect score.course_of(at) == course }
+  }
+
+  letters = touch.leads.map(letter => "{letter}").join("")
+  var parts = if calls.is_empty() { 1 } else { letters.size }
+  while letters[..letters.size / parts].repeat(parts) != letters { parts -= 1 }
+  expect score.parts == parts
+}
+
+fn has_run(order: model.Order) -> Bool {
+  text = order.map(bell => "{bell}").join("")
+  any at in 0..text.size - 3 { "123456789 987654321".contains(text[at..at + 4]) }
 }

@@ -134,3 +134,17 @@ test "three dots cut the last lead short only once its call has begun" {
   expect parse(stumble + "bob: x at 2").length == 2
   expect parse(stumble + "bob: 14 at 3").length == 4
 }
+
+test "a stray character is refused with its line, wherever it is" (seed: Int) {
+  var rng = random.new(seed)
+  plan = model.any_plan(edit rng, most_bells: 12)
+  if plan.ring() is none { return }
+
+  lines = plan.text().lines().map(line => copy line)
+  for index, line in lines {
+    var damaged = copy lines
+    stray = try rng.choice(["?", "!", "*", "&", "/", ";", "=", "[", "]", "é", "\u{a0}", ":"])
+    damaged[index].insert(rng.below(line.size + 1), stray)
+    expect problem_in(damaged.join("\n")).starts_with("line {index + 1}: ")
+  }
+}
