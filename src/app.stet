@@ -1,8 +1,9 @@
 // The state of the viewer, and what the user can do to it. This module knows nothing about the
 // screen.
 import ./marks { Direction }
-import ./row { Bell }
+import ./row { Bell, Row }
 import ./score { Score }
+import ./truth
 
 pub type Mark = repeat | call | run
 
@@ -36,7 +37,8 @@ pub fn App.move_by(edit self, rows: Int) { @cursor = (@cursor + rows).clamp(0, @
 // A positive number zooms out.
 pub fn App.zoom_by(edit self, levels: Int) {
   // Rule 6: zooming doesn't lose the user's place.
-  claim @cursor == old @cursor and @bell == old @bell
+  claim @cursor == old @cursor and @bell == old @bell and @score == old @score
+  claim if 0 <= Int(old @zoom) + levels < 4 { Int(@zoom) == Int(old @zoom) + levels }
 
   if Zoom.all.get(Int(@zoom) + levels) is some(zoom) { @zoom = zoom }
 }
@@ -53,6 +55,17 @@ pub fn App.trace_bell(edit self, bell: Bell) {
 pub fn App.trace_next(edit self, step: Int) { @bell = (@bell + step).floor_mod(@score.stage) }
 
 pub fn App.go_to_next(edit self, mark: Mark, direction: Direction) {
+  // If anything repeats, the search lands on a repeat, and passes over none on its way.
+  spec rung = (old @score).truth.rows
+  claim @score == old @score
+  claim if mark is :repeat {
+    every at in 0..rung.size {
+      if truth.is_repeat(rung, at) {
+        truth.is_repeat(rung, @cursor) and marks.is_no_farther(old @cursor, direction, @cursor, at)
+      }
+    }
+  }
+
   rows: [Size] = match mark {
     :repeat => @score.truth.repeats
     :call => @score.calls
@@ -73,10 +86,22 @@ pub fn App.follow_link(edit self, direction: Direction) {
     }
   }
 
+  // It's the nearest in that direction, so following the links visits every occurrence.
+  claim is_link_from(@score.truth.rows, old @cursor, direction, @cursor)
+
   match direction {
     :backward => @cursor =
       @score.truth.earlier[@cursor] else return @notice.add("This row hasn't been rung before.")
     :forward =>
       @cursor = @score.truth.later[@cursor] else return @notice.add("This row isn't rung again.")
+  }
+}
+
+// `to` is the nearest occurrence of row `from` in this direction, or `from` itself if there's none.
+spec fn is_link_from(rows: [Row], from: Size, direction: Direction, to: Size) -> Bool {
+  link: Size? = if to == from { none } else { to }
+  match direction {
+    :backward => truth.links_back(rows, from, link)
+    :forward => truth.links_forward(rows, from, link)
   }
 }

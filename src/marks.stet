@@ -27,8 +27,24 @@ pub fn has_any(marks: [Size], first: Int, end: Int) -> Bool {
 
 pub type Direction = forward | backward
 
+// Going this way from `from`, and round the end, `mark` comes no later than `other` does.
+pub spec fn is_no_farther(from: Int, direction: Direction, mark: Int, other: Int) -> Bool {
+  match direction {
+    :forward => if (mark > from) == (other > from) { mark <= other } else { mark > from }
+    :backward => if (mark < from) == (other < from) { mark >= other } else { mark < from }
+  }
+}
+
 // The nearest other mark in this direction, going round to the far end if there's none.
 pub fn next(marks: [Size], from: Size, direction: Direction) -> Size? {
+  claim if marks.is_sorted() {
+    match result {
+      some(found) => marks.has(found)
+        and every mark in marks { is_no_farther(from, direction, found, mark) }
+      none => marks.is_empty()
+    }
+  }
+
   match direction {
     :forward => marks.get(marks.partition_point(mark => mark <= from)) else marks.first()
     :backward => marks.get(marks.partition_point(mark => mark < from) - 1) else marks.last()

@@ -52,7 +52,17 @@ pub fn Score.part_of(self, at: Size) -> Size { max(at - 1, 0) / @part_size() }
 pub fn Score.has_come_round_at(self, at: Size) -> Bool { at == @last() and @truth.comes_round() }
 
 // Another occurrence of a row, which is the earlier one if there's a choice.
-pub fn Score.link_from(self, at: Size) -> Size? { @truth.earlier[at] else @truth.later[at] }
+pub fn Score.link_from(self, at: Size) -> Size? {
+  require at < @truth.rows.size
+
+  // Rule 4: the link that's drawn leads to the same row, and only a row that's rung once has none.
+  spec rows = @truth.rows
+  claim if result is some(to) { to != at and to < rows.size and rows[to] == rows[at] }
+  claim if any before in 0..at { rows[before] == rows[at] } { truth.links_back(rows, at, result) }
+  claim if result is none { truth.links_forward(rows, at, none) }
+
+  @truth.earlier[at] else @truth.later[at]
+}
 
 // The letter of the first call that's made in the rows `first..end`.
 pub fn Score.call_in(self, first: Int, end: Int) -> Char? {

@@ -10,6 +10,16 @@ pub spec fn links_back(rows: [Row], at: Int, link: Size?) -> Bool {
   }
 }
 
+// `link` is the nearest row after `at` that's the same as it, or none if there's no such row.
+pub spec fn links_forward(rows: [Row], at: Int, link: Size?) -> Bool {
+  0 <= at < rows.size and match link {
+    some(to) => at < to < rows.size
+      and rows[to] == rows[at]
+      and every k in at + 1..to { rows[k] != rows[at] }
+    none => every k in at + 1..rows.size { rows[k] != rows[at] }
+  }
+}
+
 // A row has been rung before, and it isn't the final return to the starting order.
 pub spec fn is_repeat(rows: [Row], at: Int) -> Bool {
   0 <= at < rows.size
@@ -32,6 +42,7 @@ pub type Truth {
   claim every at, link in @later {
     if link is some(to) { to < @rows.size and @earlier[to] == at }
   }
+  claim every at, link in @later { links_forward(@rows, at, link) }
   claim every at in @repeats { is_repeat(@rows, at) }
   claim every at in 0..@rows.size {
     if is_repeat(@rows, at) { @repeats.has(at) }
@@ -89,6 +100,8 @@ fn link_forward(rows: [Row], earlier: [Size?]) -> List<Size?> {
   claim every at, link in result {
     if link is some(to) { to < rows.size and earlier[to] == at }
   }
+
+  claim every at, link in result { links_forward(rows, at, link) }
 
   var later = List<Size?>.filled(rows.size, none)
   for at, link in earlier {
