@@ -32,6 +32,21 @@ fn parse_block(text: Str, stage: Stage) -> List<Change> {
 
 // The first place and the last may be left out, as ringers do: on eight bells, 4 means 14.
 fn parse_change(word: Str, stage: Stage) -> Change {
+  // Rule 5: the places that are named stay, and no others do but the first or the last.
+  claim if succeeds { result.fits(stage) }
+  claim if succeeds {
+    every place in 0..stage {
+      stays = row.source(result.swaps, place) == place
+      if word == "x" {
+        not stays
+      } else if word.char_list().has(row.symbol(place)) {
+        stays
+      } else {
+        not stays or place == 0 or place == stage - 1
+      }
+    }
+  }
+
   if word == "x" and stage % 2 == 1 {
     fail Mistake { message: "x swaps every pair, so it needs an even number of bells" }
   }
@@ -40,6 +55,16 @@ fn parse_change(word: Str, stage: Stage) -> Change {
   var swaps = List<Bell>()
   var place: Int = if places.first() is some(first) { first % 2 } else { 0 }
   while place + 1 < stage {
+    invariant 0 <= place <= stage and if places.is_empty() { place % 2 == 0 }
+    invariant every first in swaps {
+      first + 1 < place and not places.has(first) and not places.has(first + 1)
+    }
+
+    invariant every i in 1..swaps.size { swaps[i - 1] + 2 <= swaps[i] }
+    invariant every done in 0..place {
+      row.source(swaps, done) != done or places.has(done) or (done == 0 and places.size > 0)
+    }
+
     if places.has(place) {
       place += 1
     } else if places.has(place + 1) {
@@ -54,6 +79,11 @@ fn parse_change(word: Str, stage: Stage) -> Change {
 }
 
 fn parse_places(word: Str, stage: Stage) -> List<Bell> {
+  claim if succeeds { result.map(place => row.symbol(place)) == word.char_list() }
+  claim if succeeds {
+    every place in result { place < stage }
+  }
+
   var places = List<Bell>()
   for char in word.chars {
     place = row.named(char, stage)

@@ -11,6 +11,8 @@ pub fn symbol(bell: Bell) -> Char { Char(symbols[bell]) }
 
 // The bell or the place that a symbol stands for, if there is one at this stage.
 pub fn named(char: Char, stage: Stage) -> Bell? {
+  claim if result is some(bell) { bell < stage and symbol(bell) == char }
+
   for bell in 0..stage {
     if symbol(bell) == char { return bell }
   }
