@@ -1,7 +1,7 @@
 // Turns a conductor's list of calls, such as "5(2M 2W 3H)" or "p p b s ...", into a letter for each
 // lead.
 import scan
-import ./composition { Composition, Pattern, plain }
+import ./composition { Composition, Pattern, place_at, plain }
 import ./notation { Mistake }
 import ./row { Bell, Stage }
 
@@ -34,6 +34,12 @@ pub type Calling {
   leads: List<Char> = [],
   rings_on: Bool = false,  // The calls ended with "...".
 }
+  claim @tenor_place == tenor_at_end(@pattern, @leads)
+
+// Where the tenor is once these leads have been rung.
+spec fn tenor_at_end(pattern: Pattern, leads: [Char]) -> Int {
+  place_at(pattern, leads, pattern.stage - 1, leads.size * pattern.changes.size)
+}
 
 pub fn Calling.new(take pattern: Pattern) -> Calling {
   tenor_place = pattern.stage - 1
@@ -60,6 +66,28 @@ pub fn Calling.finish(take self, title: Str) -> Composition {
 }
 
 fn Calling.take_step(edit self, step: Step) {
+  // Rule 5: a step adds its own lead, and before that only plain ones, to wait for its position.
+  spec before = (old @leads).size
+  claim identical(@pattern, old @pattern)
+  claim if succeeds {
+    @leads.size > before
+      and @leads[..before] == old @leads
+      and @leads[@leads.size - 1] == step.letter
+      and every lead in before..@leads.size - 1 { @leads[lead] == plain }
+  }
+
+  // The call leaves the tenor at that position, and wouldn't have in any earlier lead.
+  claim if succeeds {
+    match step.position {
+      none => @leads.size == before + 1
+      some(position) => place_named(position, @pattern.stage) is some(place)
+        and tenor_at_end(@pattern, @leads) == place
+        and every lead in before..@leads.size - 1 {
+          tenor_at_end(@pattern, @leads[..lead] + [step.letter]) != place
+        }
+    }
+  }
+
   if step.letter != plain and not @pattern.calls.has(step.letter) {
     fail Mistake { message: "no call has been given the letter {step.letter}" }
   }
@@ -71,6 +99,13 @@ fn Calling.take_step(edit self, step: Step) {
 
     start = @tenor_place
     while @tenor_after(step.letter) != place {
+      invariant identical(@pattern, old @pattern)
+      invariant @leads.size >= before and @leads[..before] == old @leads
+      invariant every lead in before..@leads.size { @leads[lead] == plain }
+      invariant every lead in before..@leads.size {
+        tenor_at_end(@pattern, @leads[..lead] + [step.letter]) != place
+      }
+
       @add_lead(plain)
       if @tenor_place == start {
         fail Mistake { message: "{step.letter} never puts the tenor at {position} from here" }
@@ -87,8 +122,17 @@ fn Calling.add_lead(edit self, letter: Char) {
 }
 
 fn Calling.tenor_after(self, letter: Char) -> Bell {
+  claim result == tenor_at_end(@pattern, @leads + [letter])
+
+  spec listed = @leads.size * @pattern.changes.size
+  proof composition.same_so_far(@pattern, @leads, @leads + [letter], @pattern.stage - 1, listed)
   var place = @tenor_place
-  for offset in 0..@pattern.changes.size { place = @pattern.change(letter, offset).moves(place) }
+  for offset in 0..@pattern.changes.size {
+    invariant place == place_at(@pattern, @leads + [letter], @pattern.stage - 1, listed + offset)
+
+    place = @pattern.change(letter, offset).moves(place)
+  }
+
   place
 }
 

@@ -1,5 +1,5 @@
 // A composition, and its expansion into rows. One run through the pattern is a lead.
-import ./row { Change, Row, Stage }
+import ./row { Bell, Change, Row, Stage }
 
 // The letter of a lead that has no call.
 pub const plain: Char = 'p'
@@ -23,6 +23,36 @@ pub fn Pattern.change(self, letter: Char, offset: Size) -> read Change {
   }
 
   @changes[offset]
+}
+
+// The swaps that are made `offset` changes into a lead that has this letter.
+pub spec fn swaps_in(pattern: Pattern, letter: Char, offset: Int) -> [Bell] {
+  if pattern.calls.get(letter) is some(call)
+      and call.changes.get(offset - call.start) is some(called) {
+    return called.swaps
+  }
+
+  if pattern.changes.get(offset) is some(change) { change.swaps } else { [] }
+}
+
+// Where a bell is in row `at`, if these leads are rung and plain ones follow them.
+pub spec fn place_at(pattern: Pattern, leads: [Char], bell: Int, at: Int) -> Int {
+  if at <= 0 { return bell }
+
+  size = pattern.changes.size
+  swaps = swaps_in(pattern, leads.get((at - 1) / size) else plain, (at - 1) % size)
+  row.source(swaps, place_at(pattern, leads, bell, at - 1))
+}
+
+// A row depends only on the leads that have begun before it.
+pub proof fn same_so_far(pattern: Pattern, leads: [Char], others: [Char], bell: Int, at: Int) {
+  require every lead in 0..at.ceil_div(pattern.changes.size) {
+    (leads.get(lead) else plain) == (others.get(lead) else plain)
+  }
+
+  claim place_at(pattern, leads, bell, at) == place_at(pattern, others, bell, at)
+
+  if at > 0 { same_so_far(pattern, leads, others, bell, at - 1) }
 }
 
 // `leads` has a letter for each lead, and `length` counts changes. The last lead may be cut short.
@@ -55,6 +85,11 @@ pub fn Composition.ring(self) -> Ringing {
     every place, bell in result.rows[at + 1].bells {
       bell == result.rows[at].bells[row.source(@change(at).swaps, place)]
     }
+  }
+
+  // So what's proved of `place_at` holds of the rows that are shown.
+  claim every at, each in result.rows {
+    every bell in 0..@pattern.stage { each.bells.get(place_at(@pattern, @leads, bell, at)) == bell }
   }
 
   var rows: List<Row> = [row.rounds(@pattern.stage)]

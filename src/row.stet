@@ -67,6 +67,8 @@ pub fn Change.fits(self, stage: Int) -> Bool { @swaps.all(place => place + 1 < s
 
 // The place that the bell in `place` moves to.
 pub fn Change.moves(self, place: Bell) -> Bell {
+  claim result == source(@swaps, place)
+
   for first in @swaps {
     if first == place { return place + 1 }
     if first + 1 == place { return first }
