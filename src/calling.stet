@@ -41,6 +41,21 @@ spec fn tenor_at_end(pattern: Pattern, leads: [Char]) -> Int {
   place_at(pattern, leads, pattern.stage - 1, leads.size * pattern.changes.size)
 }
 
+spec fn is_rounds_at(pattern: Pattern, leads: [Char], at: Int) -> Bool {
+  every bell in 0..pattern.stage { place_at(pattern, leads, bell, at) == bell }
+}
+
+// The ringing may end at row `at`: all of these leads have been rung, or the last one's call has
+// begun.
+spec fn may_end_at(pattern: Pattern, leads: [Char], at: Int) -> Bool {
+  size = pattern.changes.size
+  if leads.last() is some(letter) and pattern.calls.get(letter) is some(call) {
+    return at > (leads.size - 1) * size + call.start
+  }
+
+  at >= leads.size * size and at > 0
+}
+
 pub fn Calling.new(take pattern: Pattern) -> Calling {
   tenor_place = pattern.stage - 1
   Calling { pattern, tenor_place }
@@ -58,10 +73,35 @@ pub fn Calling.add(edit self, line: Str) {
 }
 
 pub fn Calling.finish(take self, title: Str) -> Composition {
+  // Rule 5: the listed leads are rung, and any that are added are plain.
+  spec listed = (old @leads).size
+  spec size = (old @pattern).changes.size
+  claim identical(result.pattern, old @pattern)
+  claim result.leads.size >= listed and result.leads[..listed] == old @leads
+  claim every lead in listed..result.leads.size { result.leads[lead] == plain }
+  claim result.leads.size == result.length.ceil_div(size)
+
+  // Only three dots alter the length. They end it at the first rounds that loses no call.
+  claim result.length == listed * size
+    or (old @rings_on
+      and may_end_at(old @pattern, old @leads, result.length)
+      and is_rounds_at(old @pattern, result.leads, result.length))
+  claim if old @rings_on {
+    every at in 0..result.length {
+      not (may_end_at(old @pattern, old @leads, at) and is_rounds_at(old @pattern, old @leads, at))
+    }
+  }
+
   lead_size = @pattern.changes.size
   rounds_at = if @rings_on { @next_rounds() } else { none }
   length = rounds_at else (@leads.size * lead_size)
   @leads.grow_to(length.ceil_div(lead_size), plain)
+  prove every bell in 0..@pattern.stage {
+    place_at(@pattern, @leads, bell, length) == place_at(@pattern, old @leads, bell, length)
+  } by {
+    composition.same_so_far(@pattern, @leads, old @leads, bell, length)
+  }
+
   Composition { title, pattern: @pattern, leads: @leads, length }
 }
 
@@ -139,6 +179,14 @@ fn Calling.tenor_after(self, letter: Char) -> Bell {
 // The first row that's rounds, once the last lead's call has been made, if plain leads ever reach
 // it.
 fn Calling.next_rounds(self) -> Size? {
+  claim if result is some(at) {
+    may_end_at(@pattern, @leads, at) and is_rounds_at(@pattern, @leads, at)
+  }
+
+  claim every at in 0..(result else (@leads.size * @pattern.changes.size)) {
+    not (may_end_at(@pattern, @leads, at) and is_rounds_at(@pattern, @leads, at))
+  }
+
   lead_size = @pattern.changes.size
   listed = @leads.size * lead_size
   earliest = if @leads.last() is some(letter) and @pattern.calls.get(letter) is some(call) {
@@ -149,9 +197,23 @@ fn Calling.next_rounds(self) -> Size? {
 
   var current = row.rounds(@pattern.stage), course_start = row.rounds(@pattern.stage), at = 0
   loop {
+    invariant at >= 0 and current.bells.size == @pattern.stage
+    invariant every bell in 0..@pattern.stage {
+      current.bells.get(place_at(@pattern, @leads, bell, at)) == bell
+    }
+
+    invariant every k in 0..=at {
+      not (may_end_at(@pattern, @leads, k) and is_rounds_at(@pattern, @leads, k))
+    }
+
     letter = @leads.get(at / lead_size) else plain
     current = current.after(@pattern.change(letter, at % lead_size))
     at += 1
+    prove every bell in 0..@pattern.stage {
+      current.bells.get(place_at(@pattern, @leads, bell, at)) == bell
+    }
+
+    prove current.is_rounds() == is_rounds_at(@pattern, @leads, at)
     if at >= earliest and current.is_rounds() { return at }
     if at == listed { course_start = current }
     if at > listed and at % lead_size == 0 and current == course_start { return none }
