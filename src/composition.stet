@@ -57,6 +57,7 @@ pub proof fn same_so_far(pattern: Pattern, leads: [Char], others: [Char], bell: 
 
 // `leads` has a letter for each lead, and `length` counts changes. The last lead may be cut short.
 pub data Composition { title: Text, pattern: Pattern, leads: List<Char>, length: Size }
+  where leads.size == length.ceil_div(pattern.changes.size)
 
 pub fn Composition.lead_size(self) -> Size { @pattern.changes.size }
 

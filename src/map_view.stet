@@ -16,8 +16,18 @@ const most_rows_per_path_cell = 6
 // `span` is the number of rows across the screen, and `pitch` the lines from one band to the next.
 pub data Layout { stretches: List<Stretch>, span: Size, path_lines: Size, pitch: Size }
 
+// Rule 6: every row after the first is in a band, and no band is too long for the screen.
+spec fn has_every_row(layout: Layout, score: Score) -> Bool {
+  (every stretch in layout.stretches { stretch.last - stretch.start <= layout.span })
+    and every at in 1..score.truth.rows.size {
+      any stretch in layout.stretches { sections.has_row(stretch, at) }
+    }
+}
+
 // A band for each course. One that's longer than any plain course is continued on another band.
 pub fn by_course(score: Score, lines: Size) -> Layout {
+  claim has_every_row(result, score)
+
   stretches = score.courses.flat_map(course => course.rows.split(score.stage * score.lead_size))
   span = stretches.map(stretch => stretch.size()).max() else panic("a composition has a course")
 
@@ -28,6 +38,11 @@ pub fn by_course(score: Score, lines: Size) -> Layout {
 
 // Everything at once. Each band has whole parts, so that they line up, or else whole leads.
 pub fn whole(score: Score, columns: Size, lines: Size) -> Layout {
+  claim has_every_row(result, score)
+  claim if lines >= 3 {
+    result.pitch >= 3 and result.stretches.size * result.pitch <= lines
+  }
+
   most_bands = max(lines / lines_without_path, 1)
   (unit, count) = if score.parts > 1 {
     (score.part_size(), score.parts)
@@ -39,8 +54,12 @@ pub fn whole(score: Score, columns: Size, lines: Size) -> Layout {
   units_per_band = max(count.ceil_div(most_bands), band_room(score, columns) / unit)
   span = min(units_per_band * unit, score.last())
   stretches = Stretch { start: 0, last: score.last() }.split(span)
+  prove score.last() <= count * unit
+  prove count * unit <= most_bands * (units_per_band * unit)
+  prove stretches.size <= most_bands
 
   band_lines = lines / stretches.size
+  prove if lines >= 3 { band_lines >= 3 }
   is_path_clear = span <= band_room(score, columns) * most_rows_per_path_cell
   path_lines = if is_path_clear { path_height(score, band_lines) } else { 0 }
   tight = path_lines + lines_without_path

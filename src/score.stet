@@ -17,6 +17,11 @@ pub type Score {
   pub readonly courses: List<Course>,
   pub readonly parts: Size,
 }
+  claim @truth.rows.size - 1 <= @leads.size * @lead_size
+  claim @parts > 0 and @leads.size % @parts == 0
+  claim every at in 1..@truth.rows.size {
+    any course in @courses { sections.has_row(course.rows, at) }
+  }
 
 pub fn Score.new(written: Composition) -> Score {
   // What's checked and shown is what was rung, so rules 1, 2 and 5 carry over.

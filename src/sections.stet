@@ -7,7 +7,17 @@ pub data Stretch { start: Size, last: Size }
 
 pub fn Stretch.size(self) -> Size { @last - @start }
 
+pub spec fn has_row(stretch: Stretch, at: Int) -> Bool { stretch.start < at <= stretch.last }
+
 pub fn Stretch.split(self, longest: Size) -> List<Stretch> {
+  claim result.size == (@last - @start).ceil_div(longest)
+  claim every piece in result { piece.start < piece.last <= piece.start + longest }
+  claim every at in @start + 1..=@last {
+    any piece in result { has_row(piece, at) }
+  } by {
+    prove has_row(result[(at - @start - 1) / longest], at)
+  }
+
   List.filled_by(@size().ceil_div(longest), piece => Stretch {
     start: @start + piece * longest,
     last: min(@start + (piece + 1) * longest, @last),
@@ -19,9 +29,19 @@ pub fn Stretch.split(self, longest: Size) -> List<Stretch> {
 pub data Course { rows: Stretch, kind: Size }
 
 pub fn courses(written: Composition, rows: [Row]) -> List<Course> {
+  claim every at in 1..=written.length {
+    any course in result { has_row(course.rows, at) }
+  }
+
   tenor = written.pattern.stage - 1
   var found = List<Course>(), kinds = Map<List<Char>, Size>(), first_lead = 0
-  for leads_done in 1..=written.leads.size {
+  for lead in 0..written.leads.size {
+    invariant first_lead <= lead and (lead < written.leads.size or first_lead == lead)
+    invariant every at in 1..=min(first_lead * written.lead_size(), written.length) {
+      any course in found { has_row(course.rows, at) }
+    }
+
+    leads_done = lead + 1
     last = min(leads_done * written.lead_size(), written.length)
     if last < written.length and rows[last].bells[tenor] != tenor { continue }
 
@@ -43,6 +63,8 @@ pub fn Course.name(self) -> Text {
 // The most parts that the leads divide into, with the same calls in each. A plain course is one
 // part.
 pub fn part_count(leads: [Char]) -> Size {
+  claim result > 0 and leads.size % result == 0
+
   if leads.all(letter => letter == plain) { return 1 }
   for size in 1..leads.size {
     if leads.size % size == 0 and leads[size..] == leads[..leads.size - size] {
