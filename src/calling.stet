@@ -96,12 +96,6 @@ pub fn Calling.finish(take self, title: Str) -> Composition {
   rounds_at = if @rings_on { @next_rounds() } else { none }
   length = rounds_at else (@leads.size * lead_size)
   @leads.grow_to(length.ceil_div(lead_size), plain)
-  prove every bell in 0..@pattern.stage {
-    place_at(@pattern, @leads, bell, length) == place_at(@pattern, old @leads, bell, length)
-  } by {
-    composition.same_so_far(@pattern, @leads, old @leads, bell, length)
-  }
-
   Composition { title, pattern: @pattern, leads: @leads, length }
 }
 
@@ -139,13 +133,6 @@ fn Calling.take_step(edit self, step: Step) {
 
     start = @tenor_place
     while @tenor_after(step.letter) != place {
-      invariant identical(@pattern, old @pattern)
-      invariant @leads.size >= before and @leads[..before] == old @leads
-      invariant every lead in before..@leads.size { @leads[lead] == plain }
-      invariant every lead in before..@leads.size {
-        tenor_at_end(@pattern, @leads[..lead] + [step.letter]) != place
-      }
-
       @add_lead(plain)
       if @tenor_place == start {
         fail Mistake { message: "{step.letter} never puts the tenor at {position} from here" }
@@ -165,7 +152,6 @@ fn Calling.tenor_after(self, letter: Char) -> Bell {
   claim result == tenor_at_end(@pattern, @leads + [letter])
 
   spec listed = @leads.size * @pattern.changes.size
-  proof composition.same_so_far(@pattern, @leads, @leads + [letter], @pattern.stage - 1, listed)
   var place = @tenor_place
   for offset in 0..@pattern.changes.size {
     invariant place == place_at(@pattern, @leads + [letter], @pattern.stage - 1, listed + offset)

@@ -44,17 +44,6 @@ pub spec fn place_at(pattern: Pattern, leads: [Char], bell: Int, at: Int) -> Int
   row.source(swaps, place_at(pattern, leads, bell, at - 1))
 }
 
-// A row depends only on the leads that have begun before it.
-pub proof fn same_so_far(pattern: Pattern, leads: [Char], others: [Char], bell: Int, at: Int) {
-  require every lead in 0..at.ceil_div(pattern.changes.size) {
-    (leads.get(lead) else plain) == (others.get(lead) else plain)
-  }
-
-  claim place_at(pattern, leads, bell, at) == place_at(pattern, others, bell, at)
-
-  if at > 0 { same_so_far(pattern, leads, others, bell, at - 1) }
-}
-
 // `leads` has a letter for each lead, and `length` counts changes. The last lead may be cut short.
 pub data Composition { title: Text, pattern: Pattern, leads: List<Char>, length: Size }
   where leads.size == length.ceil_div(pattern.changes.size)

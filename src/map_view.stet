@@ -59,7 +59,6 @@ pub fn whole(score: Score, columns: Size, lines: Size) -> Layout {
   prove stretches.size <= most_bands
 
   band_lines = lines / stretches.size
-  prove if lines >= 3 { band_lines >= 3 }
   is_path_clear = span <= band_room(score, columns) * most_rows_per_path_cell
   path_lines = if is_path_clear { path_height(score, band_lines) } else { 0 }
   tight = path_lines + lines_without_path

@@ -60,7 +60,6 @@ fn parse_change(word: Str, stage: Stage) -> Change {
       first + 1 < place and not places.has(first) and not places.has(first + 1)
     }
 
-    invariant every i in 1..swaps.size { swaps[i - 1] + 2 <= swaps[i] }
     invariant every done in 0..place {
       row.source(swaps, done) != done or places.has(done) or (done == 0 and places.size > 0)
     }

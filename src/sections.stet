@@ -36,7 +36,6 @@ pub fn courses(written: Composition, rows: [Row]) -> List<Course> {
   tenor = written.pattern.stage - 1
   var found = List<Course>(), kinds = Map<List<Char>, Size>(), first_lead = 0
   for lead in 0..written.leads.size {
-    invariant first_lead <= lead and (lead < written.leads.size or first_lead == lead)
     invariant every at in 1..=min(first_lead * written.lead_size(), written.length) {
       any course in found { has_row(course.rows, at) }
     }

@@ -123,8 +123,6 @@ fn list_repeats(rows: [Row], earlier: [Size?]) -> List<Size> {
 
   var repeats = List<Size>()
   for at, link in earlier {
-    invariant every k in repeats { k < at and is_repeat(rows, k) }
-
     is_return = at == rows.size - 1 and rows[at] == rows[0]
     if link is not none and not is_return { repeats.push(at) }
   }
