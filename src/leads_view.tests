@@ -1,6 +1,6 @@
 import ./samples
 import ./scenes { Scene, any_scene }
-import ./screens { down, minimus, right, screen_after }
+import ./screens { app_for, down, minimus, right, screen_after }
 
 test "each column has a lead, under its first row" {
   screen = screen_after(samples.middleton, "-")
@@ -105,4 +105,12 @@ test "the path is the traced bell's place in every row, joined up" (seed: Int) {
 
   expected.retain(dot => dot.0 < 2 * scene.columns)
   expect scene.path_dots() == expected
+}
+
+test "each lead's end is ruled off, and each heading picks out the traced bell" {
+  var app = app_for(samples.bob_minor)
+  app.zoom_by(1)
+  scene = scenes.scene_of(app, (80, 24))
+  expect Set.of(scene.spots("┈").keys().map(spot => spot.1)) == Set.of([7, 13])
+  expect scenes.text_of(scene.view[1].filter(cell => cell.style == look.line)) == "6666666"
 }

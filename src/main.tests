@@ -52,3 +52,10 @@ test "a file that's missing or has a mistake is reported" {
   Fs.files["touch.txt"] = copy "bells: 4\npattern: x16".bytes
   expect main() == 1 and Log.lines.last() == "longline: line 2: 6 isn't a place on 4 bells"
 }
+
+test "q quits from the help too" {
+  run_as_written()
+  Stdin.after(1s, "?")
+  Stdin.after(2s, "q")
+  expect main() == 0
+}

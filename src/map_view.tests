@@ -228,3 +228,14 @@ test "the overview has every repeat, however far off the screen it is" (seed: In
     expect (cell.style.color == look.bad.color) == with_repeats.has(column)
   }
 }
+
+test "the line of a link runs straight from the cursor to the other occurrence" {
+  var app = app_for(samples.flawed)
+  _ = frame_after(edit app, "---r")
+  scene = scenes.scene_of(app, (80, 24))
+  expect scene.spots("▾◆") == Map.of_pairs([((10, 4), '▾'), ((45, 1), '◆')])
+  for line in [2, 3] {
+    on_the_way = scene.view[line][10 + 35 * (4 - line) / 3]
+    expect on_the_way.char is '⠁'..='⣿' and on_the_way.style == look.bad
+  }
+}

@@ -30,6 +30,8 @@ test "a mistake is refused with its reason" {
   expect mistake_in("1é", 6) == "é isn't a place on 6 bells"
   expect mistake_in("13", 6) == "13 leaves the bell in place 2 with none to swap with"
   expect mistake_in("1612", 6) == "the places in 1612 have to rise, so is a dot missing?"
+  expect mistake_in("5.11", 5) == "the places in 11 have to rise, so is a dot missing?"
+  expect mistake_in("17", 6) == "7 isn't a place on 6 bells"
   expect mistake_in(each("", ".", "x16,", ",12"), 6) == "expected some changes, such as x16 or 5.1"
 }
 

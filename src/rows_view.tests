@@ -146,3 +146,18 @@ test "the treble's path is drawn faintly behind the traced bell's" {
     expect treble.char is '⠁'..='⣿' and treble.style == look.muted
   }
 }
+
+test "a link's color tells a repeat from the return to rounds and from what comes later" {
+  var app = app_for(minimus + "calls: 6p")
+  (at, style) = each((1, look.muted), (25, look.bad), (48, look.good))
+  app.move_by(at)
+  scene = scenes.scene_of(app, (80, 24))
+  [(column, line)] = scene.spots("▶").keys() else panic("there's no link")
+  expect scene.view[line][column].style == style
+}
+
+test "a line is ruled under the treble's last row of each lead" {
+  for at, cells in scenes.scene_of(app_for(minimus), (80, 24)).view {
+    expect cells[8].style.underline == (at == 7 or at == 15)
+  }
+}

@@ -199,3 +199,17 @@ test "the zoom keys change the level by one, and keep the row and the bell" (see
     expect (app.cursor, app.bell) == (before.cursor, before.bell)
   }
 }
+
+test "the page keys move by a screenful at every zoom level" {
+  (zoom, page) = each(("", 18), ("-", 6 * 32), ("--", 3 * 224))
+  expect status_after(zoom + page_down + page_down + page_up).starts_with("Row {page}: ")
+}
+
+test "a part includes the row that it ends with" {
+  expect status_after(right.repeat(35), samples.flawed).contains("| part 1/5, ")
+  expect status_after(right.repeat(35) + down, samples.flawed).contains("| part 2/5, ")
+}
+
+test "a call that isn't a bob or a single is named by its letter" {
+  expect status_after("c", minimus + "call e: 34 at 3\ncalls: e").starts_with("Row 3: 4213, call e")
+}
