@@ -234,8 +234,13 @@ test "the line of a link runs straight from the cursor to the other occurrence" 
   _ = frame_after(edit app, "---r")
   scene = scenes.scene_of(app, (80, 24))
   expect scene.spots("▾◆") == Map.of_pairs([((10, 4), '▾'), ((45, 1), '◆')])
-  for line in [2, 3] {
-    on_the_way = scene.view[line][10 + 35 * (4 - line) / 3]
-    expect on_the_way.char is '⠁'..='⣿' and on_the_way.style == look.bad
+
+  // It crosses 35 columns in three lines, so about 12 in each of the two between its ends.
+  for (line, first, last) in [(3, 14, 26), (2, 26, 37)] {
+    for column, cell in scene.view[line] {
+      is_covered = cell.char is '♪' | '♫' | '✗'
+      expect (cell.char is '⠁'..='⣿' and cell.style == look.bad)
+        == (first <= column <= last and not is_covered)
+    }
   }
 }
