@@ -16,7 +16,7 @@ const most_rows_per_path_cell = 6
 // `span` is the number of rows across the screen, and `pitch` the lines from one band to the next.
 pub data Layout { stretches: List<Stretch>, span: Size, path_lines: Size, pitch: Size }
 
-// Rule 6: every row after the first is in a band, and no band is too long for the screen.
+// Rule 6: every row after the first is in a band, and no band has more rows than the span.
 spec fn has_every_row(layout: Layout, score: Score) -> Bool {
   (every stretch in layout.stretches { stretch.last - stretch.start <= layout.span })
     and every at in 1..score.truth.rows.size {
