@@ -145,6 +145,14 @@ test "a stray character is refused with its line, wherever it is" (seed: Int) {
     var damaged = copy lines
     stray = try rng.choice(["?", "!", "*", "&", "/", ";", "=", "[", "]", "é", "\u{a0}", ":"])
     damaged[index].insert(rng.below(line.size + 1), stray)
-    expect problem_in(damaged.join("\n")).starts_with("line {index + 1}: ")
+    if damaged[index] == "calls: ...\u{a0}" {
+      expect touch_of(damaged.join("\n")) == plan.ring()
+    } else {
+      expect problem_in(damaged.join("\n")).starts_with("line {index + 1}: ")
+    }
   }
+}
+
+test "a no-break space after three dots is only a space" {
+  expect outcome(minor + "calls: p ...\u{a0}") == (60, true, 0)
 }
