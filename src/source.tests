@@ -145,10 +145,10 @@ test "a stray character is refused with its line, wherever it is" (seed: Int) {
     var damaged = copy lines
     stray = try rng.choice(["?", "!", "*", "&", "/", ";", "=", "[", "]", "é", "\u{a0}", ":"])
     damaged[index].insert(rng.below(line.size + 1), stray)
-    if damaged[index] == "calls: ...\u{a0}" {
-      expect touch_of(damaged.join("\n")) == plan.ring()
+    expect if damaged[index] == "calls: ...\u{a0}" {
+      touch_of(damaged.join("\n")) == plan.ring()
     } else {
-      expect problem_in(damaged.join("\n")).starts_with("line {index + 1}: ")
+      problem_in(damaged.join("\n")).starts_with("line {index + 1}: ")
     }
   }
 }
