@@ -31,6 +31,11 @@ test "with no calls it's the plain course" {
   expect outcome(minor) == (60, true, 0) and parse(minor).title == "Untitled"
 }
 
+test "the plain course goes on past rounds in the middle of a lead" {
+  // Plain Bob Minimus with a lead of 16 changes, of which the first 8 are plain hunt.
+  expect outcome("bells: 4\npattern: x14x14x14x14,12") == (48, true, 24)
+}
+
 test "lines can come in any order, with comments, CR LF and a byte-order mark" {
   text = "\u{feff}calls: 3H\r\n\r\n # A note\r\nbob : 4\r\ntitle: No. 1: Ähm\r\n{minor}"
   expect outcome(text) == (180, true, 0) and parse(text).title == "No. 1: Ähm"
