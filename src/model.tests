@@ -64,7 +64,8 @@ fn spelled(items: [Item]) -> Text {
 pub fn Plan.ring(self) -> Touch? {
   var touch = Touch { orders: [symbols[..@stage].char_list()], leads: [] }
   for line in @lines { touch = try @after_items(touch, line) }
-  if @rings_on { @rung_on(touch) } else { touch }
+  if @rings_on { return @rung_on(touch) }
+  if @lines.is_empty() { @after_plain_course(touch) } else { touch }
 }
 
 fn Plan.after_items(self, take touch: Touch, items: [Item]) -> Touch? {
@@ -105,11 +106,16 @@ fn Plan.after_lead(self, take touch: Touch, letter: Char) -> Touch {
   touch
 }
 
+// Rings plain leads until one ends with the row that the first started from.
+fn Plan.after_plain_course(self, before: Touch) -> Touch {
+  var touch = @after_lead(before, 'p')
+  while touch.last_order() != before.last_order() { touch = @after_lead(touch, 'p') }
+  touch
+}
+
 // Rings a whole plain course after the listed leads, and then looks for the first rounds.
 fn Plan.rung_on(self, listed: Touch) -> Touch {
-  var longer = @after_lead(listed, 'p')
-  while longer.last_order() != listed.last_order() { longer = @after_lead(longer, 'p') }
-
+  longer = @after_plain_course(listed)
   lead = @pattern.size
   earliest = if listed.leads.last() is some(letter) and @call_named(letter) is some(call) {
     (listed.leads.size - 1) * lead + call.at
@@ -142,7 +148,8 @@ fn changed(order: [Char], places: Places) -> Order {
   next
 }
 
-// Any pattern on up to `most_bells`, with two calls anywhere in its lead, and any list of calls.
+// Any pattern on up to `most_bells`, with two calls anywhere in its lead, and any list of calls or
+// none.
 pub fn any_plan(edit rng: Rng, most_bells: Int) -> Plan {
   (stage, lead) = (2 + rng.below(most_bells - 1), 1 + rng.below(6))
   calls = "bs".char_list().map(letter => {
@@ -154,7 +161,7 @@ pub fn any_plan(edit rng: Rng, most_bells: Int) -> Plan {
     stage,
     pattern: any_changes(edit rng, stage, lead),
     calls,
-    lines: List.filled_by(1 + rng.below(2), _ => any_items(edit rng, depth: 2)),
+    lines: List.filled_by([0, 1, 1, 2, 2][rng.below(5)], _ => any_items(edit rng, depth: 2)),
     rings_on: rng.chance(0.5),
   }
 }
