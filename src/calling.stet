@@ -56,6 +56,45 @@ spec fn may_end_at(pattern: Pattern, leads: [Char], at: Int) -> Bool {
   at >= leads.size * size and at > 0
 }
 
+// What's rung if there's no list of calls.
+pub fn plain_course(take pattern: Pattern, title: Str) -> Composition {
+  // Rule 5: it's whole plain leads, up to the first one that ends in rounds.
+  spec size = (old pattern).changes.size
+  claim identical(result.pattern, old pattern)
+  claim result.leads.size > 0 and every letter in result.leads { letter == plain }
+  claim result.length == result.leads.size * size
+  claim every done in 1..=result.leads.size {
+    is_rounds_at(old pattern, result.leads, done * size) == (done == result.leads.size)
+  }
+
+  lead_size = pattern.changes.size
+  var current = row.rounds(pattern.stage), leads = List<Char>()
+  loop {
+    invariant current.bells.size == pattern.stage
+    invariant every bell in 0..pattern.stage {
+      current.bells.get(place_at(pattern, [], bell, leads.size * size)) == bell
+    }
+
+    invariant every letter in leads { letter == plain }
+    invariant every done in 1..=leads.size { not is_rounds_at(pattern, [], done * size) }
+
+    for offset in 0..lead_size {
+      invariant current.bells.size == pattern.stage
+      invariant every bell in 0..pattern.stage {
+        current.bells.get(place_at(pattern, [], bell, leads.size * size + offset)) == bell
+      }
+
+      current = current.after(pattern.change(plain, offset))
+    }
+
+    leads.push(plain)
+    prove current.is_rounds() == is_rounds_at(pattern, [], leads.size * size)
+    if current.is_rounds() { break }
+  }
+
+  Composition { title, pattern, length: leads.size * lead_size, leads }
+}
+
 pub fn Calling.new(take pattern: Pattern) -> Calling {
   tenor_place = pattern.stage - 1
   Calling { pattern, tenor_place }

@@ -30,17 +30,15 @@ pub fn parse(text: Str) -> Composition {
     pattern.calls[letter] = call
   }
 
+  title = entries.first_where(entry => entry.name is :title)?.value else "Untitled"
+  if not entries.any(entry => entry.name is :calls) { return calling.plain_course(pattern, title) }
+
   var calls = Calling.new(pattern)
   for entry in entries {
     if entry.name is :calls { on_line(entry.line, () => calls.add(entry.value)) }
   }
 
-  // With no calls, it's the plain course.
-  if not entries.any(entry => entry.name is :calls) {
-    on_line(written.line, () => calls.add("..."))
-  }
-
-  calls.finish(entries.first_where(entry => entry.name is :title)?.value else "Untitled")
+  calls.finish(title)
 }
 
 fn on_line<T: Owned>(line: Int, read: fn() -> T fails Mistake) -> T {
