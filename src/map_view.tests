@@ -1,7 +1,7 @@
 import ./app { Zoom }
 import ./samples
 import ./scenes { Scene, any_scene }
-import ./screens { app_for, down, frame_after, minimus, right, screen_after, up }
+import ./screens { app_for, down, frame_after, minimus, page_down, right, screen_after, up }
 
 test "each course has a band, with its first row, its name and its calls" {
   screen = screen_after(samples.bob_minor, "--")
@@ -14,6 +14,13 @@ test "Down and Up keep to the same lead of another course, or to the end of a sh
   expect screen_after(samples.bob_minor, "--" + right + down)[22].starts_with(" Row 72: ")
   expect screen_after(samples.bob_minor, "--" + right + down + up + up)[22].starts_with(" Row 12: ")
   expect screen_after(samples.middleton, "--" + right.repeat(10) + up)[22].starts_with(" Row 128: ")
+}
+
+test "Page Down doesn't pass over short courses" {
+  // In Bristol Major, each further bob at Home is a course of one lead. The first course has seven.
+  bristol = "bells: 8\npattern: x58x14.58x58.36.14x14.58x14x18,18\nbob: 14\ncalls: pH 30H"
+  expect screen_after(bristol, "--")[18].starts_with(" 288 ")
+  expect screen_after(bristol, "--" + page_down)[3].starts_with(" 256 ")
 }
 
 test "the whole view has a band for each part, and they line up" {
