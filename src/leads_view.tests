@@ -114,3 +114,10 @@ test "each lead's end is ruled off, and each heading picks out the traced bell" 
   expect Set.of(scene.spots("┈").keys().map(spot => spot.1)) == Set.of([7, 13])
   expect scenes.text_of(scene.view[1].filter(cell => cell.style == look.line)) == "6666666"
 }
+
+test "the page keys pass over no column" (seed: Int) {
+  scenes.expect_pages_to_meet(any_scene(seed, :leads), scene => {
+    columns = columns_in(scene)
+    (columns[0].start + 1, columns[columns.size - 1].last)
+  })
+}

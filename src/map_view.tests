@@ -251,3 +251,10 @@ test "the line of a link runs straight from the cursor to the other occurrence" 
     }
   }
 }
+
+test "the page keys pass over no band" (seed: Int) {
+  scenes.expect_pages_to_meet(any_scene(seed, each(Zoom.courses, :whole)), scene => {
+    bands = bands_in(scene)
+    (bands[0].start + 1, bands[bands.size - 1].last)
+  })
+}

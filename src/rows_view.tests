@@ -161,3 +161,10 @@ test "a line is ruled under the treble's last row of each lead" {
     expect cells[8].style.underline == (at == 7 or at == 15)
   }
 }
+
+test "the page keys pass over no row" (seed: Int) {
+  scenes.expect_pages_to_meet(any_scene(seed, :rows), scene => {
+    listing = listing_in(scene)
+    (listing.first, listing.first + listing.count - 1)
+  })
+}

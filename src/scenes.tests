@@ -37,16 +37,24 @@ pub fn any_scene(seed: Int, zoom: Zoom) -> Scene {
 // is here for its few, and plain hunt for its repeats on the most bells.
 fn any_score(edit rng: Rng) -> Score {
   loop {
-    text: Text = match rng.below(9) {
+    text: Text = match rng.below(11) {
       0 => samples.flawed
       1 => samples.bob_minor
       2 => "bells: 33\npattern: Z.1\nbob: 3\ncalls: 40p b"
       3 | 4 => model.any_plan(edit rng, most_bells: 33).text()
+      5 | 6 => uneven_courses(edit rng)
       else => model.any_plan(edit rng, most_bells: 8).text()
     }
 
     return Score.new(source.parse(text) catch _ { continue })
   }
+}
+
+// Little Bob Minor, called at random. Its courses have many lengths, and more kinds than there are
+// letters.
+fn uneven_courses(edit rng: Rng) -> Text {
+  calls = List.filled_by(400, _ => ["p", "p", "b", "s"][rng.below(4)]).join(" ")
+  "bells: 6\npattern: x16x14,12\nbob: 14\nsingle: 1234\ncalls: {calls}"
 }
 
 pub fn scene_of(take app: App, size: (Int, Int)) -> Scene {
@@ -66,6 +74,22 @@ pub fn scene_of(take app: App, size: (Int, Int)) -> Scene {
     overview: cells[lines - 3],
     status: text_of(cells[lines - 2]),
   }
+}
+
+// A page key moves the cursor its own way, and no row lies between the screen before it and the one
+// after. `rows_in` reads the first row and the last that a scene shows.
+pub fn expect_pages_to_meet(scene: Scene, rows_in: fn(Scene) -> (Size, Size)) {
+  size = (scene.columns, scene.view.size + 6)
+  at = scene.app.cursor
+  var above = copy scene.app, below = copy scene.app
+  _ = screens.frame_after(edit above, screens.page_up, size)
+  _ = screens.frame_after(edit below, screens.page_down, size)
+  expect above.cursor < at or above.cursor == 0
+  expect below.cursor > at or below.cursor == scene.app.score.last()
+
+  (first, last) = rows_in(scene)
+  expect rows_in(scene_of(above, size)).1 >= first - 1
+  expect rows_in(scene_of(below, size)).0 <= last + 1
 }
 
 pub fn text_of(cells: [Cell]) -> Text { cells.map(cell => "{cell.char}").join("") }
