@@ -11,7 +11,7 @@ pub type Mark = repeat | call | run
 pub type Zoom = rows | leads | courses | whole
 
 // How many rows the arrows and the page keys move by, which depends on the zoom and the screen.
-pub data Steps { across: Int, up: Int = 1, down: Int = 1, page: Int }
+pub data Steps { across: Int, up: Int = 1, down: Int = 1, page_up: Int, page_down: Int }
 
 // The score is frozen because the state is copied for each key.
 pub type App {

@@ -73,13 +73,14 @@ fn path_height(score: Score, band_lines: Size) -> Size {
 }
 
 pub fn steps(app: App, layout: Layout, columns: Size, lines: Size) -> Steps {
-  here = layout.index_of(app.cursor)
+  (at, here, page) = (app.cursor, layout.index_of(app.cursor), layout.shown(lines))
   rows_per_cell = layout.span.ceil_div(layout.band(app.score, here, columns).width)
   Steps {
     across: max(app.score.lead_size, rows_per_cell),
-    up: app.cursor - layout.level_with(app.cursor, here - 1),
-    down: layout.level_with(app.cursor, here + 1) - app.cursor,
-    page: layout.span * layout.shown(lines),
+    up: at - (layout.level_with(at, here - 1) else at),
+    down: (layout.level_with(at, here + 1) else at) - at,
+    page_up: at - (layout.level_with(at, here - page) else 0),
+    page_down: (layout.level_with(at, here + page) else app.score.last()) - at,
   }
 }
 
@@ -172,9 +173,8 @@ fn Layout.spot(self, score: Score, at: Size, first: Size, columns: Size) -> (Int
   (column, (index - first) * @pitch + 1)
 }
 
-// The row that's as far along band `index` as `at` is along its own, or `at` if there's no such
-// band.
-fn Layout.level_with(self, at: Size, index: Int) -> Size {
-  other = @stretches.get(index) else return at
+// The row that's as far along band `index` as `at` is along its own, if there's such a band.
+fn Layout.level_with(self, at: Size, index: Int) -> Size? {
+  other = try @stretches.get(index)
   min(other.start + max(at - @stretches[@index_of(at)].start, 1), other.last)
 }

@@ -65,8 +65,8 @@ fn move_cursor(edit app: App, step: Steps) {
   if ui.is_pressed(:right) { app.move_by(step.across) }
   if ui.is_pressed(:up) { app.move_by(-step.up) }
   if ui.is_pressed(:down) { app.move_by(step.down) }
-  if ui.is_pressed(:page_up) { app.move_by(-step.page) }
-  if ui.is_pressed(:page_down) { app.move_by(step.page) }
+  if ui.is_pressed(:page_up) { app.move_by(-step.page_up) }
+  if ui.is_pressed(:page_down) { app.move_by(step.page_down) }
   if ui.is_pressed(:home) { app.move_by(-app.cursor) }
   if ui.is_pressed(:end) { app.move_by(app.score.last() - app.cursor) }
 }

@@ -201,7 +201,8 @@ test "the zoom keys change the level by one, and keep the row and the bell" (see
 }
 
 test "the page keys move by a screenful at every zoom level" {
-  (zoom, page) = each(("", 18), ("-", 6 * 32), ("--", 3 * 224))
+  // Three courses fit on the screen, and the fourth starts with row 577.
+  (zoom, page) = each(("", 18), ("-", 6 * 32), ("--", 577))
   expect status_after(zoom + page_down + page_down + page_up).starts_with("Row {page}: ")
 }
 
