@@ -223,6 +223,10 @@ test "the cursor doesn't hide a repeat on the overview" {
   expect cell.char == '▴' and cell.style.color == look.bad.color
 }
 
+test "the overview shows a repeat under the cursor without any color" {
+  expect screen_after("bells: 4\npattern: x14.14x\ncalls: p", "r")[21].starts_with("━━✗━─")
+}
+
 test "the overview has every repeat, however far off the screen it is" (seed: Int) {
   scene = any_scene(seed, each(Zoom.all))
   last = scene.app.score.last()
