@@ -234,8 +234,11 @@ test "the overview has every repeat, however far off the screen it is" (seed: In
   with_repeats = Set.of(scene.app.score.truth.repeats.map(at => band.column(at)))
   for column, cell in scene.overview {
     is_cursor = column == band.column(scene.app.cursor)
-    expect (cell.char == '▴') == is_cursor
-    expect (cell.char == '✗') == (with_repeats.has(column) and not is_cursor)
+
+    // Neither the cursor nor a repeat depends on color, which a terminal may not show.
+    expect cell.style.reverse == is_cursor
+    expect (cell.char == '✗') == with_repeats.has(column)
+    expect (cell.char == '▴') == (is_cursor and not with_repeats.has(column))
     expect (cell.style.color == look.bad.color) == with_repeats.has(column)
   }
 }
