@@ -22,7 +22,7 @@
 - A course ends when a lead leaves the tenor in last place. Courses with the same calls in the same leads share a letter and a color.
 - A composition has parts if its leads' calls repeat exactly from start to end, however they were written.
 - A call is marked at the row that its first change makes. Where several share a cell, the first is shown.
-- The overview, which is the line above the status line, has every repeat at every zoom level. The cursor there is red if it covers one.
+- The overview, which is the line above the status line, has every repeat at every zoom level. If the cursor there covers one, it's a highlighted ✗.
 - A link beside a row is left out if the screen is too narrow for its whole number. If a column of leads is wider than the screen, its repeats are marked on the left.
 - The viewer starts by tracing the tenor. The searches for a repeat, a run or a call go round from one end to the other.
 - There's no limit on length but memory, of which a row takes about 150 bytes.

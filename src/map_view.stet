@@ -128,11 +128,13 @@ pub fn draw_overview(edit frame: Frame, app: App) {
   overview.draw_courses(edit frame, app, 0, 0)
   overview.draw_repeats(edit frame, app, 0, 0)
 
-  // Rule 6: the cursor takes the color of a repeat whose mark it covers.
+  // Rule 6: the cursor takes the mark and the color of a repeat that it covers.
   cell = overview.cell_of(app.cursor)
-  covers_repeat = app.score.has_repeat_in(overview.edge(cell), overview.edge(cell + 1))
-  style = if covers_repeat { Style { ..look.cursor, color: look.bad.color } } else { look.cursor }
-  frame.put(cell, 0, "▴", style)
+  if app.score.has_repeat_in(overview.edge(cell), overview.edge(cell + 1)) {
+    frame.put(cell, 0, look.repeat_mark, Style { ..look.cursor, color: look.bad.color })
+  } else {
+    frame.put(cell, 0, "▴", look.cursor)
+  }
 }
 
 // A line from the cursor toward the other occurrence of its row, unless that's the return to

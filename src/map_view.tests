@@ -220,7 +220,7 @@ test "the cursor doesn't hide a repeat on the overview" {
   var app = app_for("bells: 4\npattern: x14.14x\ncalls: p")
   app.move_by(3)
   cell = scenes.scene_of(app, (80, 24)).overview[2]
-  expect cell.char == '▴' and cell.style.color == look.bad.color
+  expect cell.char == '✗' and cell.style.reverse and cell.style.color == look.bad.color
 }
 
 test "the overview shows a repeat under the cursor without any color" {
