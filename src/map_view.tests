@@ -1,7 +1,7 @@
 import ./app { Zoom }
 import ./samples
 import ./scenes { Scene, any_scene }
-import ./screens { app_for, down, frame_after, minimus, page_down, right, screen_after, up }
+import ./screens { app_for, down, end, frame_after, minimus, page_down, right, screen_after, up }
 
 test "each course has a band, with its first row, its name and its calls" {
   screen = screen_after(samples.bob_minor, "--")
@@ -29,6 +29,13 @@ test "the whole view has a band for each part, and they line up" {
     == ["0", "1120", "2240", "3360", "4480"]
   for line in [10, 13, 16] { expect screen[line][10..] == screen[7][10..] }
   expect screen[7].count("b") == 8 and screen[7][10..].starts_with("A━")
+}
+
+test "a call doesn't cut a course's name down to another course's" {
+  // Each course has one more bob than the last, so the 27th is A2, with a bob in its second cell.
+  calls = List.filled_by(27, index => "p {index + 1}b p").join(" ")
+  screen = screen_after("bells: 3\npattern: 1\nbob: 123\ncalls: {calls}", "---" + end)
+  expect screen[22].contains("course A2") and screen[3..21].join("").count("Ab") == 1
 }
 
 test "a line joins the cursor to the earlier occurrence" {
