@@ -175,6 +175,25 @@ test "a band is headed by its first row, and has its courses' colors to its end"
   }
 }
 
+test "each name on a band is the whole name of the course that's there" (seed: Int) {
+  scene = any_scene(seed, each(Zoom.courses, :whole))
+  for band in bands_in(scene) {
+    chars = scene.view[band.top + 1].map(cell => cell.char)
+    var at = band.start + 1, column = band.left
+    while column < chars.size {
+      first = column
+      column += 1
+      if chars[first] is not 'A'..='Z' | '0'..='9' { continue }
+
+      while chars.get(column) is some('0'..='9') { column += 1 }
+      while band.column(at) < first { at += 1 }
+      course = try scene.app.score.courses.first_where(one => at <= one.rows.last)
+      expect chars[first..column] == course.name().char_list()
+      expect column - 1 <= band.column(band.last)
+    }
+  }
+}
+
 test "the courses view shows as many bands as there's room for" (seed: Int) {
   scene = any_scene(seed, :courses)
   (bands, lines) = (bands_in(scene), scene.view.size)
