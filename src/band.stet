@@ -4,7 +4,7 @@ import ./app { App }
 import ./dots
 import ./look
 import ./path { Area }
-import ./sections { Stretch }
+import ./sections { Course, Stretch }
 
 // `width` cells stand for `span` rows. Bands that share those line up, though one may end early.
 pub data Band { rows: Stretch, span: Size, width: Size }
@@ -33,13 +33,13 @@ pub fn Band.draw_courses(self, edit frame: Frame, app: App, left: Int, line: Int
   }
 }
 
-// Each course's name at its start, if that leaves room to see the course, and each call's letter.
+// Each course's name at its start, if there's room, and each call's letter.
 pub fn Band.draw_labels(self, edit frame: Frame, app: App, left: Int, line: Int) {
   score = app.score
   for cell in 0..@cell_count() {
     course = score.course_of(@edge(cell))
     is_first_cell = cell == 0 or @edge(cell - 1) <= course.rows.start
-    if is_first_cell and @edge(cell + course.name().size) <= course.rows.last {
+    if is_first_cell and @has_room_for_name(app, course, cell) {
       frame.put(left + cell, line, course.name(), Style { ..look.course(course), reverse: true })
     }
 
@@ -48,6 +48,18 @@ pub fn Band.draw_labels(self, edit frame: Frame, app: App, left: Int, line: Int)
       frame.put(left + cell, line, "{letter}", Style { ..look.course(course), bold: true })
     }
   }
+}
+
+// A name has to leave some of its course in sight. Nothing may cut it off or be drawn over it,
+// since a part of A2 would name another course.
+fn Band.has_room_for_name(self, app: App, course: Course, cell: Size) -> Bool {
+  end_cell = cell + course.name().size
+  (first, end) = (@edge(cell), @edge(end_cell))
+  is_covered = app.score.call_in(first, end) is not none
+    or first <= app.cursor < end
+    or (app.linked_row() is some(other) and first <= other < end)
+
+  end <= course.rows.last and end_cell <= @cell_count() and not is_covered
 }
 
 pub fn Band.draw_runs(self, edit frame: Frame, app: App, left: Int, line: Int) {
