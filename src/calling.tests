@@ -31,6 +31,11 @@ test "letters are leads, and counts and brackets repeat them" {
   expect called(bob_major(), "3p").length == 48
 }
 
+test "deep brackets take no longer than their calls do" {
+  depth = 200_000
+  expect parse_steps("(".repeat(depth) + "200000p" + ")".repeat(depth)).size == 200_000
+}
+
 test "a position waits for the tenor" {
   expect leads_of("W") == "b"
   expect leads_of("B") == "pppb"
