@@ -1,5 +1,6 @@
 // Turns a conductor's list of calls, such as "5(2M 2W 3H)" or "p p b s ...", into a letter for each
 // lead.
+import cost
 import scan
 import ./composition { Composition, Pattern, place_at, plain }
 import ./notation { Mistake }
@@ -294,6 +295,9 @@ fn parse_step(edit input: scan.Scanner) -> Step {
 
 // Makes the steps from `first` on happen `count` times in all.
 fn repeat(edit steps: List<Step>, first: Size, count: Size) {
+  // The work depends on the steps that are added, and not on those that are already there.
+  claim if succeeds { cost.steps() <= 10 * (steps.size - (old steps).size + 1) }
+
   group = copy steps[first..]
   if group.is_empty() { fail Mistake { message: "there's no call between ( and )" } }
   if count > (max_steps - first) / group.size {
