@@ -298,13 +298,14 @@ fn repeat(edit steps: List<Step>, first: Size, count: Size) {
   // The work depends on the steps that are added, and not on those that are already there.
   claim if succeeds { cost.steps() <= 10 * (steps.size - (old steps).size + 1) }
 
-  group = copy steps[first..]
-  if group.is_empty() { fail Mistake { message: "there's no call between ( and )" } }
-  if count > (max_steps - first) / group.size {
+  group_size = steps.size - first
+  if group_size == 0 { fail Mistake { message: "there's no call between ( and )" } }
+  if count > (max_steps - first) / group_size {
     fail Mistake { message: "that's more calls than any computer could hold" }
   }
 
-  // Asking for it all now makes an absurd count fail at once, and not after memory has filled.
-  steps.reserve((count - 1) * group.size)
-  for _ in 1..count { steps.extend(group) }
+  // Asking for it all now fails at once if even the steps won't fit in memory.
+  added = (count - 1) * group_size
+  steps.reserve(added)
+  for at in first..first + added { steps.push(steps[at]) }
 }
