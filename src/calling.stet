@@ -103,6 +103,13 @@ pub fn Calling.new(take pattern: Pattern) -> Calling {
 
 // Adds a line of calls to those before it.
 pub fn Calling.add(edit self, line: Str) {
+  // Rule 5: it rings on only if the conductor asked for that, and earlier lines' leads are kept.
+  claim if succeeds { @rings_on == line.contains("...") }
+  claim identical(@pattern, old @pattern)
+  claim if succeeds {
+    @leads.size >= (old @leads).size and @leads[..(old @leads).size] == old @leads
+  }
+
   (calls, after_dots) = line.cut_text("...")
   if @rings_on or (after_dots is some(rest) and not rest.is_blank()) {
     fail Mistake { message: "nothing can follow the three dots" }

@@ -40,7 +40,7 @@ pub fn by_course(score: Score, lines: Size) -> Layout {
 pub fn whole(score: Score, columns: Size, lines: Size) -> Layout {
   claim has_every_row(result, score)
   claim if lines >= 3 {
-    result.pitch >= 3 and result.stretches.size * result.pitch <= lines
+    result.pitch >= 3 + result.path_lines and result.stretches.size * result.pitch <= lines
   }
 
   most_bands = max(lines / lines_without_path, 1)

@@ -113,6 +113,7 @@ fn header(app: App) {
 
 fn verdict(truth: Truth) -> Run {
   claim (result == sound) == truth.is_sound()
+  claim result.text.starts_with(if truth.is_sound() { "✓ Sound" } else { "✗ Not sound" })
 
   if truth.is_sound() { return sound }
 
