@@ -3,6 +3,9 @@
 ## Open questions
 - SPEC.md gives no format for the pattern or the calls. The program reads ringers' own place notation and calling positions, as README.md describes. A composition has one pattern, so spliced methods can't be written.
 - Ringers accept a long touch on few bells if every row comes up equally often. SPEC.md allows no repeat, so here that isn't sound.
+- Should there be a longest composition? SPEC.md gives none, so a slip such as `10000000p` takes gigabytes, or all the memory there is. With a limit, it would be refused as a mistake on its line.
+- Should a screen under 20 columns or 9 lines ask to be made larger? It now draws what fits, which may leave out the cursor, a repeat's mark or the verdict. The verdict is cut to its first few characters under about 30 columns, or to none at 20.
+- Is a spare dot in a pattern a mistake? `5.1..1` is now read as `5.1.1`. Refusing it would catch a change that was left out, and turn away some files that load today.
 
 ## Rules that must always hold
 1. Every row contains each bell once.
@@ -17,13 +20,17 @@
 - A row that's rung three times or more links to its nearest occurrences. The last row isn't counted as a repeat if it's rounds, but rounds anywhere else is.
 - Exactly the leads that are listed are rung, even if rounds comes up sooner. `...` adds no leads if plain ones would never reach rounds, and it may cut the last listed lead short once that lead's call has begun.
 - A change may leave out its first place or its last, so `4` on eight bells is `14`. Any other gap, and `x` on an odd number of bells, is a mistake.
-- A comment has a line to itself, and a bracket closes on the line that it opens on.
+- A comment has a line to itself, and a bracket closes on the line that it opens on. A no-break space in a pattern or among the calls is a mistake, except after `...`.
 - A run is four or more consecutive bells, up or down, anywhere in a row. The header counts the rows that have one, apart from row 0.
 - A course ends when a lead leaves the tenor in last place. Courses with the same calls in the same leads share a letter and a color.
 - A composition has parts if its leads' calls repeat exactly from start to end, however they were written.
 - A call is marked at the row that its first change makes. Where several share a cell, the first is shown.
+- A course's name is left off its band if a call, the cursor or a link's mark would cover any of it.
+- A page key moves by a screenful of rows, columns or bands, and passes over none.
+- A lead that's too long for a column is divided among several. If it doesn't divide evenly, later leads start partway down a column.
+- In the two farthest views, a line joins the cursor to the other end of its link, unless the cursor is on row 0 or the return to rounds.
 - The overview, which is the line above the status line, has every repeat at every zoom level. If the cursor there covers one, it's a highlighted ✗.
 - A link beside a row is left out if the screen is too narrow for its whole number. If a column of leads is wider than the screen, its repeats are marked on the left.
 - The viewer starts by tracing the tenor. The searches for a repeat, a run or a call go round from one end to the other.
-- There's no limit on length but memory, of which a row takes about 150 bytes.
+- There's no limit on length but memory, of which a row takes about 120 bytes on eight bells, and 370 on 33. If it's refused memory, the program stops with exit code 102.
 - A file that can't be read, or has a mistake, is reported before the screen opens, with exit code 1. A composition that isn't sound is no error.

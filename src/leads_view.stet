@@ -15,7 +15,7 @@ const margin = 2  // On each side of the path, for marks.
 // `span` is the number of rows in a column, and `shown` the number of columns on the screen.
 data Layout { span: Size, width: Size, shown: Size }
 
-// A column has whole leads if there's room for one, and otherwise an equal share of a lead.
+// A column has whole leads if there's room for one, and otherwise a share of a lead, rounded up.
 fn Layout.new(score: Score, columns: Size, lines: Size) -> Layout {
   room = max(lines - heading_lines, 1) * rows_per_line
   lead = score.lead_size

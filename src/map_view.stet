@@ -137,8 +137,8 @@ pub fn draw_overview(edit frame: Frame, app: App) {
   }
 }
 
-// A line from the cursor toward the other occurrence of its row, unless that's the return to
-// rounds.
+// A line from the cursor toward the other occurrence of its row, unless the cursor is at the start
+// or at the return to rounds.
 fn draw_link(edit frame: Frame, app: App, from: (Int, Int), to: (Int, Int)) {
   if app.cursor == 0 or app.score.has_come_round_at(app.cursor) { return }
 
