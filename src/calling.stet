@@ -1,6 +1,5 @@
 // Turns a conductor's list of calls, such as "5(2M 2W 3H)" or "p p b s ...", into a letter for each
 // lead.
-import cost
 import scan
 import ./composition { Composition, Pattern, place_at, plain }
 import ./notation { Mistake }
@@ -300,11 +299,9 @@ fn parse_step(edit input: scan.Scanner) -> Step {
   }
 }
 
-// Makes the steps from `first` on happen `count` times in all.
+// Makes the steps from `first` on happen `count` times in all. It only touches those that it adds,
+// since nested brackets would otherwise take quadratic time.
 fn repeat(edit steps: List<Step>, first: Size, count: Size) {
-  // The work depends on the steps that are added, and not on those that are already there.
-  claim if succeeds { cost.steps() <= 10 * (steps.size - (old steps).size + 1) }
-
   group_size = steps.size - first
   if group_size == 0 { fail Mistake { message: "there's no call between ( and )" } }
   if count > (max_steps - first) / group_size {

@@ -33,7 +33,9 @@ test "letters are leads, and counts and brackets repeat them" {
 
 test "deep brackets take no longer than their calls do" {
   depth = 200_000
-  expect parse_steps("(".repeat(depth) + "200000p" + ")".repeat(depth)).size == 200_000
+  (open, close) = (each("(", "1(", "(p"), each(")", "p)"))
+  expect parse_steps(open.repeat(depth) + "200000p" + close.repeat(depth)).size
+    == 200_000 + depth * (open + close).count("p")
 }
 
 test "a position waits for the tenor" {
