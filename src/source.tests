@@ -161,3 +161,11 @@ test "a stray character is refused with its line, wherever it is" (seed: Int) {
 test "a no-break space after three dots is only a space" {
   expect outcome(minor + "calls: p ...\u{a0}") == (60, true, 0)
 }
+
+const minimus = "bells: 4\npattern: x14x14,12\n"
+const too_long = "a composition can't have more than 2,000,000 changes"
+
+test "a composition can have two million changes, and no more" {
+  expect parse(minimus + "calls: 250000p").length == 2_000_000
+  expect problem_in(minimus + "calls: 250001p") == "line 3: {too_long}"
+}
