@@ -17,6 +17,9 @@ type Name = title | bells | pattern | call(Char) | calls
 data Entry { line: Int, name: Name, value: Str }
 
 pub fn parse(text: Str) -> Composition {
+  // No file can ask for more rows than this, however it's written.
+  claim if succeeds { result.length <= 2_000_000 }
+
   entries = parse_entries(text)
   bells = required(entries, :bells, "bells: 8")
   stage = on_line(bells.line, () => parse_stage(bells.value))
