@@ -3,7 +3,6 @@
 ## Open questions
 - SPEC.md gives no format for the pattern or the calls. The program reads ringers' own place notation and calling positions, as README.md describes. A composition has one pattern, so spliced methods can't be written.
 - Ringers accept a long touch on few bells if every row comes up equally often. SPEC.md allows no repeat, so here that isn't sound.
-- Should there be a longest composition? SPEC.md gives none, so a slip such as `10000000p` takes gigabytes, or all the memory there is. With a limit, it would be refused as a mistake on its line.
 - Should a screen under 20 columns or 9 lines ask to be made larger? It now draws what fits, which may leave out the cursor, a repeat's mark or the verdict. The verdict is cut to its first few characters under about 30 columns, or to none at 20.
 - Is a spare dot in a pattern a mistake? `5.1..1` is now read as `5.1.1`. Refusing it would catch a change that was left out, and turn away some files that load today.
 
@@ -14,6 +13,7 @@
 4. Every repeat links to its earlier occurrence, and a link never leads to a different row.
 5. The rows are the ones that I wrote: my pattern, altered by my calls at the moments that I chose. A file with a mistake is refused, and never guessed at.
 6. Zooming out never hides a repeat, and never loses my place.
+7. A composition is refused for its length exactly when it has more than 2,000,000 changes. It's never cut short to fit.
 
 ## Other rules
 - Row 0 is the starting order. A lead, a course or a part includes the row that it ends with.
@@ -32,5 +32,6 @@
 - The overview, which is the line above the status line, has every repeat at every zoom level. If the cursor there covers one, it's a highlighted ✗.
 - A link beside a row is left out if the screen is too narrow for its whole number. If a column of leads is wider than the screen, its repeats are marked on the left.
 - The viewer starts by tracing the tenor. The searches for a repeat, a run or a call go round from one end to the other.
-- There's no limit on length but memory, of which a row takes about 120 bytes on eight bells, and 370 on 33. If it's refused memory, the program stops with exit code 102.
+- However large its counts, refusing a composition takes no more time or memory than opening the longest one.
+- A row takes about 120 bytes on eight bells, and 370 on 33. If it's refused memory, the program stops with exit code 102.
 - A file that can't be read, or has a mistake, is reported before the screen opens, with exit code 1. A composition that isn't sound is no error.

@@ -3,13 +3,15 @@
 import scan
 import ./composition { Composition, Pattern, place_at, plain }
 import ./notation { Mistake }
-import ./row { Bell, Stage }
+import ./row { Bell, Row, Stage }
 
 // The call that's made at a position that has no letter before it.
 pub const bob: Char = 'b'
 
 const digits = ascii_set("0123456789")
-const max_steps = 1 << 48  // No list can be longer.
+
+// The composition would have more changes than its limit.
+pub data TooLong {}
 
 // A lead with this letter. If there's a position, plain leads come first, until that lead would
 // leave the tenor there.
@@ -30,6 +32,7 @@ table place_named(position: Char, stage: Stage) -> Int? {
 
 pub type Calling {
   pattern: Pattern,
+  limit: Size,  // The most changes that there may be.
   tenor_place: Bell,
   leads: List<Char> = [],
   rings_on: Bool = false,  // The calls ended with "...".
@@ -57,14 +60,25 @@ spec fn may_end_at(pattern: Pattern, leads: [Char], at: Int) -> Bool {
 }
 
 // What's rung if there's no list of calls.
-pub fn plain_course(take pattern: Pattern, title: Str) -> Composition {
+pub fn plain_course(take pattern: Pattern, title: Str, limit: Size) -> Composition {
   // Rule 5: it's whole plain leads, up to the first one that ends in rounds.
   spec size = (old pattern).changes.size
-  claim identical(result.pattern, old pattern)
-  claim result.leads.size > 0 and every letter in result.leads { letter == plain }
-  claim result.length == result.leads.size * size
-  claim every done in 1..=result.leads.size {
-    is_rounds_at(old pattern, result.leads, done * size) == (done == result.leads.size)
+  claim if succeeds { identical(result.pattern, old pattern) }
+  claim if succeeds {
+    result.leads.size > 0 and every letter in result.leads { letter == plain }
+  }
+
+  claim if succeeds { result.length == result.leads.size * size }
+  claim if succeeds {
+    every done in 1..=result.leads.size {
+      is_rounds_at(old pattern, result.leads, done * size) == (done == result.leads.size)
+    }
+  }
+
+  // Rule 7: it's refused exactly when that lead would end past the limit.
+  claim if succeeds { result.length <= limit }
+  claim if fails {
+    every done in 1..=limit / size { not is_rounds_at(old pattern, [], done * size) }
   }
 
   lead_size = pattern.changes.size
@@ -78,6 +92,7 @@ pub fn plain_course(take pattern: Pattern, title: Str) -> Composition {
     invariant every letter in leads { letter == plain }
     invariant every done in 1..=leads.size { not is_rounds_at(pattern, [], done * size) }
 
+    if leads.size >= limit / lead_size { fail TooLong {} }
     for offset in 0..lead_size {
       invariant current.bells.size == pattern.stage
       invariant every bell in 0..pattern.stage {
@@ -95,16 +110,18 @@ pub fn plain_course(take pattern: Pattern, title: Str) -> Composition {
   Composition { title, pattern, length: leads.size * lead_size, leads }
 }
 
-pub fn Calling.new(take pattern: Pattern) -> Calling {
+pub fn Calling.new(take pattern: Pattern, limit: Size) -> Calling {
   tenor_place = pattern.stage - 1
-  Calling { pattern, tenor_place }
+  Calling { pattern, limit, tenor_place }
 }
+
+pub fn Calling.listed_changes(self) -> Size { @leads.size * @pattern.changes.size }
 
 // Adds a line of calls to those before it.
 pub fn Calling.add(edit self, line: Str) {
   // Rule 5: it rings on only if the conductor asked for that, and earlier lines' leads are kept.
   claim if succeeds { @rings_on == line.contains("...") }
-  claim identical(@pattern, old @pattern)
+  claim identical(@pattern, old @pattern) and @limit == old @limit
   claim if succeeds {
     @leads.size >= (old @leads).size and @leads[..(old @leads).size] == old @leads
   }
@@ -114,7 +131,11 @@ pub fn Calling.add(edit self, line: Str) {
     fail Mistake { message: "nothing can follow the three dots" }
   }
 
-  for step in parse_steps(calls) { @take_step(step) }
+  for step in parse_steps(calls, @limit) {
+    @take_step(step)
+    if @earliest_end() > @limit { fail TooLong {} }
+  }
+
   @rings_on = after_dots is not none
 }
 
@@ -122,26 +143,45 @@ pub fn Calling.finish(take self, title: Str) -> Composition {
   // Rule 5: the listed leads are rung, and any that are added are plain.
   spec listed = (old @leads).size
   spec size = (old @pattern).changes.size
-  claim identical(result.pattern, old @pattern)
-  claim result.leads.size >= listed and result.leads[..listed] == old @leads
-  claim every lead in listed..result.leads.size { result.leads[lead] == plain }
-  claim result.leads.size == result.length.ceil_div(size)
+  claim if succeeds { identical(result.pattern, old @pattern) }
+  claim if succeeds {
+    result.leads.size >= listed and result.leads[..listed] == old @leads
+  }
+
+  claim if succeeds {
+    every lead in listed..result.leads.size { result.leads[lead] == plain }
+  }
+
+  claim if succeeds { result.leads.size == result.length.ceil_div(size) }
 
   // Only three dots alter the length. They end it at the first rounds that loses no call.
-  claim result.length == listed * size
-    or (old @rings_on
-      and may_end_at(old @pattern, old @leads, result.length)
-      and is_rounds_at(old @pattern, result.leads, result.length))
-  claim if old @rings_on {
+  claim if succeeds {
+    result.length == listed * size
+      or (old @rings_on
+        and may_end_at(old @pattern, old @leads, result.length)
+        and is_rounds_at(old @pattern, result.leads, result.length))
+  }
+
+  claim if succeeds and old @rings_on {
     every at in 0..result.length {
       not (may_end_at(old @pattern, old @leads, at) and is_rounds_at(old @pattern, old @leads, at))
     }
   }
 
-  lead_size = @pattern.changes.size
+  // Rule 7: it's never longer than the limit, and isn't refused if it would end within it.
+  claim if succeeds { result.length <= old @limit }
+  claim if fails and not old @rings_on { listed * size > old @limit }
+  claim if fails and old @rings_on {
+    every at in 0..=old @limit {
+      not (may_end_at(old @pattern, old @leads, at) and is_rounds_at(old @pattern, old @leads, at))
+    }
+  }
+
   rounds_at = if @rings_on { @next_rounds() } else { none }
-  length = rounds_at else (@leads.size * lead_size)
-  @leads.grow_to(length.ceil_div(lead_size), plain)
+  length = rounds_at else @listed_changes()
+  if length > @limit { fail TooLong {} }
+
+  @leads.grow_to(length.ceil_div(@pattern.changes.size), plain)
   Composition { title, pattern: @pattern, leads: @leads, length }
 }
 
@@ -208,26 +248,38 @@ fn Calling.tenor_after(self, letter: Char) -> Bell {
   place
 }
 
+// The first row at which three dots could end the ringing without losing a call.
+fn Calling.earliest_end(self) -> Size {
+  if @leads.last() is some(letter) and @pattern.calls.get(letter) is some(call) {
+    return @listed_changes() - @pattern.changes.size + call.start + 1
+  }
+
+  @listed_changes()
+}
+
 // The first row that's rounds, once the last lead's call has been made, if plain leads ever reach
-// it.
+// it. It fails if the ringing passes the limit first.
 fn Calling.next_rounds(self) -> Size? {
-  claim if result is some(at) {
+  claim if succeeds and result is some(at) {
     may_end_at(@pattern, @leads, at) and is_rounds_at(@pattern, @leads, at)
   }
 
-  claim every at in 0..(result else (@leads.size * @pattern.changes.size)) {
-    not (may_end_at(@pattern, @leads, at) and is_rounds_at(@pattern, @leads, at))
+  claim if succeeds {
+    every at in 0..(result else (@leads.size * @pattern.changes.size)) {
+      not (may_end_at(@pattern, @leads, at) and is_rounds_at(@pattern, @leads, at))
+    }
+  }
+
+  claim if fails {
+    every at in 0..=@limit {
+      not (may_end_at(@pattern, @leads, at) and is_rounds_at(@pattern, @leads, at))
+    }
   }
 
   lead_size = @pattern.changes.size
-  listed = @leads.size * lead_size
-  earliest = if @leads.last() is some(letter) and @pattern.calls.get(letter) is some(call) {
-    listed - lead_size + call.start + 1
-  } else {
-    listed
-  }
-
-  var current = row.rounds(@pattern.stage), course_start = row.rounds(@pattern.stage), at = 0
+  listed = @listed_changes()
+  earliest = @earliest_end()
+  var current = row.rounds(@pattern.stage), at = 0
   loop {
     invariant at >= 0 and current.bells.size == @pattern.stage
     invariant every bell in 0..@pattern.stage {
@@ -238,6 +290,7 @@ fn Calling.next_rounds(self) -> Size? {
       not (may_end_at(@pattern, @leads, k) and is_rounds_at(@pattern, @leads, k))
     }
 
+    if at >= @limit { fail TooLong {} }
     letter = @leads.get(at / lead_size) else plain
     current = current.after(@pattern.change(letter, at % lead_size))
     at += 1
@@ -247,19 +300,40 @@ fn Calling.next_rounds(self) -> Size? {
 
     prove current.is_rounds() == is_rounds_at(@pattern, @leads, at)
     if at >= earliest and current.is_rounds() { return at }
-    if at == listed { course_start = current }
-    if at > listed and at % lead_size == 0 and current == course_start { return none }
+    if at == listed and not reaches_rounds(@pattern, current) { return none }
   }
 }
 
+// Whether plain leads from `start` ever come to rounds. It doesn't ring them, since a course can be
+// thousands of times as long as the limit.
+fn reaches_rounds(pattern: Pattern, start: Row) -> Bool {
+  var lead_end = row.rounds(pattern.stage)
+  for change in pattern.changes { lead_end = lead_end.after(change) }
+
+  // Each bell's place, at the start of each lead of the course.
+  var lead_starts = Set<List<Bell>>()
+  var places = List.filled_by(pattern.stage, bell => start.place_of(bell))
+  while lead_starts.add(places) { places = places.map(place => lead_end.place_of(place)) }
+
+  // A row of the lead from rounds lists the places that its bells started in. So the same row of
+  // another lead is rounds if that lead starts with the bells in those places.
+  var current = row.rounds(pattern.stage)
+  for change in pattern.changes {
+    current = current.after(change)
+    if lead_starts.has(current.bells) { return true }
+  }
+
+  false
+}
+
 // Writes out the counts and the brackets.
-fn parse_steps(text: Str) -> List<Step> {
+fn parse_steps(text: Str, limit: Size) -> List<Step> {
   var input = scan.new(text), steps = List<Step>()
-  var open_groups = List<(Size, Size)>()  // Each one's first step, and its count.
+  var open_groups = List<(Size, Int)>()  // Each one's first step, and its count.
   while input.skip_to_token() is not none {
     if input.eat(")") {
       (first, count) = open_groups.pop() else fail Mistake { message: "a ) has no ( before it" }
-      repeat(edit steps, first, count)
+      repeat(edit steps, first, count, limit)
       continue
     }
 
@@ -268,7 +342,7 @@ fn parse_steps(text: Str) -> List<Step> {
       open_groups.push((steps.size, count))
     } else {
       steps.push(parse_step(edit input))
-      repeat(edit steps, steps.size - 1, count)
+      repeat(edit steps, steps.size - 1, count, limit)
     }
   }
 
@@ -276,14 +350,16 @@ fn parse_steps(text: Str) -> List<Step> {
   steps
 }
 
-fn parse_count(edit input: scan.Scanner) -> Size {
+fn parse_count(edit input: scan.Scanner) -> Int {
   written = input.eat_while(digits)
   if written.is_empty() { return 1 }
-  if written.to_int() is some(number) and Size.of(number) is some(count) and count > 0 {
-    return count
+
+  count = written.to_int() else fail TooLong {}  // It's too large even for an Int.
+  if count == 0 {
+    fail Mistake { message: "a call can't be made {written} times" }
   }
 
-  fail Mistake { message: "a call can't be made {written} times" }
+  count
 }
 
 fn parse_step(edit input: scan.Scanner) -> Step {
@@ -301,14 +377,13 @@ fn parse_step(edit input: scan.Scanner) -> Step {
 
 // Makes the steps from `first` on happen `count` times in all. It only touches those that it adds,
 // since nested brackets would otherwise take quadratic time.
-fn repeat(edit steps: List<Step>, first: Size, count: Size) {
+fn repeat(edit steps: List<Step>, first: Size, count: Int, limit: Size) {
   group_size = steps.size - first
   if group_size == 0 { fail Mistake { message: "there's no call between ( and )" } }
-  if count > (max_steps - first) / group_size {
-    fail Mistake { message: "that's more calls than any computer could hold" }
-  }
 
-  // Asking for it all now fails at once if even the steps won't fit in memory.
+  // Each step rings at least one change.
+  if count > (limit - first) / group_size { fail TooLong {} }
+
   added = (count - 1) * group_size
   steps.reserve(added)
   for at in first..first + added { steps.push(steps[at]) }

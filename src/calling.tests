@@ -1,5 +1,7 @@
 import ./composition { Call }
 
+const ample = 1_000_000  // A limit that only a runaway count reaches.
+
 fn pattern_of(text: Str, stage: Stage, bob_text: Str, single_text: Str) -> Pattern {
   var pattern = Pattern { stage, changes: notation.parse(text, stage) }
   for (letter, written) in [(Char('b'), bob_text), (Char('s'), single_text)] {
@@ -14,14 +16,20 @@ fn bob_major() -> Pattern { pattern_of("x18x18x18x18,12", 8, "14", "1234") }
 fn grandsire() -> Pattern { pattern_of("3,1.5.1.5.1", 5, "3.1", "3.123") }
 
 fn called(take pattern: Pattern, lines: Str) -> Composition {
-  var calling = Calling.new(pattern)
+  var calling = Calling.new(pattern, ample)
   for line in lines.lines() { calling.add(line) }
   calling.finish("")
 }
 
 // The letters of the leads, or else the mistake.
 fn leads_of(lines: Str) -> Text {
-  found = called(bob_major(), lines) catch mistake { return mistake.message }
+  found = called(bob_major(), lines) catch e {
+    return match e {
+      Mistake(mistake) => mistake.message
+      TooLong(_) => "too long"
+    }
+  }
+
   found.leads.map(letter => "{letter}").join("")
 }
 
@@ -34,7 +42,7 @@ test "letters are leads, and counts and brackets repeat them" {
 test "deep brackets take no longer than their calls do" {
   depth = 200_000
   (open, close) = (each("(", "1(", "(p"), each(")", "p)"))
-  expect parse_steps(open.repeat(depth) + "200000p" + close.repeat(depth)).size
+  expect parse_steps(open.repeat(depth) + "200000p" + close.repeat(depth), ample).size
     == 200_000 + depth * (open + close).count("p")
 }
 
@@ -76,8 +84,8 @@ test "a mistake is refused with its reason" {
   expect leads_of("p 2") == "expected a call after the number"
   expect leads_of("p, b") == "expected a call, but found ,"
   expect leads_of("0p") == "a call can't be made 0 times"
-  expect leads_of("99999999999999999999p") == "a call can't be made 99999999999999999999 times"
-  expect leads_of("999999999999999(pb)") == "that's more calls than any computer could hold"
+  expect leads_of("99999999999999999999p") == "too long"
+  expect leads_of("999999999999999(pb)") == "too long"
 }
 
 test "a position that the tenor never reaches is refused" {

@@ -53,6 +53,15 @@ test "a file that's missing or has a mistake is reported" {
   expect main() == 1 and Log.lines.last() == "longline: line 2: 6 isn't a place on 4 bells"
 }
 
+test "a runaway count is reported like any other mistake" {
+  run_as_written()
+  Env.arguments = ["touch.txt"]
+  Fs.files["touch.txt"] =
+    copy "bells: 6\npattern: x16x16x16,12\nbob: 14\ncalls: 9999999999999H".bytes
+  expect main() == 1 and Stdout.out.is_empty()
+  expect Log.lines == ["longline: line 4: a composition can't have more than 2,000,000 changes"]
+}
+
 test "q quits from the help too" {
   run_as_written()
   Stdin.after(1s, "?")

@@ -68,6 +68,19 @@ pub fn Plan.ring(self) -> Touch? {
   if @lines.is_empty() { @after_plain_course(touch) } else { touch }
 }
 
+// The line of `text()` that rings this change, in a plan that has at least that many.
+pub fn Plan.line_of(self, change: Int) -> Int {
+  if @lines.is_empty() and not @rings_on { return 2 }
+
+  first = 3 + @calls.size
+  for index in 0..@lines.size {
+    so_far = Plan { ..self, lines: @lines[..index + 1], rings_on: false }
+    if so_far.ring() is some(touch) and touch.orders.size > change { return first + index }
+  }
+
+  first + @lines.size
+}
+
 fn Plan.after_items(self, take touch: Touch, items: [Item]) -> Touch? {
   for item in items {
     match item {

@@ -1,8 +1,10 @@
 // Reads a composition's file, whose lines are "name: value". README.md describes them.
-import ./calling { Calling }
+import ./calling { Calling, TooLong }
 import ./composition { Call, Composition, Pattern, plain }
 import ./notation { Mistake }
 import ./row { Stage }
+
+const max_changes = 2_000_000  // The owner chose this limit.
 
 // A mistake in a file. It has no line if something is missing.
 pub data Problem { line: Int?, message: Text }
@@ -16,9 +18,10 @@ pub Problem is Shown {
 type Name = title | bells | pattern | call(Char) | calls
 data Entry { line: Int, name: Name, value: Str }
 
-pub fn parse(text: Str) -> Composition {
-  // No file can ask for more rows than this, however it's written.
-  claim if succeeds { result.length <= 2_000_000 }
+// Tests pass a lower `limit`, so that short compositions reach it.
+pub fn parse(text: Str, limit: Size = max_changes) -> Composition {
+  // No file can ask for more changes than the limit, however it's written.
+  claim if succeeds { result.length <= limit }
 
   entries = parse_entries(text)
   bells = required(entries, :bells, "bells: 8")
@@ -34,14 +37,31 @@ pub fn parse(text: Str) -> Composition {
   }
 
   title = entries.first_where(entry => entry.name is :title)?.value else "Untitled"
-  if not entries.any(entry => entry.name is :calls) { return calling.plain_course(pattern, title) }
-
-  var calls = Calling.new(pattern)
-  for entry in entries {
-    if entry.name is :calls { on_line(entry.line, () => calls.add(entry.value)) }
+  if not entries.any(entry => entry.name is :calls) {
+    return calling.plain_course(pattern, title, limit) catch TooLong(_) {
+      fail too_long(written.line, limit)
+    }
   }
 
-  calls.finish(title)
+  // `limit_line` is the last line that starts within the limit, so it's the one to pass it. That
+  // may only be known later, since three dots can cut its last lead short.
+  var calls = Calling.new(pattern, limit), limit_line = 0
+  for entry in entries {
+    if entry.name is not :calls { continue }
+    if calls.listed_changes() <= limit { limit_line = entry.line }
+    calls.add(entry.value) catch e {
+      match e {
+        Mistake(mistake) => fail Problem { line: entry.line, message: mistake.message }
+        TooLong(_) => fail too_long(limit_line, limit)
+      }
+    }
+  }
+
+  calls.finish(title) catch TooLong(_) { fail too_long(limit_line, limit) }
+}
+
+fn too_long(line: Int, limit: Size) -> Problem {
+  Problem { line, message: "a composition can't have more than {limit.with_commas()} changes" }
 }
 
 fn on_line<T: Owned>(line: Int, read: fn() -> T fails Mistake) -> T {

@@ -163,9 +163,74 @@ test "a no-break space after three dots is only a space" {
 }
 
 const minimus = "bells: 4\npattern: x14x14,12\n"
-const too_long = "a composition can't have more than 2,000,000 changes"
+const over_limit = "a composition can't have more than 2,000,000 changes"
 
 test "a composition can have two million changes, and no more" {
   expect parse(minimus + "calls: 250000p").length == 2_000_000
-  expect problem_in(minimus + "calls: 250001p") == "line 3: {too_long}"
+  expect problem_in(minimus + "calls: 250001p") == "line 3: {over_limit}"
+}
+
+test "three dots and positions count toward the limit" {
+  expect parse(minimus + "calls: 249998p ...").length == 1_999_992
+  expect problem_in(minimus + "calls: 250000p\ncalls: ...") == "line 4: {over_limit}"
+  expect parse(minor + "bob: 14\ncalls: 33333H").length == 1_999_980
+  expect problem_in(minor + "bob: 14\ncalls: 33334H") == "line 4: {over_limit}"
+}
+
+test "a runaway count is refused with its line" {
+  calls = each("10000000p", "9999999999999H", "100000(100000(100000p))", "99999999999999999999p")
+  expect problem_in(minor + "bob: 14\ncalls: {calls}") == "line 4: {over_limit}"
+}
+
+test "the line that passes the limit is named, even if a later one runs away" {
+  expect parse(minor + "bob: 14\ncalls: 2b\ncalls: 9999p", limit: 23) fails Problem {
+    line: some(4),
+    ..,
+  }
+
+  expect parse(minor + "bob: 14 at 2\ncalls: 2b\ncalls: 9999p", limit: 23) fails Problem {
+    line: some(4),
+    ..,
+  }
+}
+
+// It's rung whole if it fits, and is otherwise refused on the line that rings one change too many.
+fn expect_limit_as_modeled(plan: Plan, length: Size, limit: Size) {
+  text = plan.text()
+  written = parse(text, limit) catch problem {
+    expect length > limit
+    expect (text, problem) == (text, too_long(plan.line_of(limit + 1), limit))
+    return
+  }
+
+  expect length <= limit
+  expect (text, written.length) == (text, length)
+}
+
+test "a file is refused for its length exactly when the model rings too many changes" (seed: Int) {
+  var rng = random.new(seed)
+  for _ in 0..5 {
+    plan = model.any_plan(edit rng, most_bells: 8)
+    touch = plan.ring() else continue
+    length = touch.orders.size - 1
+    for limit in [rng.below(length), length - 1, length, length + 1] {
+      expect_limit_as_modeled(plan, length, limit)
+    }
+  }
+}
+
+test "only the changes that three dots leave are counted" {
+  // They cut the first of these short, and add nothing to the second, which never comes round.
+  expect parse("bells: 4\npattern: xx14.14\nbob: x at 2\ncalls: b\ncalls: ...", limit: 2).length
+    == 2
+  expect parse(minor + "bob: 14\ncalls: b ...", limit: 12).length == 12
+}
+
+test "a course far longer than the limit isn't rung to its end" {
+  // A lead moves the bells in cycles of 3, 4, 5, 7 and 11, so a course has 462 million changes.
+  lead = "3THV.1478AJ" + "xx".repeat(50_000)
+  text = "bells: 30\npattern: {lead}\nbob: 12\n"
+  expect problem_in(text) == "line 2: {over_limit}"
+  expect problem_in(text + "calls: p ...") == "line 4: {over_limit}"
+  expect parse(text + "calls: b ...").length == 100_002
 }

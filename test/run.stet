@@ -1,5 +1,5 @@
 // Types into the built program, PROGRAM, on a terminal of its own, and checks what it draws. The
-// composition has a million rows, far more than any band could ring.
+// compositions have a million rows and two million, which is the most that's allowed.
 import exec
 import io
 import net
@@ -33,8 +33,15 @@ const session: List<(Text, Text)> = [
   ("\x7f", "Row 1002399: "),
 ]
 
+const longest = "bells: 4\npattern: x14x14,12\ncalls: 250000p"
+
 fn main() {
-  io.save("long.txt", million_rows)
+  play(million_rows, session)
+  play(longest, [("", "2,000,000 changes"), ("---R", "Row 2000000: 1342, repeats row 1999976")])
+}
+
+fn play(composition: Str, steps: [(Text, Text)]) {
+  io.save("long.txt", composition)
   program = settings.program("PROGRAM") else panic("PROGRAM isn't set")
   options = exec.Start {
     input: :terminal,
@@ -47,7 +54,7 @@ fn main() {
   :started(child) = exec.start("{program} long.txt", options) else panic("it didn't start")
   terminal = Exec.stream(child, :input) else panic("it has no terminal")
   var screen = tui.Pane.new(80, 24, 0)
-  for (keys, expected) in session {
+  for (keys, expected) in steps {
     terminal.add(keys.bytes)
     wait_for(terminal, edit screen, expected)
   }
