@@ -234,3 +234,16 @@ test "a course far longer than the limit isn't rung to its end" {
   expect problem_in(text + "calls: p ...") == "line 4: {over_limit}"
   expect parse(text + "calls: b ...").length == 100_002
 }
+
+test "a spare dot is refused with its line" {
+  spare_dot = "a dot needs a change on each side, so is one missing?"
+  pattern = each("5.1..1.5,125", "5.1. .1.5,125", ".1.5.1.5,125", "5.1.5.1.,125")
+  expect problem_in("bells: 5\npattern: {pattern}") == "line 2: {spare_dot}"
+
+  call = each("bob: 3..1", "single: .123", "call e: 3. at 2")
+  expect problem_in("bells: 5\npattern: 3,1.5.1.5.1\n{call}") == "line 3: {spare_dot}"
+}
+
+test "a dot can stand beside a cross, and have spaces round it" {
+  expect outcome("bells: 6\npattern: x.16.x . 16 x16,12") == (60, true, 0)
+}
