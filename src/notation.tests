@@ -66,3 +66,23 @@ test "the named places stay, and only an end may stay too" (stage: Stage, is_nam
 test "every block between commas is rung forward and then back" {
   expect parse("x14.12,34,16.56x", 6) == parse("x14.12.14x 34 16.56x56.16", 6)
 }
+
+// Every text that has up to this many changes, dots, commas and spaces.
+fn every_text(size: Size) -> List<Text> {
+  if size == 0 { return [""] }
+
+  pieces: List<Text> = ["14", "x", "-", ".", ",", " ", "\t"]
+  every_text(size - 1).flat_map(text => pieces.map(piece => text + piece)) + [""]
+}
+
+test "a dot between two changes reads as a space, and any other is refused" {
+  for text in every_text(5) {
+    tight = ",{text},".words().list().join("")
+    is_spare = ["..", ".,", ",."].any(pair => tight.contains(pair))
+    spaced = text.replace(".", " ")
+    is_accepted = mistake_in(text, 4).is_empty()
+    is_good = not is_spare and mistake_in(spaced, 4).is_empty()
+    expect "{text}: {is_accepted}" == "{text}: {is_good}"
+    if is_accepted { expect parse(text, 4) == parse(spaced, 4) }
+  }
+}
