@@ -4,7 +4,6 @@
 - SPEC.md gives no format for the pattern or the calls. The program reads ringers' own place notation and calling positions, as README.md describes. A composition has one pattern, so spliced methods can't be written.
 - Ringers accept a long touch on few bells if every row comes up equally often. SPEC.md allows no repeat, so here that isn't sound.
 - Should a screen under 20 columns or 9 lines ask to be made larger? It now draws what fits, which may leave out the cursor, a repeat's mark or the verdict. The verdict is cut to its first few characters under about 30 columns, or to none at 20.
-- Is a spare dot in a pattern a mistake? `5.1..1` is now read as `5.1.1`. Refusing it would catch a change that was left out, and turn away some files that load today.
 
 ## Rules that must always hold
 1. Every row contains each bell once.

@@ -27,6 +27,10 @@ fn parse_block(text: Str, stage: Stage) -> List<Change> {
     fail Mistake { message: "expected some changes, such as x16 or 5.1" }
   }
 
+  if text.split('.').any(part => part.is_blank()) {
+    fail Mistake { message: "a dot needs a change on each side, so is one missing?" }
+  }
+
   changes
 }
 
