@@ -214,3 +214,41 @@ test "a part includes the row that it ends with" {
 test "a call that isn't a bob or a single is named by its letter" {
   expect status_after("c", minimus + "call e: 34 at 3\ncalls: e").starts_with("Row 3: 4213, call e")
 }
+
+const zoom_keys: List<Text> = ["", "-", "--", "---"]
+
+test "the smallest screen has the verdict's words" {
+  keys = each(zoom_keys)
+  expect screen_after(samples.flawed, keys, (20, 9))[1].starts_with(" ✗ Not sound")
+  expect screen_after("bells: 6\npattern: x16x16x16,12", keys, (20, 9))[1].starts_with(" ✓ Sound")
+}
+
+test "80 columns have both reasons, the zoom and the bell" {
+  maximus = "bells: 12\npattern: x1Tx1Tx1Tx1Tx1Tx1T,12\ncalls: 210p"
+  zoom = each(Zoom.all)
+  line = screen_after(maximus, zoom_keys[Int(zoom)])[1]
+  expect line.starts_with(" ✗ Not sound: 4,777 rows repeat, ends at 13527496E8T0  ")
+  expect line.ends_with("  {zoom.name}  bell T") and not line.contains("…")
+}
+
+test "the help doesn't cover the verdict on a short screen" {
+  expect screen_after(samples.flawed, "?", (80, 16))[1].starts_with(" ✗ Not sound: 80 rows repeat")
+}
+
+// The screen after these keys are typed, in a session that goes on.
+fn typed(edit session: ui.Session, edit app: App, keys: Str) -> Text {
+  session.send_keys(keys)
+  session.render((edit provider) => with ui.View = edit provider { show(edit app) }).text()
+}
+
+test "a screen that's too small asks to be enlarged, and then the view comes back" {
+  var app = app_for(samples.flawed), session = ui.Session.new((80, 24))
+  before = typed(edit session, edit app, "r3-")
+  expect app.zoom is :leads and app.cursor == 1124 and before.contains("bell 3")
+
+  session.resize(each((80, 8), (19, 24)))
+  expect typed(edit session, edit app, "").trim_end() == "Enlarge to 20x9"
+  expect typed(edit session, edit app, "r-").trim_end() == "Enlarge to 20x9"
+  session.resize((80, 24))
+  expect typed(edit session, edit app, "") == before
+}
