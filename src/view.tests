@@ -252,3 +252,76 @@ test "a screen that's too small asks to be enlarged, and then the view comes bac
   session.resize((80, 24))
   expect typed(edit session, edit app, "") == before
 }
+
+// A sound composition, and one with each fault and with both, and the words for each.
+const verdicts: List<(Text, Text)> = [
+  (minimus, "✓ Sound"),
+  (minimus + "calls: 6p", "✗ Not sound"),
+  (minimus + "calls: p", "✗ Not sound"),
+  ("bells: 33\npattern: Z.1\ncalls: 40p", "✗ Not sound"),
+]
+
+test "the verdict's words are whole at any width, and only what must gives way to them" {
+  (text, words) = each(verdicts)
+  var app = app_for(text)
+  app.zoom_by(each(0..4))
+  for columns in 20..=130 {
+    line = frame_after(edit app, "", (columns, 9)).text().lines()[1]
+    expect line.starts_with(" {words}")
+
+    labels: List<Text> = ["  {app.zoom.name}", "  bell {row.symbol(app.bell)}"]
+    shown = labels.filter(label => line.contains(label))
+    for label in labels {
+      expect shown.has(label) or " {words}{shown.join("")}{label} ".char_count() > columns
+    }
+  }
+}
+
+test "the help leaves the verdict's line as it is, at any height" {
+  var app = app_for(minimus + "calls: 4p")
+  size = (each(20, 40, 66, 80, 130), each(9..=26))
+  before = frame_after(edit app, "", size).text()
+  after = frame_after(edit app, "?", size).text()
+  expect after.contains("Keys and") and after.lines()[1] == before.lines()[1]
+}
+
+test "from 80 columns, on up to twelve bells, the reasons are whole" {
+  // Plain hunt, which comes round after as many leads as there are bells.
+  stage = each(3..=12)
+  back = row.symbol(stage - 1)
+  hunt = if stage % 2 == 0 { "x1{back}" } else { "{back}.1" }
+  var app = app_for("bells: {stage}\npattern: {hunt}\ncalls: {each(1, stage, 500 * stage, 5003)}p")
+  truth = copy app.score.truth
+  for keys in ["", "-", "-", "-"] {
+    _ = frame_after(edit app, keys)
+    for columns in 80..=100 {
+      line = frame_after(edit app, "", (columns, 9)).text().lines()[1]
+      expect line.ends_with("  {app.zoom.name}  bell {back}") and not line.contains("…")
+      expect line.contains(" {truth.repeats.size.with_commas()} row") != truth.repeats.is_empty()
+      expect line.contains("ends at {truth.rows[truth.last()]}") != truth.comes_round()
+    }
+  }
+}
+
+test "any screen that's too small has only the request, and only q does anything" (
+  cramped: u8,
+  other: u8,
+  keys: Keys,
+) {
+  (columns, lines) = each((Int(cramped) % 20, Int(other) % 50), (Int(other), Int(cramped) % 9))
+  var app = app_for(samples.bob_minor), session = ui.Session.new((80, 24))
+
+  // A notice and the help have to come back too.
+  before = typed(edit session, edit app, "c3-" + each("", "r", "?"))
+  session.resize((columns, lines))
+  request = "Enlarge to 20x9".first_bytes(if lines > 0 { columns } else { 0 }).trim_end()
+  for key in keys.map(key => all_keys[key % all_keys.size]) + ["?", "\x1b"] {
+    expect typed(edit session, edit app, key).trim_end() == request
+  }
+
+  session.resize((80, 24))
+  expect typed(edit session, edit app, "") == before and not session.has_quit()
+  session.resize((columns, lines))
+  _ = typed(edit session, edit app, "q")
+  expect session.has_quit()
+}
