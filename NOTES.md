@@ -1,9 +1,7 @@
 # Notes
 
 ## Open questions
-- SPEC.md gives no format for the pattern or the calls. The program reads ringers' own place notation and calling positions, as README.md describes. A composition has one pattern, so spliced methods can't be written.
-- Ringers accept a long touch on few bells if every row comes up equally often. SPEC.md allows no repeat, so here that isn't sound.
-- Should a screen under 20 columns or 9 lines ask to be made larger? It now draws what fits, which may leave out the cursor, a repeat's mark or the verdict. The verdict is cut to its first few characters under about 30 columns, or to none at 20.
+None.
 
 ## Rules that must always hold
 1. Every row contains each bell once.
@@ -13,10 +11,13 @@
 5. The rows are the ones that I wrote: my pattern, altered by my calls at the moments that I chose. A file with a mistake is refused, and never guessed at.
 6. Zooming out never hides a repeat, and never loses my place.
 7. A composition is refused for its length exactly when it has more than 2,000,000 changes. It's never cut short to fit.
+8. Whenever the screen shows my composition, I can read whether it's sound.
 
 ## Other rules
 - Row 0 is the starting order. A lead, a course or a part includes the row that it ends with.
 - A row that's rung three times or more links to its nearest occurrences. The last row isn't counted as a repeat if it's rounds, but rounds anywhere else is.
+- A touch that rings every row equally often, more than once, isn't sound.
+- A composition has one pattern, so spliced methods can't be written.
 - Exactly the leads that are listed are rung, even if rounds comes up sooner. `...` adds no leads if plain ones would never reach rounds, and it may cut the last listed lead short once that lead's call has begun.
 - A change may leave out its first place or its last, so `4` on eight bells is `14`. Any other gap, and `x` on an odd number of bells, is a mistake.
 - A comment has a line to itself, and a bracket closes on the line that it opens on. A no-break space in a pattern or among the calls is a mistake, except after `...`.
@@ -30,6 +31,9 @@
 - In the two farthest views, a line joins the cursor to the other end of its link, unless the cursor is on row 0 or the return to rounds.
 - The overview, which is the line above the status line, has every repeat at every zoom level. If the cursor there covers one, it's a highlighted ✗.
 - A link beside a row is left out if the screen is too narrow for its whole number. If a column of leads is wider than the screen, its repeats are marked on the left.
+- The verdict's reasons are worded more briefly if they don't fit. Under 80 columns, or on more than twelve bells, they may then be cut or left out. The bell, and then the zoom, is shown if it still leaves room for "✓ Sound" or "✗ Not sound".
+- The help never covers the verdict. Under 22 lines it scrolls, by the page keys.
+- On a screen that's too small, `q` and Ctrl-C quit, and other keys do nothing, even Ctrl-Z. If the help or a notice was showing, it comes back with the view.
 - The viewer starts by tracing the tenor. The searches for a repeat, a run or a call go round from one end to the other.
 - However large its counts, refusing a composition takes no more time or memory than opening the longest one.
 - A row takes about 120 bytes on eight bells, and 370 on 33. If it's refused memory, the program stops with exit code 102.

@@ -15,10 +15,11 @@ const keys: List<(Text, Text)> = [
   ("q", "quit"),
 ]
 
-// Returns true when the user closes it.
-pub fn show() -> Bool {
+// Returns true when the user closes it. It scrolls if it needs more than `max_lines`.
+pub fn show(max_lines: Size) -> Bool {
   var is_closed = false
-  ui.dialog("help", "Keys and marks (Esc closes this)", width: :fixed(66), () => {
+  title = "Keys and marks (Esc closes this)"
+  ui.dialog("help", title, width: :fixed(66), height: :at_most(max_lines), () => {
     for (key, meaning) in keys { entry(key, look.strong, meaning) }
     ui.label("")
     entry("⠑⢄⡠⠊", look.line, "the traced bell's path. The treble's is faint")

@@ -68,3 +68,20 @@ test "q quits from the help too" {
   Stdin.after(2s, "q")
   expect main() == 0
 }
+
+test "q and Ctrl-C quit on a screen that's too small" {
+  run_as_written()
+  (key, code) = each(("q", 0), ("\x03", 130))
+  Terminal.rows = 8
+  Stdin.after(1s, key)
+  expect main() == code and Terminal.mode is :normal
+  expect Stdout.out.contains("Enlarge to 20x9") and not Stdout.out.contains("Cambridge")
+}
+
+test "Ctrl-Z does nothing on a screen that's too small" {
+  run_as_written()
+  Terminal.rows = 8
+  Stdin.after(1s, "\x1a")
+  Stdin.after(2s, "q")
+  expect main() == 0 and Stdout.out.utf8_lossy().count("Enlarge to 20x9") == 1
+}

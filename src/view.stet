@@ -13,13 +13,39 @@ import ./truth { Truth }
 
 const sound = Run { text: "✓ Sound: it comes round, and no other row repeats", style: look.good }
 
+// The smallest screen that shows a composition.
+const min_columns = 20
+const min_lines = 9
+
+const header_lines = 2
+const header_gap = 2
+const header_margin = 1
+
 pub fn show(edit app: App) {
+  ui.with_size((columns, lines) => {
+    if columns < min_columns or lines < min_lines {
+      ask_to_enlarge()
+    } else {
+      show_composition(edit app, columns, lines)
+    }
+  })
+
+  if ui.is_pressed(:char('q')) { ui.quit() }
+}
+
+fn ask_to_enlarge() {
+  ui.canvas((edit frame) => frame.put(0, 0, "Enlarge to {min_columns}x{min_lines}", look.strong))
+  _ = ui.is_pressed(:char('z'), mods: :ctrl)  // It would otherwise suspend the program.
+}
+
+fn show_composition(edit app: App, screen_columns: Size, screen_lines: Size) {
   ui.intercept_keys(_ => {
     app.notice.clear()
     false
   })
 
-  header(app)
+  title_line(app.score)
+  verdict_line(app, screen_columns)
   ui.separator()
   ui.with_size((columns, lines) => {
     ui.canvas((edit frame) => draw(edit frame, app))
@@ -37,9 +63,10 @@ pub fn show(edit app: App) {
   jump(edit app)
   if ui.is_pressed(:char('-')) { app.zoom_by(1) }
   if ui.is_pressed(:char('+')) or ui.is_pressed(:char('=')) { app.zoom_by(-1) }
-  if ui.is_pressed(:char('q')) { ui.quit() }
   if ui.is_pressed(:char('?')) { app.shows_help = true }
-  if app.shows_help and help.show() { app.shows_help = false }
+
+  // The help is centered, and mustn't cover the verdict.
+  if app.shows_help and help.show(screen_lines - 2 * header_lines) { app.shows_help = false }
 }
 
 fn draw(edit frame: Frame, app: App) {
@@ -92,26 +119,49 @@ fn choose_bell(edit app: App) {
   }
 }
 
-fn header(app: App) {
-  score = app.score
+fn title_line(score: Score) {
   counts = [
     score.last().with_noun("change", "changes"),
     score.calls.size.with_noun("call", "calls"),
     "{score.runs.size.with_commas()} {look.run_mark}",
   ].join(", ")
-  ui.row(gap: 2, padding: (1, 0), () => {
+  ui.row(gap: header_gap, padding: (header_margin, 0), () => {
     ui.label(score.title, style: look.strong, width: :fill)
     ui.label(counts, style: look.muted)
   })
+}
 
-  ui.row(gap: 2, padding: (1, 0), () => {
-    ui.styled_text([verdict(score.truth)], wraps: false, width: :fill)
-    ui.label(app.zoom.name, style: look.muted)
-    ui.label("bell {row.symbol(app.bell)}", style: look.line)
+// Rule 8: the room goes first to the verdict's words, then to the bell and the zoom, and last to
+// the reasons.
+fn verdict_line(app: App, columns: Size) {
+  full = verdict(app.score.truth, is_brief: false)
+  words = full.text.cut(':').0
+  bell = Run { text: "bell {row.symbol(app.bell)}", style: look.line }
+  zoom = Run { text: app.zoom.name, style: look.muted }
+
+  var room = columns - 2 * header_margin, labels = List<Run>()
+  for label in [bell, zoom] {
+    left = room - header_gap - label.text.char_count()
+    if left < words.char_count() { continue }
+    labels.insert(0, label)
+    room = left
+  }
+
+  shown = if full.text.char_count() <= room {
+    full
+  } else if room > "{words}: …".char_count() {
+    verdict(app.score.truth, is_brief: true)
+  } else {
+    Run { ..full, text: words }
+  }
+
+  ui.row(gap: header_gap, padding: (header_margin, 0), () => {
+    ui.styled_text([shown], wraps: false, width: :fill)
+    for label in labels { ui.label(label.text, style: label.style) }
   })
 }
 
-fn verdict(truth: Truth) -> Run {
+fn verdict(truth: Truth, is_brief: Bool) -> Run {
   claim (result == sound) == truth.is_sound()
   claim result.text.starts_with(if truth.is_sound() { "✓ Sound" } else { "✗ Not sound" })
 
@@ -123,10 +173,12 @@ fn verdict(truth: Truth) -> Run {
   }
 
   if not truth.comes_round() {
-    faults.push("it ends at {truth.rows[truth.last()]}, not in rounds")
+    last = truth.rows[truth.last()]
+    faults.push(if is_brief { "ends at {last}" } else { "it ends at {last}, not in rounds" })
   }
 
-  Run { text: "✗ Not sound: {faults.join(", and ")}", style: look.bad }
+  reasons = faults.join(if is_brief { ", " } else { ", and " })
+  Run { text: "✗ Not sound: {reasons}", style: look.bad }
 }
 
 fn status_line(app: App) {

@@ -325,3 +325,26 @@ test "any screen that's too small has only the request, and only q does anything
   _ = typed(edit session, edit app, "q")
   expect session.has_quit()
 }
+
+test "all of the help can be read on a short screen, by paging" {
+  var app = app_for(minimus), session = ui.Session.new((80, 24))
+  entries = typed(edit session, edit app, "?")
+    .lines()
+    .filter_map(line => line.split_text("│").get(1).map(entry => copy entry.trim()))
+  expect entries.size == 16
+
+  session.resize((80, each(9..=21)))
+  var seen = typed(edit session, edit app, "")
+  for _ in entries { seen.add(typed(edit session, edit app, page_down)) }
+  for entry in entries { expect seen.contains(entry) }
+}
+
+test "a key that arrives with a resize goes by the new size" {
+  var app = app_for(minimus), session = ui.Session.new((80, 24))
+  _ = typed(edit session, edit app, "")
+  session.resize((80, 8))
+  _ = typed(edit session, edit app, "1")
+  session.resize((80, 24))
+  _ = typed(edit session, edit app, page_down)
+  expect (app.bell, app.cursor) == (3, 18)
+}

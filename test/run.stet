@@ -35,9 +35,13 @@ const session: List<(Text, Text)> = [
 
 const longest = "bells: 4\npattern: x14x14,12\ncalls: 250000p"
 
+// No verdict on twelve bells is wider than this one's.
+const widest = "bells: 12\npattern: x1Tx1Tx1Tx1Tx1Tx1T,12\ncalls: 83326p"
+
 fn main() {
   play(million_rows, session)
   play(longest, [("", "2,000,000 changes"), ("---R", "Row 2000000: 1342, repeats row 1999976")])
+  play(widest, [("--", "1,999,561 rows repeat, ends at 13527496E8T0       courses  bell T")])
 }
 
 fn play(composition: Str, steps: [(Text, Text)]) {
