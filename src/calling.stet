@@ -1,7 +1,7 @@
 // Turns a conductor's list of calls, such as "5(2M 2W 3H)" or "p p b s ...", into a letter for each
 // lead.
 import scan
-import ./composition { Composition, Pattern, place_at, plain }
+import ./composition { Composition, Method, place_at, plain }
 import ./notation { Mistake }
 import ./row { Bell, Row, Stage }
 
@@ -31,7 +31,7 @@ table place_named(position: Char, stage: Stage) -> Int? {
 }
 
 pub type Calling {
-  pattern: Pattern,
+  pattern: Method,
   limit: Size,  // The most changes that there may be.
   tenor_place: Bell,
   leads: List<Char> = [],
@@ -40,17 +40,17 @@ pub type Calling {
   claim @tenor_place == tenor_at_end(@pattern, @leads)
 
 // Where the tenor is once these leads have been rung.
-spec fn tenor_at_end(pattern: Pattern, leads: [Char]) -> Int {
+spec fn tenor_at_end(pattern: Method, leads: [Char]) -> Int {
   place_at(pattern, leads, pattern.stage - 1, leads.size * pattern.changes.size)
 }
 
-spec fn is_rounds_at(pattern: Pattern, leads: [Char], at: Int) -> Bool {
+spec fn is_rounds_at(pattern: Method, leads: [Char], at: Int) -> Bool {
   every bell in 0..pattern.stage { place_at(pattern, leads, bell, at) == bell }
 }
 
 // The ringing may end at row `at`: all of these leads have been rung, or the last one's call has
 // begun.
-spec fn may_end_at(pattern: Pattern, leads: [Char], at: Int) -> Bool {
+spec fn may_end_at(pattern: Method, leads: [Char], at: Int) -> Bool {
   size = pattern.changes.size
   if leads.last() is some(letter) and pattern.calls.get(letter) is some(call) {
     return at > (leads.size - 1) * size + call.start
@@ -60,7 +60,7 @@ spec fn may_end_at(pattern: Pattern, leads: [Char], at: Int) -> Bool {
 }
 
 // What's rung if there's no list of calls.
-pub fn plain_course(take pattern: Pattern, title: Str, limit: Size) -> Composition {
+pub fn plain_course(take pattern: Method, title: Str, limit: Size) -> Composition {
   // Rule 5: it's whole plain leads, up to the first one that ends in rounds.
   spec size = (old pattern).changes.size
   claim if succeeds { identical(result.pattern, old pattern) }
@@ -110,7 +110,7 @@ pub fn plain_course(take pattern: Pattern, title: Str, limit: Size) -> Compositi
   Composition { title, pattern, length: leads.size * lead_size, leads }
 }
 
-pub fn Calling.new(take pattern: Pattern, limit: Size) -> Calling {
+pub fn Calling.new(take pattern: Method, limit: Size) -> Calling {
   tenor_place = pattern.stage - 1
   Calling { pattern, limit, tenor_place }
 }
@@ -306,7 +306,7 @@ fn Calling.next_rounds(self) -> Size? {
 
 // Whether plain leads from `start` ever come to rounds. It doesn't ring them, since a course can be
 // thousands of times as long as the limit.
-fn reaches_rounds(pattern: Pattern, start: Row) -> Bool {
+fn reaches_rounds(pattern: Method, start: Row) -> Bool {
   var lead_end = row.rounds(pattern.stage)
   for change in pattern.changes { lead_end = lead_end.after(change) }
 

@@ -2,8 +2,8 @@ import ./composition { Call }
 
 const ample = 1_000_000  // A limit that only a runaway count reaches.
 
-fn pattern_of(text: Str, stage: Stage, bob_text: Str, single_text: Str) -> Pattern {
-  var pattern = Pattern { stage, changes: notation.parse(text, stage) }
+fn pattern_of(text: Str, stage: Stage, bob_text: Str, single_text: Str) -> Method {
+  var pattern = Method { stage, changes: notation.parse(text, stage) }
   for (letter, written) in [(Char('b'), bob_text), (Char('s'), single_text)] {
     changes = notation.parse(written, stage)
     pattern.calls[letter] = Call { start: pattern.changes.size - changes.size, changes }
@@ -12,10 +12,10 @@ fn pattern_of(text: Str, stage: Stage, bob_text: Str, single_text: Str) -> Patte
   pattern
 }
 
-fn bob_major() -> Pattern { pattern_of("x18x18x18x18,12", 8, "14", "1234") }
-fn grandsire() -> Pattern { pattern_of("3,1.5.1.5.1", 5, "3.1", "3.123") }
+fn bob_major() -> Method { pattern_of("x18x18x18x18,12", 8, "14", "1234") }
+fn grandsire() -> Method { pattern_of("3,1.5.1.5.1", 5, "3.1", "3.123") }
 
-fn called(take pattern: Pattern, lines: Str) -> Composition {
+fn called(take pattern: Method, lines: Str) -> Composition {
   var calling = Calling.new(pattern, ample)
   for line in lines.lines() { calling.add(line) }
   calling.finish("")

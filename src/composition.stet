@@ -7,11 +7,11 @@ pub const plain: Char = 'p'
 // Changes that are rung in place of the pattern's, from `start` changes into a lead.
 pub data Call { start: Size, changes: List<Change> }
 
-pub data Pattern { stage: Stage, changes: List<Change>, calls: Map<Char, Call> = Map() }
+pub data Method { stage: Stage, changes: List<Change>, calls: Map<Char, Call> = Map() }
   where changes.size > 0
 
 // The change that's rung `offset` changes into a lead that has this letter.
-pub fn Pattern.change(self, letter: Char, offset: Size) -> read Change {
+pub fn Method.change(self, letter: Char, offset: Size) -> read Change {
   require offset < @changes.size
   claim match @calls.get(letter) {
     some(call) if call.changes.get(offset - call.start) is some(called) => result == called
@@ -26,7 +26,7 @@ pub fn Pattern.change(self, letter: Char, offset: Size) -> read Change {
 }
 
 // The swaps that are made `offset` changes into a lead that has this letter.
-pub spec fn swaps_in(pattern: Pattern, letter: Char, offset: Int) -> [Bell] {
+pub spec fn swaps_in(pattern: Method, letter: Char, offset: Int) -> [Bell] {
   if pattern.calls.get(letter) is some(call)
       and call.changes.get(offset - call.start) is some(called) {
     return called.swaps
@@ -36,7 +36,7 @@ pub spec fn swaps_in(pattern: Pattern, letter: Char, offset: Int) -> [Bell] {
 }
 
 // Where a bell is in row `at`, if these leads are rung and plain ones follow them.
-pub spec fn place_at(pattern: Pattern, leads: [Char], bell: Int, at: Int) -> Int {
+pub spec fn place_at(pattern: Method, leads: [Char], bell: Int, at: Int) -> Int {
   if at <= 0 { return bell }
 
   size = pattern.changes.size
@@ -45,7 +45,7 @@ pub spec fn place_at(pattern: Pattern, leads: [Char], bell: Int, at: Int) -> Int
 }
 
 // `leads` has a letter for each lead, and `length` counts changes. The last lead may be cut short.
-pub data Composition { title: Text, pattern: Pattern, leads: List<Char>, length: Size }
+pub data Composition { title: Text, pattern: Method, leads: List<Char>, length: Size }
   where leads.size == length.ceil_div(pattern.changes.size)
 
 pub fn Composition.lead_size(self) -> Size { @pattern.changes.size }

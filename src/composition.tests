@@ -5,7 +5,7 @@ fn plain_bob_doubles(leads: Str, length: Size) -> List<Text> {
     (Char('b'), Call { start: 9, changes: notation.parse("145", 5) }),
     (Char('e'), Call { start: 1, changes: notation.parse("3.1", 5) }),
   ])
-  pattern = Pattern { stage: 5, changes: notation.parse("5.1.5.1.5,125", 5), calls }
+  pattern = Method { stage: 5, changes: notation.parse("5.1.5.1.5,125", 5), calls }
   composition = Composition { title: "", pattern, leads: leads.char_list(), length }
   composition.ring().rows.map(each => "{each}")
 }

@@ -1,6 +1,6 @@
 // Reads a composition's file, whose lines are "name: value". README.md describes them.
 import ./calling { Calling, TooLong }
-import ./composition { Call, Composition, Pattern, plain }
+import ./composition { Call, Composition, Method, plain }
 import ./notation { Mistake }
 import ./row { Stage }
 
@@ -29,7 +29,7 @@ pub fn parse(text: Str, limit: Size = max_changes) -> Composition {
   written = required(entries, :pattern, "pattern: x18x18x18x18,12")
   changes = on_line(written.line, () => notation.parse(written.value, stage))
 
-  var pattern = Pattern { stage, changes }
+  var pattern = Method { stage, changes }
   for entry in entries {
     :call(letter) = entry.name else continue
     call = on_line(entry.line, () => parse_call(entry.value, pattern))
@@ -123,7 +123,7 @@ fn parse_stage(text: Str) -> Stage {
 }
 
 // A call ends with the lead, unless it says which change it starts at, as in "5 at 3".
-fn parse_call(text: Str, pattern: Pattern) -> Call {
+fn parse_call(text: Str, pattern: Method) -> Call {
   (written, first) = text.cut_text(" at ")
   changes = notation.parse(written, pattern.stage)
   last_start = Size.of(pattern.changes.size - changes.size)

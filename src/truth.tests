@@ -1,9 +1,9 @@
-import ./composition { Composition, Pattern }
+import ./composition { Composition, Method }
 import ./notation
 import ./row { Stage }
 
 fn truth_of(text: Str, stage: Stage) -> Truth {
-  pattern = Pattern { stage, changes: notation.parse(text, stage) }
+  pattern = Method { stage, changes: notation.parse(text, stage) }
   Truth.new(Composition { title: "", pattern, leads: ['p'], length: pattern.changes.size }.ring())
 }
 
@@ -35,6 +35,6 @@ test "a repeat in the last row counts, unless it's rounds" {
 }
 
 test "with no changes, nothing has come round" {
-  pattern = Pattern { stage: 4, changes: notation.parse("x", 4) }
+  pattern = Method { stage: 4, changes: notation.parse("x", 4) }
   expect not Truth.new(Composition { title: "", pattern, leads: [], length: 0 }.ring()).is_sound()
 }
