@@ -50,6 +50,11 @@ pub data Composition { title: Text, pattern: Method, leads: List<Char>, length: 
 
 pub fn Composition.lead_size(self) -> Size { @pattern.changes.size }
 
+// The row that each lead starts from, and then the one that the last ends with, if it's whole.
+pub fn Composition.edges(self) -> List<Size> {
+  List.filled_by(@leads.size + 1, lead => lead * @lead_size())
+}
+
 // The change that follows row `at`.
 pub fn Composition.change(self, at: Size) -> read Change {
   @pattern.change(@leads[at / @lead_size()], at % @lead_size())

@@ -62,7 +62,7 @@ fn draw_column(edit frame: Frame, app: App, left: Int, start: Size, last: Size) 
     end = min(first + rows_per_line, last + 1)
     draw_marks(edit frame, app, left, heading_lines + line, first, end)
 
-    ends_a_lead = (end - 1) % score.lead_size < end - first
+    ends_a_lead = any at in first..end { score.is_lead_end(at) }
     if ends_a_lead {
       frame.put(left, heading_lines + line, "┈".repeat(score.stage), look.muted)
     }

@@ -24,12 +24,15 @@ spec fn has_every_row(layout: Layout, score: Score) -> Bool {
     }
 }
 
-// A band for each course. One that's longer than any plain course is continued on another band.
+// A band for each course. One with more leads than any plain course is continued on another band.
 pub fn by_course(score: Score, lines: Size) -> Layout {
   claim has_every_row(result, score)
 
-  stretches = score.courses.flat_map(course => course.rows.split(score.stage * score.lead_size))
-  span = stretches.map(stretch => stretch.size()).max() else panic("a composition has a course")
+  stretches = score.courses.flat_map(course => {
+    course.rows.split(score.edges_between(course.first_lead, course.end_lead), score.stage)
+  })
+
+  span = longest(stretches)
 
   // The path is drawn large if three bands still fit.
   path_lines = max(path_height(score, lines / 3), min(path_height(score, lines), least_path(score)))
@@ -52,10 +55,10 @@ pub fn whole(score: Score, columns: Size, lines: Size) -> Layout {
 
   // A short composition fills a band before it starts another.
   units_per_band = max(count.ceil_div(most_bands), band_room(score, columns) / unit)
-  span = min(units_per_band * unit, score.last())
-  stretches = Stretch { start: 0, last: score.last() }.split(span)
-  prove score.last() <= count * unit
-  prove count * unit <= most_bands * (units_per_band * unit)
+  leads_per_band = units_per_band * (score.leads.size / count)
+  all_rows = Stretch { start: 0, last: score.last() }
+  stretches = all_rows.split(score.edges_between(0, score.leads.size), leads_per_band)
+  span = longest(stretches)
   prove stretches.size <= most_bands
 
   band_lines = lines / stretches.size
@@ -63,6 +66,10 @@ pub fn whole(score: Score, columns: Size, lines: Size) -> Layout {
   path_lines = if is_path_clear { path_height(score, band_lines) } else { 0 }
   tight = path_lines + lines_without_path
   Layout { stretches, span, path_lines, pitch: if band_lines > tight { tight + 1 } else { tight } }
+}
+
+fn longest(stretches: [Stretch]) -> Size {
+  stretches.map(stretch => stretch.size()).max() else panic("a composition has a band")
 }
 
 fn least_path(score: Score) -> Size { score.stage.ceil_div(dots.cell_height) }

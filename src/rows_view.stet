@@ -125,7 +125,7 @@ fn draw_row(edit frame: Frame, app: App, listing: Listing, line: Int, at: Size) 
   }
 
   // Ringers rule a line under the treble's last row of a lead.
-  underline = (at + 1) % score.lead_size == 0
+  underline = score.is_lead_end(at + 1)
   runs: List<music.Run> = if at > 0 { music.runs_in(score.truth.rows[at]) } else { [] }
   frame.put(listing.bells_column(), line, "", Style {})
   for place, bell in score.truth.rows[at].bells {

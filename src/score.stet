@@ -3,7 +3,7 @@ import ./composition { Composition }
 import ./marks
 import ./music
 import ./row { Stage }
-import ./sections { Course }
+import ./sections { Course, Stretch }
 import ./truth { Truth }
 
 pub type Score {
@@ -12,12 +12,13 @@ pub type Score {
   pub readonly lead_size: Size,
   pub readonly truth: Truth,
   pub readonly leads: List<Char>,
+  pub readonly edges: List<Size>,  // As in the composition.
   pub readonly calls: List<Size>,  // The first row that each call alters.
   pub readonly runs: List<Size>,   // The rows that have a run.
   pub readonly courses: List<Course>,
   pub readonly parts: Size,
 }
-  claim @truth.rows.size - 1 <= @leads.size * @lead_size
+  claim @edges.size == @leads.size + 1 and @truth.rows.size - 1 <= @edges[@leads.size]
   claim @parts > 0 and @leads.size % @parts == 0
   claim every at in 1..@truth.rows.size {
     any course in @courses { sections.has_row(course.rows, at) }
@@ -33,6 +34,7 @@ pub fn Score.new(written: Composition) -> Score {
     stage: written.pattern.stage,
     lead_size: written.lead_size(),
     leads: written.leads,
+    edges: written.edges(),
     calls: call_rows(written),
     runs: music.rows_with_runs(found.rows),
     courses: sections.courses(written, found.rows),
@@ -45,13 +47,30 @@ pub fn Score.new(written: Composition) -> Score {
 pub fn Score.last(self) -> Size { @truth.last() }
 
 // A lead ends with the row that the next one starts from. Row 0 counts as part of the first.
-pub fn Score.lead_of(self, at: Size) -> Size { max(at - 1, 0) / @lead_size }
+pub fn Score.lead_of(self, at: Size) -> Size {
+  @edges_between(0, @leads.size).partition_point(edge => edge < at)
+}
+
+// The rows at which one of the leads `first..end` gives way to another of them.
+pub fn Score.edges_between(self, first: Size, end: Size) -> [Size] { @edges[first + 1..end] }
+
+// The rows of the lead that has row `at`, with any that it lost by being cut short.
+pub fn Score.whole_lead(self, at: Size) -> Stretch {
+  lead = @lead_of(at)
+  Stretch { start: @edges[lead], last: @edges[lead + 1] }
+}
+
+// Whether a lead ends with this row, or would if the ringing went on that far.
+pub fn Score.is_lead_end(self, at: Size) -> Bool {
+  lead = @whole_lead(at)
+  (at - lead.start) % lead.size() == 0
+}
 
 pub fn Score.course_of(self, at: Size) -> Course {
   @courses[@courses.partition_point(course => course.rows.last < at)]
 }
 
-pub fn Score.part_size(self) -> Size { @leads.size / @parts * @lead_size }
+pub fn Score.part_size(self) -> Size { @edges[@leads.size / @parts] }
 pub fn Score.part_of(self, at: Size) -> Size { max(at - 1, 0) / @part_size() }
 
 pub fn Score.has_come_round_at(self, at: Size) -> Bool { at == @last() and @truth.comes_round() }

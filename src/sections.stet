@@ -9,24 +9,28 @@ pub fn Stretch.size(self) -> Size { @last - @start }
 
 pub spec fn has_row(stretch: Stretch, at: Int) -> Bool { stretch.start < at <= stretch.last }
 
-pub fn Stretch.split(self, longest: Size) -> List<Stretch> {
-  claim result.size == (@last - @start).ceil_div(longest)
-  claim every piece in result { piece.start < piece.last <= piece.start + longest }
-  claim every at in @start + 1..=@last {
-    any piece in result { has_row(piece, at) }
-  } by {
-    prove has_row(result[(at - @start - 1) / longest], at)
+// Pieces of `most_leads` leads, but for the last. `edges` are the rows between the stretch's leads.
+pub fn Stretch.split(self, edges: [Size], most_leads: Size) -> List<Stretch> {
+  claim result.size == (edges.size + 1).ceil_div(most_leads)
+  claim if @start < @last
+      and every i, edge in edges { (edges.get(i - 1) else @start) < edge < @last } {
+    every piece in result { piece.start < piece.last }
   }
 
-  List.filled_by(@size().ceil_div(longest), piece => Stretch {
-    start: @start + piece * longest,
-    last: min(@start + (piece + 1) * longest, @last),
+  claim every at in @start + 1..=@last {
+    any piece in result { has_row(piece, at) }
+  }
+
+  cuts = edges.size / most_leads
+  List.filled_by(cuts + 1, piece => Stretch {
+    start: if piece == 0 { @start } else { edges[piece * most_leads - 1] },
+    last: if piece == cuts { @last } else { edges[(piece + 1) * most_leads - 1] },
   })
 }
 
 // A course lasts until a lead ends with the tenor back in last place. Courses that have the same
 // calls in the same leads are of one kind, and kinds are numbered as they first appear.
-pub data Course { rows: Stretch, kind: Size }
+pub data Course { rows: Stretch, first_lead: Size, end_lead: Size, kind: Size }
 
 pub fn courses(written: Composition, rows: [Row]) -> List<Course> {
   claim every at in 1..=written.length {
@@ -46,7 +50,13 @@ pub fn courses(written: Composition, rows: [Row]) -> List<Course> {
 
     unused_kind = kinds.size
     kind = kinds.get_or_insert(copy written.leads[first_lead..leads_done], unused_kind)
-    found.push(Course { rows: Stretch { start: first_lead * written.lead_size(), last }, kind })
+    found.push(Course {
+      rows: Stretch { start: first_lead * written.lead_size(), last },
+      first_lead,
+      end_lead: leads_done,
+      kind,
+    })
+
     first_lead = leads_done
   }
 

@@ -20,7 +20,8 @@ test "the courses cover every row, even if the last is cut short" {
 
 test "names don't run out" {
   rows = Stretch { start: 0, last: 1 }
-  expect [0, 25, 26, 53].map(kind => Course { rows, kind }.name()) == ["A", "Z", "A2", "B3"]
+  expect [0, 25, 26, 53].map(kind => Course { rows, first_lead: 0, end_lead: 1, kind }.name())
+    == ["A", "Z", "A2", "B3"]
 }
 
 test "parts are found from the calls, however those were written" {
@@ -28,4 +29,11 @@ test "parts are found from the calls, however those were written" {
   expect part_count(source.parse(samples.middleton).leads) == 1
   expect part_count("pbpbpbpb".char_list()) == 4
   expect part_count(each("pbpbp", "pppp", "b", "").char_list()) == 1
+}
+
+test "a stretch is split between leads, whatever their lengths" {
+  (most_leads, ends) = each((1, "12 20 32 33 40"), (2, "20 33 40"), (4, "33 40"), (5, "40"))
+  pieces = Stretch { start: 4, last: 40 }.split([12, 20, 32, 33], most_leads)
+  expect pieces.map(piece => "{piece.last}").join(" ") == ends
+  expect pieces.map(piece => piece.start) + [40] == [4] + pieces.map(piece => piece.last)
 }
