@@ -1,7 +1,9 @@
-// Turns a conductor's list of calls, such as "5(2M 2W 3H)" or "p p b s ...", into a letter for each
-// lead.
+// Turns a conductor's list of calls, such as "5(2M 2W 3H)" or "p p b s ...", into a method and
+// a call for each lead.
 import scan
-import ./composition { Composition, Method, place_at, plain }
+import ./composition {
+  Composition, Lead, Method, Repertoire, lead_at, nth_lead, place_at, plain, start_of,
+}
 import ./notation { Mistake }
 import ./row { Bell, Row, Stage }
 
@@ -31,97 +33,103 @@ table place_named(position: Char, stage: Stage) -> Int? {
 }
 
 pub type Calling {
-  pattern: Method,
+  repertoire: Repertoire,
   limit: Size,  // The most changes that there may be.
   tenor_place: Bell,
-  leads: List<Char> = [],
+  leads: List<Lead> = [],
+  pub readonly listed_changes: Size = 0,
   rings_on: Bool = false,  // The calls ended with "...".
 }
-  claim @tenor_place == tenor_at_end(@pattern, @leads)
+  claim every lead in @leads { lead.method < @repertoire.methods.size }
+  claim @listed_changes == start_of(@repertoire, @leads, @leads.size)
+  claim @tenor_place == tenor_at_end(@repertoire, @leads)
 
 // Where the tenor is once these leads have been rung.
-spec fn tenor_at_end(pattern: Method, leads: [Char]) -> Int {
-  place_at(pattern, leads, pattern.stage - 1, leads.size * pattern.changes.size)
+spec fn tenor_at_end(repertoire: Repertoire, leads: [Lead]) -> Int {
+  place_at(repertoire, leads, repertoire.stage - 1, start_of(repertoire, leads, leads.size))
 }
 
-spec fn is_rounds_at(pattern: Method, leads: [Char], at: Int) -> Bool {
-  every bell in 0..pattern.stage { place_at(pattern, leads, bell, at) == bell }
+spec fn is_rounds_at(repertoire: Repertoire, leads: [Lead], at: Int) -> Bool {
+  every bell in 0..repertoire.stage { place_at(repertoire, leads, bell, at) == bell }
 }
 
 // The ringing may end at row `at`: all of these leads have been rung, or the last one's call has
 // begun.
-spec fn may_end_at(pattern: Method, leads: [Char], at: Int) -> Bool {
-  size = pattern.changes.size
-  if leads.last() is some(letter) and pattern.calls.get(letter) is some(call) {
-    return at > (leads.size - 1) * size + call.start
+spec fn may_end_at(repertoire: Repertoire, leads: [Lead], at: Int) -> Bool {
+  if leads.last() is some(lead)
+      and repertoire.methods.get(lead.method) is some(method)
+      and method.calls.get(lead.call) is some(call) {
+    return at > start_of(repertoire, leads, leads.size - 1) + call.start
   }
 
-  at >= leads.size * size and at > 0
+  at >= start_of(repertoire, leads, leads.size) and at > 0
 }
 
 // What's rung if there's no list of calls.
-pub fn plain_course(take pattern: Method, title: Str, limit: Size) -> Composition {
+pub fn plain_course(take repertoire: Repertoire, title: Str, limit: Size) -> Composition {
+  require repertoire.methods.size == 1
+
   // Rule 5: it's whole plain leads, up to the first one that ends in rounds.
-  spec size = (old pattern).changes.size
-  claim if succeeds { identical(result.pattern, old pattern) }
+  spec size = (old repertoire).methods[0].changes.size
+  claim if succeeds { identical(result.repertoire, old repertoire) }
   claim if succeeds {
-    result.leads.size > 0 and every letter in result.leads { letter == plain }
+    result.leads.size > 0 and every lead in result.leads { lead == Lead { method: 0, call: plain } }
   }
 
   claim if succeeds { result.length == result.leads.size * size }
   claim if succeeds {
     every done in 1..=result.leads.size {
-      is_rounds_at(old pattern, result.leads, done * size) == (done == result.leads.size)
+      is_rounds_at(old repertoire, result.leads, done * size) == (done == result.leads.size)
     }
   }
 
   // Rule 7: it's refused exactly when that lead would end past the limit.
   claim if succeeds { result.length <= limit }
   claim if fails {
-    every done in 1..=limit / size { not is_rounds_at(old pattern, [], done * size) }
+    every done in 1..=limit / size { not is_rounds_at(old repertoire, [], done * size) }
   }
 
-  lead_size = pattern.changes.size
-  var current = row.rounds(pattern.stage), leads = List<Char>()
+  method = repertoire.methods[0]
+  lead_size = method.changes.size
+  var current = row.rounds(repertoire.stage), leads = List<Lead>()
   loop {
-    invariant current.bells.size == pattern.stage
-    invariant every bell in 0..pattern.stage {
-      current.bells.get(place_at(pattern, [], bell, leads.size * size)) == bell
+    invariant current.bells.size == repertoire.stage
+    invariant every bell in 0..repertoire.stage {
+      current.bells.get(place_at(repertoire, [], bell, leads.size * size)) == bell
     }
 
-    invariant every letter in leads { letter == plain }
-    invariant every done in 1..=leads.size { not is_rounds_at(pattern, [], done * size) }
+    invariant every lead in leads { lead == Lead {} }
+    invariant every done in 1..=leads.size { not is_rounds_at(repertoire, [], done * size) }
 
     if leads.size >= limit / lead_size { fail TooLong {} }
     for offset in 0..lead_size {
-      invariant current.bells.size == pattern.stage
-      invariant every bell in 0..pattern.stage {
-        current.bells.get(place_at(pattern, [], bell, leads.size * size + offset)) == bell
+      invariant current.bells.size == repertoire.stage
+      invariant every bell in 0..repertoire.stage {
+        current.bells.get(place_at(repertoire, [], bell, leads.size * size + offset)) == bell
       }
 
-      current = current.after(pattern.change(plain, offset))
+      current = current.after(method.change(plain, offset))
     }
 
-    leads.push(plain)
-    prove current.is_rounds() == is_rounds_at(pattern, [], leads.size * size)
+    leads.push(Lead {})
+    prove current.is_rounds() == is_rounds_at(repertoire, [], leads.size * size)
     if current.is_rounds() { break }
   }
 
-  Composition { title, pattern, length: leads.size * lead_size, leads }
+  length = leads.size * lead_size
+  Composition.new(title, repertoire, leads, length)
 }
 
-pub fn Calling.new(take pattern: Method, limit: Size) -> Calling {
-  tenor_place = pattern.stage - 1
-  Calling { pattern, limit, tenor_place }
+pub fn Calling.new(take repertoire: Repertoire, limit: Size) -> Calling {
+  tenor_place = repertoire.stage - 1
+  Calling { repertoire, limit, tenor_place }
 }
-
-pub fn Calling.listed_changes(self) -> Size { @leads.size * @pattern.changes.size }
 
 // Adds a line of calls to those before it.
 pub fn Calling.add(edit self, line: Str) {
   // Rule 5: it rings on only if the conductor asked for that, and earlier lines' leads are kept.
   claim if succeeds { @rings_on == line.contains("...") }
-  claim identical(@pattern, old @pattern) and @limit == old @limit
+  claim identical(@repertoire, old @repertoire) and @limit == old @limit
   claim if succeeds {
     @leads.size >= (old @leads).size and @leads[..(old @leads).size] == old @leads
   }
@@ -140,109 +148,116 @@ pub fn Calling.add(edit self, line: Str) {
 }
 
 pub fn Calling.finish(take self, title: Str) -> Composition {
-  // Rule 5: the listed leads are rung, and any that are added are plain.
+  // Rule 5: the listed leads are rung, and any that are added are plain, in the last one's method.
   spec listed = (old @leads).size
-  spec size = (old @pattern).changes.size
-  claim if succeeds { identical(result.pattern, old @pattern) }
+  claim if succeeds { identical(result.repertoire, old @repertoire) }
   claim if succeeds {
     result.leads.size >= listed and result.leads[..listed] == old @leads
   }
 
   claim if succeeds {
-    every lead in listed..result.leads.size { result.leads[lead] == plain }
+    every lead in listed..result.leads.size { result.leads[lead] == nth_lead(old @leads, listed) }
   }
-
-  claim if succeeds { result.leads.size == result.length.ceil_div(size) }
 
   // Only three dots alter the length. They end it at the first rounds that loses no call.
   claim if succeeds {
-    result.length == listed * size
+    result.length == old @listed_changes
       or (old @rings_on
-        and may_end_at(old @pattern, old @leads, result.length)
-        and is_rounds_at(old @pattern, result.leads, result.length))
+        and may_end_at(old @repertoire, old @leads, result.length)
+        and is_rounds_at(old @repertoire, result.leads, result.length))
   }
 
   claim if succeeds and old @rings_on {
     every at in 0..result.length {
-      not (may_end_at(old @pattern, old @leads, at) and is_rounds_at(old @pattern, old @leads, at))
+      not (may_end_at(old @repertoire, old @leads, at)
+        and is_rounds_at(old @repertoire, old @leads, at))
     }
   }
 
   // Rule 7: it's never longer than the limit, and isn't refused if it would end within it.
   claim if succeeds { result.length <= old @limit }
-  claim if fails and not old @rings_on { listed * size > old @limit }
+  claim if fails and not old @rings_on { old @listed_changes > old @limit }
   claim if fails and old @rings_on {
     every at in 0..=old @limit {
-      not (may_end_at(old @pattern, old @leads, at) and is_rounds_at(old @pattern, old @leads, at))
+      not (may_end_at(old @repertoire, old @leads, at)
+        and is_rounds_at(old @repertoire, old @leads, at))
     }
   }
 
   rounds_at = if @rings_on { @next_rounds() } else { none }
-  length = rounds_at else @listed_changes()
+  length = rounds_at else @listed_changes
   if length > @limit { fail TooLong {} }
 
-  @leads.grow_to(length.ceil_div(@pattern.changes.size), plain)
-  Composition { title, pattern: @pattern, leads: @leads, length }
+  if length > @listed_changes {
+    added = lead_at(@leads, @leads.size)
+    lead_size = @repertoire.methods[added.method].changes.size
+    @leads.grow_by((length - @listed_changes).ceil_div(lead_size), added)
+  }
+
+  Composition.new(title, @repertoire, @leads, length)
 }
 
 fn Calling.take_step(edit self, step: Step) {
   // Rule 5: a step adds its own lead, and before that only plain ones, to wait for its position.
   spec before = (old @leads).size
-  claim identical(@pattern, old @pattern)
+  claim identical(@repertoire, old @repertoire)
   claim if succeeds {
     @leads.size > before
       and @leads[..before] == old @leads
-      and @leads[@leads.size - 1] == step.letter
-      and every lead in before..@leads.size - 1 { @leads[lead] == plain }
+      and @leads[@leads.size - 1].call == step.letter
+      and every lead in before..@leads.size - 1 { @leads[lead] == nth_lead(@leads, @leads.size) }
   }
 
   // The call leaves the tenor at that position, and wouldn't have in any earlier lead.
   claim if succeeds {
     match step.position {
       none => @leads.size == before + 1
-      some(position) => place_named(position, @pattern.stage) is some(place)
-        and tenor_at_end(@pattern, @leads) == place
+      some(position) => place_named(position, @repertoire.stage) is some(place)
+        and tenor_at_end(@repertoire, @leads) == place
         and every lead in before..@leads.size - 1 {
-          tenor_at_end(@pattern, @leads[..lead] + [step.letter]) != place
+          tenor_at_end(@repertoire, @leads[..lead] + [@leads[@leads.size - 1]]) != place
         }
     }
   }
 
-  if step.letter != plain and not @pattern.calls.has(step.letter) {
+  called = Lead { call: step.letter }
+  if step.letter != plain and not @repertoire.methods[called.method].calls.has(step.letter) {
     fail Mistake { message: "no call has been given the letter {step.letter}" }
   }
 
   if step.position is some(position) {
-    place = place_named(position, @pattern.stage) else fail Mistake {
+    place = place_named(position, @repertoire.stage) else fail Mistake {
       message: "{position} isn't a calling position: use I, B, F, V, M, W or H",
     }
 
     start = @tenor_place
-    while @tenor_after(step.letter) != place {
-      @add_lead(plain)
+    while @tenor_after(called) != place {
+      @add_lead(Lead { ..called, call: plain })
       if @tenor_place == start {
         fail Mistake { message: "{step.letter} never puts the tenor at {position} from here" }
       }
     }
   }
 
-  @add_lead(step.letter)
+  @add_lead(called)
 }
 
-fn Calling.add_lead(edit self, letter: Char) {
-  @tenor_place = @tenor_after(letter)
-  @leads.push(letter)
+fn Calling.add_lead(edit self, lead: Lead) {
+  @tenor_place = @tenor_after(lead)
+  @listed_changes += @repertoire.methods[lead.method].changes.size
+  @leads.push(lead)
 }
 
-fn Calling.tenor_after(self, letter: Char) -> Bell {
-  claim result == tenor_at_end(@pattern, @leads + [letter])
+fn Calling.tenor_after(self, lead: Lead) -> Bell {
+  claim result == tenor_at_end(@repertoire, @leads + [lead])
 
-  spec listed = @leads.size * @pattern.changes.size
+  method = @repertoire.methods[lead.method]
   var place = @tenor_place
-  for offset in 0..@pattern.changes.size {
-    invariant place == place_at(@pattern, @leads + [letter], @pattern.stage - 1, listed + offset)
+  for offset in 0..method.changes.size {
+    invariant place
+      == place_at(@repertoire, @leads + [lead], @repertoire.stage - 1, @listed_changes + offset)
 
-    place = @pattern.change(letter, offset).moves(place)
+    place = method.change(lead.call, offset).moves(place)
   }
 
   place
@@ -250,75 +265,76 @@ fn Calling.tenor_after(self, letter: Char) -> Bell {
 
 // The first row at which three dots could end the ringing without losing a call.
 fn Calling.earliest_end(self) -> Size {
-  if @leads.last() is some(letter) and @pattern.calls.get(letter) is some(call) {
-    return @listed_changes() - @pattern.changes.size + call.start + 1
-  }
-
-  @listed_changes()
+  lead = @leads.last() else return 0
+  method = @repertoire.methods[lead.method]
+  call = method.calls.get(lead.call) else return @listed_changes
+  @listed_changes - method.changes.size + call.start + 1
 }
 
 // The first row that's rounds, once the last lead's call has been made, if plain leads ever reach
 // it. It fails if the ringing passes the limit first.
 fn Calling.next_rounds(self) -> Size? {
   claim if succeeds and result is some(at) {
-    may_end_at(@pattern, @leads, at) and is_rounds_at(@pattern, @leads, at)
+    may_end_at(@repertoire, @leads, at) and is_rounds_at(@repertoire, @leads, at)
   }
 
   claim if succeeds {
-    every at in 0..(result else (@leads.size * @pattern.changes.size)) {
-      not (may_end_at(@pattern, @leads, at) and is_rounds_at(@pattern, @leads, at))
+    every at in 0..(result else @listed_changes) {
+      not (may_end_at(@repertoire, @leads, at) and is_rounds_at(@repertoire, @leads, at))
     }
   }
 
   claim if fails {
     every at in 0..=@limit {
-      not (may_end_at(@pattern, @leads, at) and is_rounds_at(@pattern, @leads, at))
+      not (may_end_at(@repertoire, @leads, at) and is_rounds_at(@repertoire, @leads, at))
     }
   }
 
-  lead_size = @pattern.changes.size
-  listed = @listed_changes()
   earliest = @earliest_end()
-  var current = row.rounds(@pattern.stage), at = 0
+  var current = row.rounds(@repertoire.stage), at = 0, index = 0, offset = 0
   loop {
-    invariant at >= 0 and current.bells.size == @pattern.stage
-    invariant every bell in 0..@pattern.stage {
-      current.bells.get(place_at(@pattern, @leads, bell, at)) == bell
+    invariant at >= 0 and current.bells.size == @repertoire.stage
+    invariant every bell in 0..@repertoire.stage {
+      current.bells.get(place_at(@repertoire, @leads, bell, at)) == bell
     }
 
     invariant every k in 0..=at {
-      not (may_end_at(@pattern, @leads, k) and is_rounds_at(@pattern, @leads, k))
+      not (may_end_at(@repertoire, @leads, k) and is_rounds_at(@repertoire, @leads, k))
     }
 
     if at >= @limit { fail TooLong {} }
-    letter = @leads.get(at / lead_size) else plain
-    current = current.after(@pattern.change(letter, at % lead_size))
+    lead = lead_at(@leads, index)
+    method = @repertoire.methods[lead.method]
+    current = current.after(method.change(lead.call, offset))
     at += 1
-    prove every bell in 0..@pattern.stage {
-      current.bells.get(place_at(@pattern, @leads, bell, at)) == bell
+    offset += 1
+    if offset == method.changes.size { (index, offset) = (index + 1, 0) }
+    prove every bell in 0..@repertoire.stage {
+      current.bells.get(place_at(@repertoire, @leads, bell, at)) == bell
     }
 
-    prove current.is_rounds() == is_rounds_at(@pattern, @leads, at)
+    prove current.is_rounds() == is_rounds_at(@repertoire, @leads, at)
     if at >= earliest and current.is_rounds() { return at }
-    if at == listed and not reaches_rounds(@pattern, current) { return none }
+    if at == @listed_changes and not reaches_rounds(method, current) { return none }
   }
 }
 
 // Whether plain leads from `start` ever come to rounds. It doesn't ring them, since a course can be
 // thousands of times as long as the limit.
-fn reaches_rounds(pattern: Method, start: Row) -> Bool {
-  var lead_end = row.rounds(pattern.stage)
-  for change in pattern.changes { lead_end = lead_end.after(change) }
+fn reaches_rounds(method: Method, start: Row) -> Bool {
+  stage = start.bells.size
+  var lead_end = row.rounds(stage)
+  for change in method.changes { lead_end = lead_end.after(change) }
 
   // Each bell's place, at the start of each lead of the course.
   var lead_starts = Set<List<Bell>>()
-  var places = List.filled_by(pattern.stage, bell => start.place_of(bell))
+  var places = List.filled_by(stage, bell => start.place_of(bell))
   while lead_starts.add(places) { places = places.map(place => lead_end.place_of(place)) }
 
   // A row of the lead from rounds lists the places that its bells started in. So the same row of
   // another lead is rounds if that lead starts with the bells in those places.
-  var current = row.rounds(pattern.stage)
-  for change in pattern.changes {
+  var current = row.rounds(stage)
+  for change in method.changes {
     current = current.after(change)
     if lead_starts.has(current.bells) { return true }
   }

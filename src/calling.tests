@@ -2,20 +2,20 @@ import ./composition { Call }
 
 const ample = 1_000_000  // A limit that only a runaway count reaches.
 
-fn pattern_of(text: Str, stage: Stage, bob_text: Str, single_text: Str) -> Method {
-  var pattern = Method { stage, changes: notation.parse(text, stage) }
+fn pattern_of(text: Str, stage: Stage, bob_text: Str, single_text: Str) -> Repertoire {
+  var pattern = Method { changes: notation.parse(text, stage) }
   for (letter, written) in [(Char('b'), bob_text), (Char('s'), single_text)] {
     changes = notation.parse(written, stage)
     pattern.calls[letter] = Call { start: pattern.changes.size - changes.size, changes }
   }
 
-  pattern
+  Repertoire { stage, methods: [pattern] }
 }
 
-fn bob_major() -> Method { pattern_of("x18x18x18x18,12", 8, "14", "1234") }
-fn grandsire() -> Method { pattern_of("3,1.5.1.5.1", 5, "3.1", "3.123") }
+fn bob_major() -> Repertoire { pattern_of("x18x18x18x18,12", 8, "14", "1234") }
+fn grandsire() -> Repertoire { pattern_of("3,1.5.1.5.1", 5, "3.1", "3.123") }
 
-fn called(take pattern: Method, lines: Str) -> Composition {
+fn called(take pattern: Repertoire, lines: Str) -> Composition {
   var calling = Calling.new(pattern, ample)
   for line in lines.lines() { calling.add(line) }
   calling.finish("")
@@ -30,7 +30,7 @@ fn leads_of(lines: Str) -> Text {
     }
   }
 
-  found.leads.map(letter => "{letter}").join("")
+  found.leads.map(lead => "{lead.call}").join("")
 }
 
 test "letters are leads, and counts and brackets repeat them" {

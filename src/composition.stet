@@ -1,4 +1,4 @@
-// A composition, and its expansion into rows. One run through the pattern is a lead.
+// A composition, and its expansion into rows. One run through a method's pattern is a lead.
 import ./row { Bell, Change, Row, Stage }
 
 // The letter of a lead that has no call.
@@ -7,8 +7,13 @@ pub const plain: Char = 'p'
 // Changes that are rung in place of the pattern's, from `start` changes into a lead.
 pub data Call { start: Size, changes: List<Change> }
 
-pub data Method { stage: Stage, changes: List<Change>, calls: Map<Char, Call> = Map() }
-  where changes.size > 0
+// The one method of a file that isn't spliced has no letter.
+pub data Method {
+  letter: Char? = none,
+  name: Text = "Pattern",
+  changes: List<Change>,
+  calls: Map<Char, Call> = Map(),
+} where changes.size > 0
 
 // The change that's rung `offset` changes into a lead that has this letter.
 pub fn Method.change(self, letter: Char, offset: Size) -> read Change {
@@ -25,46 +30,96 @@ pub fn Method.change(self, letter: Char, offset: Size) -> read Change {
   @changes[offset]
 }
 
-// The swaps that are made `offset` changes into a lead that has this letter.
-pub spec fn swaps_in(pattern: Method, letter: Char, offset: Int) -> [Bell] {
-  if pattern.calls.get(letter) is some(call)
+// All that a conductor has to choose from. The methods are in order of letter.
+pub data Repertoire { stage: Stage, methods: List<Method> }
+
+// `method` is an index into the repertoire's.
+pub data Lead { method: Size = 0, call: Char = plain }
+
+// The lead with this index, if the ringing goes on by plain leads in the last one's method.
+pub fn lead_at(leads: [Lead], index: Size) -> Lead {
+  claim result == nth_lead(leads, index)
+
+  leads.get(index) else Lead { method: leads.last()?.method else 0 }
+}
+
+pub spec fn nth_lead(leads: [Lead], index: Int) -> Lead {
+  if 0 <= index < leads.size { return leads[index] }
+  Lead { method: if leads.size == 0 { 0 } else { leads[leads.size - 1].method }, call: plain }
+}
+
+pub spec fn size_of(repertoire: Repertoire, lead: Lead) -> Int {
+  claim result > 0
+
+  if repertoire.methods.get(lead.method) is some(method) { method.changes.size } else { 1 }
+}
+
+// The row that the lead with this index starts from.
+pub spec fn start_of(repertoire: Repertoire, leads: [Lead], index: Int) -> Int {
+  claim result >= 0 and result >= index
+
+  if index <= 0 { return 0 }
+  start_of(repertoire, leads, index - 1) + size_of(repertoire, nth_lead(leads, index - 1))
+}
+
+// The swaps that are made `offset` changes into a lead.
+pub spec fn swaps_in(repertoire: Repertoire, lead: Lead, offset: Int) -> [Bell] {
+  method = repertoire.methods.get(lead.method) else return []
+  if method.calls.get(lead.call) is some(call)
       and call.changes.get(offset - call.start) is some(called) {
     return called.swaps
   }
 
-  if pattern.changes.get(offset) is some(change) { change.swaps } else { [] }
+  if method.changes.get(offset) is some(change) { change.swaps } else { [] }
+}
+
+// The swaps that are made `offset` changes after the start of the lead with this index.
+pub spec fn swaps_from(repertoire: Repertoire, leads: [Lead], index: Int, offset: Int) -> [Bell] {
+  decreases max(offset, 0)
+
+  lead = nth_lead(leads, index)
+  if offset < size_of(repertoire, lead) { return swaps_in(repertoire, lead, offset) }
+  swaps_from(repertoire, leads, index + 1, offset - size_of(repertoire, lead))
 }
 
 // Where a bell is in row `at`, if these leads are rung and plain ones follow them.
-pub spec fn place_at(pattern: Method, leads: [Char], bell: Int, at: Int) -> Int {
+pub spec fn place_at(repertoire: Repertoire, leads: [Lead], bell: Int, at: Int) -> Int {
   if at <= 0 { return bell }
-
-  size = pattern.changes.size
-  swaps = swaps_in(pattern, leads.get((at - 1) / size) else plain, (at - 1) % size)
-  row.source(swaps, place_at(pattern, leads, bell, at - 1))
+  row.source(swaps_from(repertoire, leads, 0, at - 1), place_at(repertoire, leads, bell, at - 1))
 }
 
-// `leads` has a letter for each lead, and `length` counts changes. The last lead may be cut short.
-pub data Composition { title: Text, pattern: Method, leads: List<Char>, length: Size }
-  where leads.size == length.ceil_div(pattern.changes.size)
-
-pub fn Composition.lead_size(self) -> Size { @pattern.changes.size }
-
-// The row that each lead starts from, and then the one that the last ends with, if it's whole.
-pub fn Composition.edges(self) -> List<Size> {
-  List.filled_by(@leads.size + 1, lead => lead * @lead_size())
+// `length` counts changes, and the last lead may be cut short. `edges` has the row that each lead
+// starts from, and then the one that the last ends with, if it's whole.
+pub type Composition {
+  pub readonly title: Text,
+  pub readonly repertoire: Repertoire,
+  pub readonly leads: List<Lead>,
+  pub readonly edges: List<Size>,
+  pub readonly length: Size,
 }
+  claim every lead in @leads { lead.method < @repertoire.methods.size }
+  claim @edges.size == @leads.size + 1
+  claim every index, edge in @edges { edge == start_of(@repertoire, @leads, index) }
+  claim every index, edge in @edges { (edge < @length) == (index < @leads.size) }
 
-// The change that follows row `at`.
-pub fn Composition.change(self, at: Size) -> read Change {
-  @pattern.change(@leads[at / @lead_size()], at % @lead_size())
-}
+pub fn Composition.new(
+  title: Str,
+  take repertoire: Repertoire,
+  take leads: List<Lead>,
+  length: Size,
+) -> Composition {
+  proved require every lead in leads { lead.method < repertoire.methods.size }
+  proved require length <= start_of(repertoire, leads, leads.size)
+  proved require leads.size == 0 or start_of(repertoire, leads, leads.size - 1) < length
+  claim identical(result.repertoire, old repertoire)
+  claim result.leads == old leads and result.length == length
 
-// The leads are rung one after another, each from its first change.
-pub proof fn leads_are_rung_in_order(written: Composition, lead: Size, offset: Size, at: Size) {
-  require lead < written.leads.size, offset < written.pattern.changes.size
-  require at == lead * written.pattern.changes.size + offset
-  claim written.change(at) == written.pattern.change(written.leads[lead], offset)
+  var edges: List<Size> = [0]
+  for index, lead in leads {
+    edges.push(edges[index] + repertoire.methods[lead.method].changes.size)
+  }
+
+  Composition { title, repertoire, leads, edges, length }
 }
 
 // Every row of a composition. Row 0 is the rounds that it starts from.
@@ -73,21 +128,34 @@ pub type Ringing { pub readonly rows: List<Row> }
   claim every at in 1..@rows.size { row.is_step(@rows[at - 1], @rows[at]) }
 
 pub fn Composition.ring(self) -> Ringing {
-  // Rule 5: each row comes from the one before it, by the change that the conductor chose.
+  // Rule 5: each row comes from the one before it, by the change that its lead's method and call
+  // have there. The leads are rung one after another, each from its first change.
   claim result.rows.size == @length + 1
-  claim every each in result.rows { each.bells.size == @pattern.stage }
-  claim every at in 0..@length {
-    every place, bell in result.rows[at + 1].bells {
-      bell == result.rows[at].bells[row.source(@change(at).swaps, place)]
+  claim every each in result.rows { each.bells.size == @repertoire.stage }
+  claim every index, lead in @leads {
+    every at in @edges[index]..min(@edges[index + 1], @length) {
+      follows(result.rows[at], swaps_in(@repertoire, lead, at - @edges[index]), result.rows[at + 1])
     }
   }
 
   // So what's proved of `place_at` holds of the rows that are shown.
   claim every at, each in result.rows {
-    every bell in 0..@pattern.stage { each.bells.get(place_at(@pattern, @leads, bell, at)) == bell }
+    every bell in 0..@repertoire.stage {
+      each.bells.get(place_at(@repertoire, @leads, bell, at)) == bell
+    }
   }
 
-  var rows: List<Row> = [row.rounds(@pattern.stage)]
-  for at in 0..@length { rows.push(rows[at].after(@change(at))) }
+  var rows: List<Row> = [row.rounds(@repertoire.stage)]
+  for index, lead in @leads {
+    (method, start) = (@repertoire.methods[lead.method], @edges[index])
+    for at in start..min(@edges[index + 1], @length) {
+      rows.push(rows[at].after(method.change(lead.call, at - start)))
+    }
+  }
+
   Ringing { rows }
+}
+
+pub spec fn follows(from: Row, swaps: [Bell], to: Row) -> Bool {
+  every place, bell in to.bells { from.bells.get(row.source(swaps, place)) == bell }
 }

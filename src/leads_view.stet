@@ -18,7 +18,7 @@ data Layout { span: Size, width: Size, shown: Size }
 // A column has whole leads if there's room for one, and otherwise a share of a lead, rounded up.
 fn Layout.new(score: Score, columns: Size, lines: Size) -> Layout {
   room = max(lines - heading_lines, 1) * rows_per_line
-  lead = score.lead_size
+  lead = score.longest_lead
   span = if lead <= room { room / lead * lead } else { lead.ceil_div(lead.ceil_div(room)) }
   width = max(score.stage, "{score.last()}".size) + 2 * margin + 1
   Layout { span, width, shown: max(columns / width, 1) }

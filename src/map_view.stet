@@ -50,7 +50,7 @@ pub fn whole(score: Score, columns: Size, lines: Size) -> Layout {
   (unit, count) = if score.parts > 1 {
     (score.part_size(), score.parts)
   } else {
-    (score.lead_size, score.leads.size)
+    (score.longest_lead, score.leads.size)
   }
 
   // A short composition fills a band before it starts another.
@@ -83,7 +83,7 @@ pub fn steps(app: App, layout: Layout, columns: Size, lines: Size) -> Steps {
   (at, here, page) = (app.cursor, layout.index_of(app.cursor), layout.shown(lines))
   rows_per_cell = layout.span.ceil_div(layout.band(app.score, here, columns).width)
   Steps {
-    across: max(app.score.lead_size, rows_per_cell),
+    across: max(app.score.longest_lead, rows_per_cell),
     up: at - (layout.level_with(at, here - 1) else at),
     down: (layout.level_with(at, here + 1) else at) - at,
     page_up: at - (layout.level_with(at, here - page) else 0),

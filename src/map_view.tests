@@ -108,9 +108,8 @@ fn bands_in(scene: Scene) -> List<Drawn> {
 fn course_starts(score: Score) -> List<Size> {
   var starts = List<Size>()
   for course in score.courses {
-    for start in course.rows.start..course.rows.last by score.stage * score.lead_size {
-      starts.push(start)
-    }
+    inside = score.edges.filter(edge => course.rows.start <= edge < course.rows.last)
+    for leads in inside.chunks(score.stage) { starts.push(leads[0]) }
   }
 
   starts

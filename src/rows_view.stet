@@ -19,7 +19,7 @@ fn Listing.link_column(self) -> Int { @marks_column() + 2 }
 fn Listing.end_column(self) -> Int { @link_column() + 2 + @number_width }
 
 pub fn steps(score: Score, lines: Size) -> Steps {
-  Steps { across: score.lead_size, page_up: lines, page_down: lines }
+  Steps { across: score.longest_lead, page_up: lines, page_down: lines }
 }
 
 pub fn draw(edit frame: Frame, app: App) {

@@ -111,10 +111,13 @@ pub fn Scene.link(self, at: Size) -> Size? {
   @app.score.truth.earlier[at] else @app.score.truth.later[at]
 }
 
+// The index of the lead that has a row.
+pub fn Scene.lead(self, at: Size) -> Size { @app.score.edges[1..].count(edge => edge < at) }
+
 // The letter of the call that a row is marked with.
 pub fn Scene.call(self, at: Size) -> Char? {
   score = @app.score
-  if score.calls.has(at) { score.leads[(at - 1) / score.lead_size] } else { none }
+  if score.calls.has(at) { score.leads[@lead(at)].call } else { none }
 }
 
 // Where the traced bell is in a row.

@@ -1,5 +1,5 @@
 // All that's worked out about a composition when it's loaded, so that drawing is quick.
-import ./composition { Composition }
+import ./composition { Composition, Lead }
 import ./marks
 import ./music
 import ./row { Stage }
@@ -9,9 +9,9 @@ import ./truth { Truth }
 pub type Score {
   pub readonly title: Text,
   pub readonly stage: Stage,
-  pub readonly lead_size: Size,
+  pub readonly longest_lead: Size,
   pub readonly truth: Truth,
-  pub readonly leads: List<Char>,
+  pub readonly leads: List<Lead>,
   pub readonly edges: List<Size>,  // As in the composition.
   pub readonly calls: List<Size>,  // The first row that each call alters.
   pub readonly runs: List<Size>,   // The rows that have a run.
@@ -31,10 +31,10 @@ pub fn Score.new(written: Composition) -> Score {
   found = Truth.new(written.ring())
   Score {
     title: written.title,
-    stage: written.pattern.stage,
-    lead_size: written.lead_size(),
+    stage: written.repertoire.stage,
+    longest_lead: longest_lead(written),
     leads: written.leads,
-    edges: written.edges(),
+    edges: written.edges,
     calls: call_rows(written),
     runs: music.rows_with_runs(found.rows),
     courses: sections.courses(written, found.rows),
@@ -91,7 +91,7 @@ pub fn Score.link_from(self, at: Size) -> Size? {
 // The letter of the first call that's made in the rows `first..end`.
 pub fn Score.call_in(self, first: Int, end: Int) -> Char? {
   at = try marks.within(@calls, first, end).first()
-  @leads[@lead_of(at)]
+  @leads[@lead_of(at)].call
 }
 
 pub fn Score.runs_in(self, first: Int, end: Int) -> Size { marks.within(@runs, first, end).size }
@@ -105,11 +105,20 @@ pub fn Score.has_repeat_in(self, first: Int, end: Int) -> Bool {
   marks.has_any(@truth.repeats, first, end)
 }
 
+fn longest_lead(written: Composition) -> Size {
+  var longest = 0
+  for lead in written.leads {
+    longest = max(longest, written.repertoire.methods[lead.method].changes.size)
+  }
+
+  longest
+}
+
 fn call_rows(written: Composition) -> List<Size> {
   var rows = List<Size>()
-  for lead, letter in written.leads {
-    call = written.pattern.calls.get(letter) else continue
-    rows.push(lead * written.lead_size() + call.start + 1)
+  for index, lead in written.leads {
+    call = written.repertoire.methods[lead.method].calls.get(lead.call) else continue
+    rows.push(written.edges[index] + call.start + 1)
   }
 
   rows

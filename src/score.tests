@@ -6,7 +6,7 @@ import ./source
 
 type SmallStage = Int where 2 <= it <= 7
 type Pairs = [Bool; 6]  // Which bells would like to swap with the one after them.
-type Lead = List<Pairs> where 1 <= it.size <= 6
+type Pattern = List<Pairs> where 1 <= it.size <= 6
 type Leads = List<Bool> where 1 <= it.size <= 12  // Which leads have the call.
 
 // The order of the bells after a change, and the change as a ringer would write it.
@@ -27,7 +27,7 @@ fn model_change(order: [Char], pairs: Pairs) -> (List<Char>, Text) {
 
 test "a file's rows, links and verdict match the model" (
   stage: SmallStage,
-  pattern: Lead,
+  pattern: Pattern,
   call: Pairs,
   moment: u8,
   leads: Leads,

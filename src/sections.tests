@@ -27,8 +27,8 @@ test "names don't run out" {
 test "parts are found from the calls, however those were written" {
   expect part_count(source.parse(samples.flawed).leads) == 5
   expect part_count(source.parse(samples.middleton).leads) == 1
-  expect part_count("pbpbpbpb".char_list()) == 4
-  expect part_count(each("pbpbp", "pppp", "b", "").char_list()) == 1
+  expect part_count("pbpbpbpb".char_list().map(call => Lead { call })) == 4
+  expect part_count(each("pbpbp", "pppp", "b", "").char_list().map(call => Lead { call })) == 1
 }
 
 test "a stretch is split between leads, whatever their lengths" {

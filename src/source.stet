@@ -1,6 +1,6 @@
 // Reads a composition's file, whose lines are "name: value". README.md describes them.
 import ./calling { Calling, TooLong }
-import ./composition { Call, Composition, Method, plain }
+import ./composition { Call, Composition, Method, Repertoire, plain }
 import ./notation { Mistake }
 import ./row { Stage }
 
@@ -29,26 +29,27 @@ pub fn parse(text: Str, limit: Size = max_changes) -> Composition {
   written = required(entries, :pattern, "pattern: x18x18x18x18,12")
   changes = on_line(written.line, () => notation.parse(written.value, stage))
 
-  var pattern = Method { stage, changes }
+  var pattern = Method { changes }
   for entry in entries {
     :call(letter) = entry.name else continue
-    call = on_line(entry.line, () => parse_call(entry.value, pattern))
+    call = on_line(entry.line, () => parse_call(entry.value, stage, pattern))
     pattern.calls[letter] = call
   }
 
+  repertoire = Repertoire { stage, methods: [pattern] }
   title = entries.first_where(entry => entry.name is :title)?.value else "Untitled"
   if not entries.any(entry => entry.name is :calls) {
-    return calling.plain_course(pattern, title, limit) catch TooLong(_) {
+    return calling.plain_course(repertoire, title, limit) catch TooLong(_) {
       fail too_long(written.line, limit)
     }
   }
 
   // `limit_line` is the last line that starts within the limit, so it's the one to pass it. That
   // may only be known later, since three dots can cut its last lead short.
-  var calls = Calling.new(pattern, limit), limit_line = 0
+  var calls = Calling.new(repertoire, limit), limit_line = 0
   for entry in entries {
     if entry.name is not :calls { continue }
-    if calls.listed_changes() <= limit { limit_line = entry.line }
+    if calls.listed_changes <= limit { limit_line = entry.line }
     calls.add(entry.value) catch e {
       match e {
         Mistake(mistake) => fail Problem { line: entry.line, message: mistake.message }
@@ -123,9 +124,9 @@ fn parse_stage(text: Str) -> Stage {
 }
 
 // A call ends with the lead, unless it says which change it starts at, as in "5 at 3".
-fn parse_call(text: Str, pattern: Method) -> Call {
+fn parse_call(text: Str, stage: Stage, pattern: Method) -> Call {
   (written, first) = text.cut_text(" at ")
-  changes = notation.parse(written, pattern.stage)
+  changes = notation.parse(written, stage)
   last_start = Size.of(pattern.changes.size - changes.size)
     else fail Mistake { message: "this call is longer than the pattern" }
 

@@ -43,7 +43,7 @@ test "lines can come in any order, with comments, CR LF and a byte-order mark" {
 
 test "a call can come in the middle of a lead, as in Stedman" {
   stedman = "bells: 7\npattern: 3.1.7.3.1.3,1\ncall e: 5 at 3\ncall l: 5 at 9\n"
-  expect parse(stedman).pattern.calls['l'].start == 8
+  expect parse(stedman).repertoire.methods[0].calls['l'].start == 8
   expect "{parse(stedman + "calls: e").ring().rows[3]}" == "3241576"
   expect outcome(stedman) == (84, true, 0)
 }
@@ -87,7 +87,10 @@ fn touch_of(text: Str) -> Touch? {
     return none
   }
 
-  Touch { orders: written.ring().rows.map(each => "{each}".char_list()), leads: written.leads }
+  Touch {
+    orders: written.ring().rows.map(each => "{each}".char_list()),
+    leads: written.leads.map(lead => lead.call),
+  }
 }
 
 // The file's text is there so that a failure shows it.

@@ -1,10 +1,11 @@
-import ./composition { Composition, Method }
+import ./composition { Composition, Lead, Method, Repertoire }
 import ./notation
 import ./row { Stage }
 
 fn truth_of(text: Str, stage: Stage) -> Truth {
-  pattern = Method { stage, changes: notation.parse(text, stage) }
-  Truth.new(Composition { title: "", pattern, leads: ['p'], length: pattern.changes.size }.ring())
+  changes = notation.parse(text, stage)
+  repertoire = Repertoire { stage, methods: [Method { changes }] }
+  Truth.new(Composition.new("", repertoire, [Lead {}], changes.size).ring())
 }
 
 test "plain hunt is sound, and its last row links to its first" {
@@ -35,6 +36,6 @@ test "a repeat in the last row counts, unless it's rounds" {
 }
 
 test "with no changes, nothing has come round" {
-  pattern = Method { stage: 4, changes: notation.parse("x", 4) }
-  expect not Truth.new(Composition { title: "", pattern, leads: [], length: 0 }.ring()).is_sound()
+  repertoire = Repertoire { stage: 4, methods: [Method { changes: notation.parse("x", 4) }] }
+  expect not Truth.new(Composition.new("", repertoire, [], 0).ring()).is_sound()
 }
