@@ -1,5 +1,5 @@
-// Turns a conductor's list of calls, such as "5(2M 2W 3H)" or "p p b s ...", into a method and
-// a call for each lead.
+// Turns a conductor's list of calls, such as "5(2M 2W 3H)", "p p b s ..." or "5(P Lb)", into a
+// method and a call for each lead.
 import scan
 import ./composition {
   Composition, Lead, Method, Repertoire, lead_at, nth_lead, place_at, plain, start_of,
@@ -15,9 +15,9 @@ const digits = ascii_set("0123456789")
 // The composition would have more changes than its limit.
 pub data TooLong {}
 
-// A lead with this letter. If there's a position, plain leads come first, until that lead would
-// leave the tenor there.
-data Step { letter: Char, position: Char? }
+// A lead with this letter as its call, and in this method if it's spliced. If there's a position,
+// plain leads come first, until that lead would leave the tenor there.
+data Step { method: Char? = none, letter: Char, position: Char? = none }
 
 // The place that each calling position stands for: In, Before, Fourths, Fifths, Middle, Wrong and
 // Home.
@@ -139,9 +139,13 @@ pub fn Calling.add(edit self, line: Str) {
     fail Mistake { message: "nothing can follow the three dots" }
   }
 
-  for step in parse_steps(calls, @limit) {
+  for step in parse_steps(calls, @limit, @repertoire.is_spliced()) {
     @take_step(step)
     if @earliest_end() > @limit { fail TooLong {} }
+  }
+
+  if after_dots is not none and @leads.is_empty() and @repertoire.is_spliced() {
+    fail Mistake { message: "the three dots need a lead before them, to give their method" }
   }
 
   @rings_on = after_dots is not none
@@ -208,6 +212,10 @@ fn Calling.take_step(edit self, step: Step) {
       and every lead in before..@leads.size - 1 { @leads[lead] == nth_lead(@leads, @leads.size) }
   }
 
+  claim if succeeds and step.method is not none {
+    @repertoire.methods[@leads[@leads.size - 1].method].letter == step.method
+  }
+
   // The call leaves the tenor at that position, and wouldn't have in any earlier lead.
   claim if succeeds {
     match step.position {
@@ -220,11 +228,7 @@ fn Calling.take_step(edit self, step: Step) {
     }
   }
 
-  called = Lead { call: step.letter }
-  if step.letter != plain and not @repertoire.methods[called.method].calls.has(step.letter) {
-    fail Mistake { message: "no call has been given the letter {step.letter}" }
-  }
-
+  called = lead_for(@repertoire, step)
   if step.position is some(position) {
     place = place_named(position, @repertoire.stage) else fail Mistake {
       message: "{position} isn't a calling position: use I, B, F, V, M, W or H",
@@ -240,6 +244,29 @@ fn Calling.take_step(edit self, step: Step) {
   }
 
   @add_lead(called)
+}
+
+fn lead_for(repertoire: Repertoire, step: Step) -> Lead {
+  // Rule 5: a call that its method lacks is never rung as a plain lead.
+  claim if succeeds {
+    repertoire.methods.get(result.method) is some(method)
+      and (step.method is none or method.letter == step.method)
+      and result.call == step.letter
+      and (step.letter == plain or method.calls.has(step.letter))
+  }
+
+  index = if step.method is some(letter) { method_index(repertoire.methods, letter) } else { 0 }
+  if step.letter != plain and not repertoire.methods[index].calls.has(step.letter) {
+    owner = if step.method is some(letter) { " of method {letter}" } else { "" }
+    fail Mistake { message: "no call{owner} has been given the letter {step.letter}" }
+  }
+
+  Lead { method: index, call: step.letter }
+}
+
+pub fn method_index(methods: [Method], letter: Char) -> Size {
+  methods.find_where(method => method.letter == letter)
+    else fail Mistake { message: "no method has been given the letter {letter}" }
 }
 
 fn Calling.add_lead(edit self, lead: Lead) {
@@ -343,7 +370,7 @@ fn reaches_rounds(method: Method, start: Row) -> Bool {
 }
 
 // Writes out the counts and the brackets.
-fn parse_steps(text: Str, limit: Size) -> List<Step> {
+fn parse_steps(text: Str, limit: Size, is_spliced: Bool = false) -> List<Step> {
   var input = scan.new(text), steps = List<Step>()
   var open_groups = List<(Size, Int)>()  // Each one's first step, and its count.
   while input.skip_to_token() is not none {
@@ -357,7 +384,7 @@ fn parse_steps(text: Str, limit: Size) -> List<Step> {
     if input.eat_token("(") {
       open_groups.push((steps.size, count))
     } else {
-      steps.push(parse_step(edit input))
+      steps.push(if is_spliced { parse_lead(edit input) } else { parse_step(edit input) })
       repeat(edit steps, steps.size - 1, count, limit)
     }
   }
@@ -389,6 +416,17 @@ fn parse_step(edit input: scan.Scanner) -> Step {
     letter: first,
     position: if input.peek() is some('A'..='Z') { input.next() } else { none },
   }
+}
+
+// A method's capital, with any call straight after it.
+fn parse_lead(edit input: scan.Scanner) -> Step {
+  method = input.next() else fail Mistake { message: "expected a lead after the number" }
+  if method is not 'A'..='Z' {
+    fail Mistake { message: "expected a method's capital letter, but found {method}" }
+  }
+
+  call = if input.peek() is some('a'..='z') { input.next() } else { none }
+  Step { method, letter: call else plain }
 }
 
 // Makes the steps from `first` on happen `count` times in all. It only touches those that it adds,

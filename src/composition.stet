@@ -33,6 +33,8 @@ pub fn Method.change(self, letter: Char, offset: Size) -> read Change {
 // All that a conductor has to choose from. The methods are in order of letter.
 pub data Repertoire { stage: Stage, methods: List<Method> }
 
+pub fn Repertoire.is_spliced(self) -> Bool { @methods.all(method => method.letter is not none) }
+
 // `method` is an index into the repertoire's.
 pub data Lead { method: Size = 0, call: Char = plain }
 

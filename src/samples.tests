@@ -1,7 +1,24 @@
-// The files in compositions/, for other modules' tests.
+// The files in compositions/, and two spliced ones that lack their leads, for other modules' tests.
 
 pub const middleton: Str = embed "../compositions/cambridge-5056.txt"
 pub const flawed: Str = embed "../compositions/cambridge-false.txt"
 pub const bob_minor: Str = embed "../compositions/plain-bob-720.txt"
 pub const grandsire: Str = embed "../compositions/grandsire-120.txt"
 pub const bristol: Str = embed "../compositions/bristol-960.txt"
+
+pub const spliced_minor = """
+  bells: 6
+  method P Plain Bob: x16x16x16,12
+  method L Little Bob: x16x14,12
+  bob: 14
+
+  """
+
+pub const spliced_doubles = """
+  bells: 5
+  method G Grandsire: 3,1.5.1.5.1
+  method P Plain Bob: 5.1.5.1.5,125
+  bob: 145
+  bob G: 3.1
+
+  """

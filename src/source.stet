@@ -15,8 +15,10 @@ pub Problem is Shown {
   }
 }
 
-type Name = title | bells | pattern | call(Char) | calls
-data Entry { line: Int, name: Name, value: Str }
+type Name = title | bells | pattern | method(Char) | call(Char, method: Char?) | calls | leads
+
+// `heading` is what comes before the colon.
+data Entry { line: Int, name: Name, heading: Str, value: Str }
 
 // Tests pass a lower `limit`, so that short compositions reach it.
 pub fn parse(text: Str, limit: Size = max_changes) -> Composition {
@@ -26,21 +28,16 @@ pub fn parse(text: Str, limit: Size = max_changes) -> Composition {
   entries = parse_entries(text)
   bells = required(entries, :bells, "bells: 8")
   stage = on_line(bells.line, () => parse_stage(bells.value))
-  written = required(entries, :pattern, "pattern: x18x18x18x18,12")
-  changes = on_line(written.line, () => notation.parse(written.value, stage))
-
-  var pattern = Method { changes }
-  for entry in entries {
-    :call(letter) = entry.name else continue
-    call = on_line(entry.line, () => parse_call(entry.value, stage, pattern))
-    pattern.calls[letter] = call
-  }
-
-  repertoire = Repertoire { stage, methods: [pattern] }
+  repertoire = Repertoire { stage, methods: parse_methods(entries, stage) }
   title = entries.first_where(entry => entry.name is :title)?.value else "Untitled"
-  if not entries.any(entry => entry.name is :calls) {
-    return calling.plain_course(repertoire, title, limit) catch TooLong(_) {
-      fail too_long(written.line, limit)
+  if entries.any(entry => entry.name is :method(_) | :leads) {
+    _ = required(entries, :leads, "leads: 5(P Lb)")
+  } else {
+    pattern = required(entries, :pattern, "pattern: x18x18x18x18,12")
+    if not entries.any(entry => entry.name is :calls) {
+      return calling.plain_course(repertoire, title, limit) catch TooLong(_) {
+        fail too_long(pattern.line, limit)
+      }
     }
   }
 
@@ -48,7 +45,7 @@ pub fn parse(text: Str, limit: Size = max_changes) -> Composition {
   // may only be known later, since three dots can cut its last lead short.
   var calls = Calling.new(repertoire, limit), limit_line = 0
   for entry in entries {
-    if entry.name is not :calls { continue }
+    if entry.name is not :calls | :leads { continue }
     if calls.listed_changes <= limit { limit_line = entry.line }
     calls.add(entry.value) catch e {
       match e {
@@ -76,6 +73,7 @@ fn required(entries: [Entry], name: Name, example: Str) -> Entry {
 
 fn parse_entries(text: Str) -> List<Entry> {
   var entries = List<Entry>()
+  var first_unspliced: Int? = none, first_spliced: Int? = none  // The first line of each kind.
   for index, whole_line in text.trim_prefix("\u{feff}").lines() {
     line = index + 1
     content = whole_line.trim()
@@ -85,7 +83,17 @@ fn parse_entries(text: Str) -> List<Entry> {
       else fail Problem { line, message: "expected a name, a colon and a value" }
 
     name = on_line(line, () => parse_name(word.trim()))
-    if name is not :calls and entries.first_where(entry => entry.name == name) is some(first) {
+    if name is :pattern | :calls { first_unspliced = first_unspliced else line }
+    if name is :method(_) | :leads { first_spliced = first_spliced else line }
+    if first_unspliced is some(one) and first_spliced is some(other) {
+      fail Problem {
+        line,
+        message: "this can't go with line {min(one, other)}: use pattern and calls, or method and leads",
+      }
+    }
+
+    if name is not :calls | :leads
+        and entries.first_where(entry => entry.name == name) is some(first) {
       fail Problem { line, message: "line {first.line} has already given this" }
     }
 
@@ -93,29 +101,83 @@ fn parse_entries(text: Str) -> List<Entry> {
       fail Problem { line, message: "there's nothing after the colon" }
     }
 
-    entries.push(Entry { line, name, value: value.trim() })
+    entries.push(Entry { line, name, heading: word, value: value.trim() })
   }
 
   entries
 }
 
 fn parse_name(word: Str) -> Name {
-  match word.words().list() {
+  words = word.words().list()
+  match words {
     ["title"] => :title
     ["bells"] => :bells
     ["pattern"] => :pattern
     ["calls"] => :calls
-    ["bob"] => :call(calling.bob)
-    ["single"] => :call('s')
-    ["call", written] => {
-      if written.char_list() is [letter] and letter is 'a'..='z' and letter != plain {
-        return :call(letter)
+    ["leads"] => :leads
+    ["method", ..] => :method(parse_method_letter(words.get(1) else ""))
+    ["bob"] => :call(calling.bob, none)
+    ["bob", method] => :call(calling.bob, parse_method_letter(method))
+    ["single"] => :call('s', none)
+    ["single", method] => :call('s', parse_method_letter(method))
+    ["call", letter] => :call(parse_call_letter(letter), none)
+    ["call", letter, method] => :call(parse_call_letter(letter), parse_method_letter(method))
+    else => fail Mistake {
+      message: "expected title, bells, pattern, bob, single, call or calls, or else method or leads",
+    }
+  }
+}
+
+fn parse_call_letter(word: Str) -> Char {
+  if word.char_list() is [letter] and letter is 'a'..='z' and letter != plain { return letter }
+  fail Mistake { message: "a call needs one small letter, other than {plain}" }
+}
+
+fn parse_method_letter(word: Str) -> Char {
+  if word.char_list() is [letter] and letter is 'A'..='Z' { return letter }
+  fail Mistake { message: "a method needs one capital letter" }
+}
+
+// The methods in order of letter, or else the pattern, each with the calls that serve it.
+fn parse_methods(entries: [Entry], stage: Stage) -> List<Method> {
+  var methods = List<Method>()
+  for entry in entries {
+    if entry.name is not :pattern | :method(_) { continue }
+    changes = on_line(entry.line, () => notation.parse(entry.value, stage))
+    methods.push(
+      if entry.name is :method(letter) {
+        Method { letter, name: entry.heading.words().list()[2..].join(" "), changes }
+      } else {
+        Method { changes }
+      }
+    )
+  }
+
+  methods.sort_by(method => method.letter else ' ')
+  for entry in entries {
+    :call(letter, only) = entry.name else continue
+    on_line(entry.line, () => {
+      served: List<Int> = if only is some(method) {
+        [calling.method_index(methods, method)]
+      } else {
+        List
+          .filled_by(methods.size, index => index)
+          .filter(index => not has_own_call(entries, methods[index], letter))
       }
 
-      fail Mistake { message: "a call needs one small letter, other than {plain}" }
-    }
-    else => fail Mistake { message: "expected title, bells, pattern, bob, single, call or calls" }
+      if served.is_empty() { check_unused_call(entry.value, stage) }
+      for index in served {
+        call = parse_call(entry.value, stage, methods[index])
+        methods[index].calls[letter] = call
+      }
+    })
   }
+
+  methods
+}
+
+fn has_own_call(entries: [Entry], method: Method, letter: Char) -> Bool {
+  method.letter is not none and entries.any(entry => entry.name == :call(letter, method.letter))
 }
 
 fn parse_stage(text: Str) -> Stage {
@@ -124,16 +186,26 @@ fn parse_stage(text: Str) -> Stage {
 }
 
 // A call ends with the lead, unless it says which change it starts at, as in "5 at 3".
-fn parse_call(text: Str, stage: Stage, pattern: Method) -> Call {
+fn parse_call(text: Str, stage: Stage, method: Method) -> Call {
+  owner = if method.letter is some(letter) { " of method {letter}" } else { "" }
   (written, first) = text.cut_text(" at ")
   changes = notation.parse(written, stage)
-  last_start = Size.of(pattern.changes.size - changes.size)
-    else fail Mistake { message: "this call is longer than the pattern" }
+  last_start = Size.of(method.changes.size - changes.size)
+    else fail Mistake { message: "this call is longer than the pattern{owner}" }
 
   chosen = first else return Call { start: last_start, changes }
   if chosen.trim().to_int() is some(number) and 1 <= number <= last_start + 1 {
     return Call { start: number - 1, changes }
   }
 
-  fail Mistake { message: "this call has to start at a change from 1 to {last_start + 1}" }
+  fail Mistake { message: "this call has to start at a change from 1 to {last_start + 1}{owner}" }
+}
+
+// A call that every method replaces has no lead to fit, but a mistake in it is still refused.
+fn check_unused_call(text: Str, stage: Stage) {
+  (written, first) = text.cut_text(" at ")
+  _ = notation.parse(written, stage)
+  if first is some(chosen) and not (chosen.trim().to_int() is some(number) and number >= 1) {
+    fail Mistake { message: "this call has to start at a change from 1 on" }
+  }
 }

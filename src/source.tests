@@ -1,6 +1,6 @@
 import random
 import ./model { Item, Plan, Touch }
-import ./samples
+import ./samples { spliced_doubles, spliced_minor }
 import ./truth { Truth }
 
 const minor = "bells: 6\npattern: x16x16x16,12\n"
@@ -58,7 +58,10 @@ test "a mistake is refused with its line" {
 test "a mistake after the pattern is refused with its line" {
   (lines, problem) = each(
     ("3H", "line 3: expected a name, a colon and a value"),
-    ("cals: 3H", "line 3: expected title, bells, pattern, bob, single, call or calls"),
+    (
+      "cals: 3H",
+      "line 3: expected title, bells, pattern, bob, single, call or calls, or else method or leads",
+    ),
     ("calls:", "line 3: there's nothing after the colon"),
     ("bells: 6", "line 3: line 1 has already given this"),
     ("bob: 14\ncall b: 16", "line 4: line 3 has already given this"),
@@ -249,4 +252,108 @@ test "a spare dot is refused with its line" {
 
 test "a dot can stand beside a cross, and have spaces round it" {
   expect outcome("bells: 6\npattern: x.16.x . 16 x16,12") == (60, true, 0)
+}
+
+// Each lead's method and call, as in "Pp Lb".
+fn leads_in(text: Str) -> Text {
+  written = parse(text)
+  letters = written.repertoire.methods.filter_map(method => method.letter)
+  written.leads.map(lead => "{letters[lead.method]}{lead.call}").join(" ")
+}
+
+test "spliced touches have their known lengths and repeats" {
+  (leads, expected) = each(
+    ("5(P Lb)", (100, true, 0)),
+    ("3(PLPb)", (96, true, 0)),
+    ("PLPb LPPb PLPb", (96, true, 0)),
+    ("5(PL)", (100, true, 40)),
+    ("P L ...", (36, true, 0)),
+    ("5P", (60, true, 0)),
+  )
+  expect outcome(spliced_minor + "leads: {leads}") == expected
+}
+
+test "a capital is a lead, and a small letter straight after it is its call" {
+  leads = each("P Lb Lb P", "PLbLbPp", "P2LbP", "Pp 2 (Lb)\nleads: (P)")
+  expect leads_in(spliced_minor + "leads: {leads}") == "Pp Lb Lb Pp"
+}
+
+test "three dots ring on in the last listed lead's method" {
+  expect leads_in(spliced_minor + each("leads: P L ...", "leads: PL\nleads: ...")) == "Pp Lp Lp Lp"
+  expect outcome(spliced_doubles + "leads: P P Gb ...") == (29, true, 0)
+}
+
+test "methods are in order of letter, and needn't have a name" {
+  methods = parse("leads: H\nmethod X  St  Simon's : x\nmethod H: 14\nbells: 4").repertoire.methods
+  expect methods.filter_map(method => method.letter) == "HX".char_list()
+  expect methods.map(method => method.name) == ["", "St Simon's"]
+}
+
+test "a call is counted from each method's own lead end, or from its start" {
+  methods = parse(spliced_minor + "call e: 14 at 2\nleads: P").repertoire.methods
+  expect methods.map(method => (method.calls['b'].start, method.calls['e'].start))
+    == [(7, 1), (11, 1)]
+}
+
+test "a method's own call replaces the common one, whichever comes first" {
+  text = each(spliced_doubles, spliced_doubles.lines().reversed().join("\n"))
+  rows = parse(text + "\nleads: Gb Pb").ring().rows
+  expect "{rows[20]}" == "14532" and rows[19] == rows[9]
+}
+
+test "a call needn't fit a method that has its own" {
+  own = each("call e L: 14 at 2", "call e L: 14\ncall e P: 14")
+  expect problem_in(spliced_minor + "call e: 14 at 10\nleads: P\n{own}") == ""
+  expect problem_in(spliced_minor + "single: 14 at 99\nsingle L: 12\nsingle P: 12\nleads: Ps") == ""
+}
+
+test "a mistake in a spliced file is refused with its line" {
+  mixed = "line 5: this can't go with line 2: use pattern and calls, or method and leads"
+  (lines, problem) = each(
+    ("leads: P H", "line 5: no method has been given the letter H"),
+    ("leads: PbW", "line 5: no method has been given the letter W"),
+    ("leads: Ps", "line 5: no call of method P has been given the letter s"),
+    ("single L: 1234\nleads: Ls Ps", "line 6: no call of method P has been given the letter s"),
+    ("leads: P b", "line 5: expected a method's capital letter, but found b"),
+    ("leads: Pbb", "line 5: expected a method's capital letter, but found b"),
+    ("leads: (P)b", "line 5: expected a method's capital letter, but found b"),
+    ("leads: P 2", "line 5: expected a lead after the number"),
+    ("leads: ...", "line 5: the three dots need a lead before them, to give their method"),
+    ("leads: P ...", "line 6: nothing can follow the three dots"),
+    ("calls: 3H", mixed),
+    ("pattern: x16,12", mixed),
+    ("method L: x16,12", "line 5: line 3 has already given this"),
+    ("bob L: 14\ncall b L: 16", "line 6: line 5 has already given this"),
+    ("method: x", "line 5: a method needs one capital letter"),
+    ("method Kent: x", "line 5: a method needs one capital letter"),
+    ("bob l: 14", "line 5: a method needs one capital letter"),
+    ("call p L: 14", "line 5: a call needs one small letter, other than p"),
+    ("method K: x18", "line 5: 8 isn't a place on 6 bells"),
+    ("bob Q: 14", "line 5: no method has been given the letter Q"),
+    ("call e: 14 at 10", "line 5: this call has to start at a change from 1 to 8 of method L"),
+    ("bob L: x16x16x16,12", "line 5: this call is longer than the pattern of method L"),
+    ("single: 18\nsingle L: 12\nsingle P: 12", "line 5: 8 isn't a place on 6 bells"),
+    (
+      "single: 12 at 0\nsingle L: 12\nsingle P: 12",
+      "line 5: this call has to start at a change from 1 on",
+    ),
+  )
+  expect problem_in(spliced_minor + "{lines}\nleads: P") == problem
+}
+
+test "methods and leads need each other, and can't follow a pattern" {
+  expect problem_in(spliced_minor) == "it needs a line such as leads: 5(P Lb)"
+  expect problem_in("bells: 6\nbob: 14\nleads: P")
+    == "line 3: no method has been given the letter P"
+  expect problem_in("bells: 6\nleads: ...").starts_with("line 2: the three dots need a lead")
+  expect problem_in(minor + each("leads: P", "method P: x\nleads: P"))
+    .starts_with("line 3: this can't go with line 2")
+  expect problem_in(minor + "bob P: 14") == "line 3: no method has been given the letter P"
+}
+
+test "a spliced composition has the same limit" {
+  longest = spliced_minor + "leads: 100000(PL)\n"
+  expect parse(longest).length == 2_000_000
+  expect problem_in(longest + "leads: L") == "line 6: {over_limit}"
+  expect problem_in(spliced_minor + "leads: 100000(100000(PL))") == "line 5: {over_limit}"
 }
