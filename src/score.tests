@@ -65,15 +65,16 @@ test "a file's rows, links and verdict match the model" (
 
 test "a file's calls, runs, courses and parts match the model" (seed: Int) {
   var rng = random.new(seed)
-  plan = model.any_plan(edit rng, most_bells: 9)
+  plan = model.any_plan_of_kind(edit rng, is_spliced: each(false, true), most_bells: 9)
   touch = plan.ring() else return
-  (score, lead, last) =
-    (Score.new(source.parse(plan.text())), plan.pattern.size, touch.orders.size - 1)
+  (score, last) = (Score.new(source.parse(plan.text())), touch.orders.size - 1)
 
-  var calls = List<Size>(), ends = List<Size>()
+  var calls = List<Size>(), ends = List<Size>(), leads = List<(Char?, Char)>()
   for index, letter in touch.leads {
-    if plan.call_named(letter) is some(call) { calls.push(index * lead + call.at) }
-    end = min((index + 1) * lead, last)
+    leads.push((touch.methods[index], letter))
+    if plan.call_row(touch, index) is some(at) { calls.push(at) }
+    end = touch.starts.get(index + 1) else last
+    for at in touch.starts[index] + 1..=end { expect score.lead_of(at) == index }
     if end == last or touch.orders[end].last() == touch.orders[0].last() { ends.push(end) }
   }
 
@@ -82,19 +83,26 @@ test "a file's calls, runs, courses and parts match the model" (seed: Int) {
   expect score.courses.map(course => course.rows.last) == ends
   expect score.courses.map(course => course.rows.start) == [0] + ends[..ends.size - 1]
 
-  // Courses are of one kind if they have the same calls, and kinds are numbered as they appear.
-  var callings = List<List<Char>>()
+  // Courses are of one kind if they have the same leads, and kinds are numbered as they appear.
+  var callings = List<List<(Char?, Char)>>()
   for course in score.courses {
-    letters = copy touch.leads[course.rows.start / lead..course.rows.last.ceil_div(lead)]
+    first = touch.starts.count(start => start < course.rows.start)
+    letters = copy leads[first..touch.starts.count(start => start < course.rows.last)]
     callings.push_unique(letters)
     expect course.kind == callings.find(letters)
     for at in course.rows.start + 1..=course.rows.last { expect score.course_of(at) == course }
   }
 
-  letters = touch.leads.map(letter => "{letter}").join("")
-  var parts = if calls.is_empty() { 1 } else { letters.size }
-  while letters[..letters.size / parts].repeat(parts) != letters { parts -= 1 }
+  is_one_method = touch.methods.all(method => method == touch.methods[0])
+  var parts = if calls.is_empty() and is_one_method { 1 } else { leads.size }
+  while List.filled(parts, 0).flat_map(_ => copy leads[..leads.size / parts]) != leads {
+    parts -= 1
+  }
+
   expect score.parts == parts
+  for at in 0..=last {
+    expect score.part_of(at) == score.lead_of(at) * parts / leads.size
+  }
 }
 
 fn has_run(order: model.Order) -> Bool {

@@ -37,3 +37,13 @@ test "a stretch is split between leads, whatever their lengths" {
   expect pieces.map(piece => "{piece.last}").join(" ") == ends
   expect pieces.map(piece => piece.start) + [40] == [4] + pieces.map(piece => piece.last)
 }
+
+test "courses and parts match only if their methods do too" {
+  (leads, names, parts) = each(("3(PLPb)", "AAA", 3), ("PLPb LPPb PLPb", "ABA", 1), ("5P", "A", 1))
+  text = samples.spliced_minor + "leads: {leads}"
+  expect names_in(text) == names and part_count(source.parse(text).leads) == parts
+}
+
+test "two methods with no calls can have parts" {
+  expect part_count(source.parse(samples.spliced_minor + "leads: 5(PL)").leads) == 5
+}

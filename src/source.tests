@@ -93,6 +93,8 @@ fn touch_of(text: Str) -> Touch? {
   Touch {
     orders: written.ring().rows.map(each => "{each}".char_list()),
     leads: written.leads.map(lead => lead.call),
+    methods: written.leads.map(lead => written.repertoire.methods[lead.method].letter),
+    starts: written.edges[..written.leads.size],
   }
 }
 
@@ -148,7 +150,7 @@ test "three dots cut the last lead short only once its call has begun" {
 
 test "a stray character is refused with its line, wherever it is" (seed: Int) {
   var rng = random.new(seed)
-  plan = model.any_plan(edit rng, most_bells: 12)
+  plan = model.any_plan_of_kind(edit rng, is_spliced: each(false, true), most_bells: 12)
   if plan.ring() is none { return }
 
   lines = plan.text().lines().map(line => copy line)
@@ -156,10 +158,17 @@ test "a stray character is refused with its line, wherever it is" (seed: Int) {
     var damaged = copy lines
     stray = try rng.choice(["?", "!", "*", "&", "/", ";", "=", "[", "]", "é", "\u{a0}", ":"])
     damaged[index].insert(rng.below(line.size + 1), stray)
-    expect if damaged[index] == "calls: ...\u{a0}" {
-      touch_of(damaged.join("\n")) == plan.ring()
+    text = damaged.join("\n")
+    name = damaged[index].cut(':').0.trim()
+    if damaged[index].ends_with(": ...\u{a0}") {
+      expect touch_of(text) == plan.ring()
+    } else if lines[index + 1..].find_where(later => later.starts_with("{name}:")) is some(between)
+        and name.starts_with("call ") {
+      // A colon has made a method's own call into the common one, which is then given twice.
+      expect problem_in(text)
+        == "line {index + between + 2}: line {index + 1} has already given this"
     } else {
-      problem_in(damaged.join("\n")).starts_with("line {index + 1}: ")
+      expect (text, problem_in(text).cut(':').0) == (text, "line {index + 1}")
     }
   }
 }
@@ -215,8 +224,9 @@ fn expect_limit_as_modeled(plan: Plan, length: Size, limit: Size) {
 
 test "a file is refused for its length exactly when the model rings too many changes" (seed: Int) {
   var rng = random.new(seed)
+  is_spliced = each(false, true)
   for _ in 0..5 {
-    plan = model.any_plan(edit rng, most_bells: 8)
+    plan = model.any_plan_of_kind(edit rng, is_spliced, most_bells: 8)
     touch = plan.ring() else continue
     length = touch.orders.size - 1
     for limit in [rng.below(length), length - 1, length, length + 1] {
@@ -356,4 +366,11 @@ test "a spliced composition has the same limit" {
   expect parse(longest).length == 2_000_000
   expect problem_in(longest + "leads: L") == "line 6: {over_limit}"
   expect problem_in(spliced_minor + "leads: 100000(100000(PL))") == "line 5: {over_limit}"
+}
+
+test "spliced methods, their calls and their leads match the model" (seed: Int) {
+  var rng = random.new(seed)
+  for _ in 0..10 {
+    expect_as_modeled(model.any_spliced_plan(edit rng, most_bells: 8))
+  }
 }
