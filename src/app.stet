@@ -5,7 +5,12 @@ import ./row { Bell, Row }
 import ./score { Score }
 import ./truth
 
-pub type Mark = repeat | call | run
+pub table Mark  | plural: Str {
+  repeat        | "repeats"
+  call          | "calls"
+  run           | "runs"
+  method_change | "changes of method"
+}
 
 // From the closest to the farthest.
 pub type Zoom = rows | leads | courses | whole
@@ -70,9 +75,11 @@ pub fn App.go_to_next(edit self, mark: Mark, direction: Direction) {
     :repeat => @score.truth.repeats
     :call => @score.calls
     :run => @score.runs
+    :method_change => @score.method_changes
   }
 
-  found = marks.next(rows, @cursor, direction) else return @notice.add("There are no {mark.name}s.")
+  found =
+    marks.next(rows, @cursor, direction) else return @notice.add("There are no {mark.plural}.")
   @move_by(found - @cursor)
 }
 

@@ -8,6 +8,7 @@ pub const strong = Style { bold: true }
 pub const cursor = Style { reverse: true, bold: true }
 pub const line = Style { color: :numbered(33), bold: true }
 pub const call = Style { color: :numbered(170), bold: true }
+pub const method = Style { bold: true }  // It has no color, since a course's name has one.
 pub const run = Style { color: :numbered(178), bold: true }
 pub const good = Style { color: :green, bold: true }
 pub const bad = Style { color: :numbered(196), bold: true }

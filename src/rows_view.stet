@@ -9,9 +9,9 @@ import ./row
 import ./score { Score }
 
 // Where a list of rows goes on the screen.
-data Listing { left: Int, number_width: Size, stage: Size, place_width: Size }
+data Listing { left: Int, number_width: Size, method_width: Size, stage: Size, place_width: Size }
 
-fn Listing.bells_column(self) -> Int { @left + @number_width + 5 }
+fn Listing.bells_column(self) -> Int { @left + @number_width + @method_width + 5 }
 fn Listing.bells_width(self) -> Size { @stage * @place_width }
 fn Listing.path_column(self) -> Int { @bells_column() + @bells_width() + 1 }
 fn Listing.marks_column(self) -> Int { @path_column() + @bells_width() }
@@ -27,6 +27,7 @@ pub fn draw(edit frame: Frame, app: App) {
   roomy = Listing {
     left: 1,
     number_width: "{score.last()}".size,
+    method_width: if score.is_spliced { 1 } else { 0 },
     stage: score.stage,
     place_width: 2,
   }
@@ -120,8 +121,12 @@ fn draw_row(edit frame: Frame, app: App, listing: Listing, line: Int, at: Size) 
     frame.put(listing.bells_column() - 2, line, "{letter}", look.call)
   }
 
+  if score.method_starting_at(at) is some(letter) {
+    frame.put(listing.bells_column() - 3, line, "{letter}", look.method)
+  }
+
   if score.has_repeat_in(at, at + 1) {
-    frame.put(listing.bells_column() - 3, line, look.repeat_mark, look.bad)
+    frame.put(listing.bells_column() - 3 - listing.method_width, line, look.repeat_mark, look.bad)
   }
 
   // Ringers rule a line under the treble's last row of a lead.

@@ -58,7 +58,7 @@ fn listing_in(scene: Scene) -> Drawn {
   score = scene.app.score
   cursor_line = scene.view.find_where(cells => cells[1].char == '▸') else panic("there's no cursor")
   first = scene.app.cursor - cursor_line
-  bells_column = "{score.last()}".size + 6
+  bells_column = "{score.last()}".size + if score.is_spliced { 7 } else { 6 }
   place_width = if scene.view[0][bells_column + 1].char == ' ' { 2 } else { 1 }
   Drawn {
     first,
@@ -74,7 +74,8 @@ fn entry(scene: Scene, at: Size) -> Text {
   truth = scene.app.score.truth
   cursor = if at == scene.app.cursor { "▸" } else { "" }
   repeat_mark = if truth.repeats.has(at) { "✗" } else { "" }
-  "{cursor}{at}{repeat_mark}{scene.call(at).map(letter => "{letter}") else ""}{truth.rows[at]}"
+  letters = [scene.method(at), scene.call(at)].filter_map(mark => mark.map(letter => "{letter}"))
+  "{cursor}{at}{repeat_mark}{letters.join("")}{truth.rows[at]}"
 }
 
 fn squeezed(cells: [scenes.Cell]) -> Text { scenes.text_of(cells).replace(" ", "") }
@@ -167,4 +168,14 @@ test "the page keys pass over no row" (seed: Int) {
     listing = listing_in(scene)
     (listing.first, listing.first + listing.count - 1)
   })
+}
+
+test "each lead of spliced has its method beside its first row, and a line at its own end" {
+  text = samples.spliced_minor + "call e: 16 at 1\nleads: L L Pe P"
+  screen = screen_after(text, "", (80, 50))
+  expect screen[4].starts_with("   1  L  2 1 4 3 6 5") and screen[12].starts_with("   9  L  ")
+  expect screen[20].starts_with("  17  Pe ") and screen[3].starts_with(" ▸ 0     1 2")
+  for at, cells in scenes.scene_of(app_for(text), (80, 50)).view {
+    expect cells[9].style.underline == [7, 15, 27, 39].has(at)
+  }
 }

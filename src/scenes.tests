@@ -37,12 +37,15 @@ pub fn any_scene(seed: Int, zoom: Zoom) -> Scene {
 // is here for its few, and plain hunt for its repeats on the most bells.
 fn any_score(edit rng: Rng) -> Score {
   loop {
-    text: Text = match rng.below(11) {
+    text: Text = match rng.below(16) {
       0 => samples.flawed
       1 => samples.bob_minor
       2 => "bells: 33\npattern: Z.1\nbob: 3\ncalls: 40p b"
       3 | 4 => model.any_plan(edit rng, most_bells: 33).text()
       5 | 6 => uneven_courses(edit rng)
+      7 => model.any_spliced_plan(edit rng, most_bells: 33, longest_lead: 40).text()
+      8 => samples.spliced_minor + "leads: " + any_leads(edit rng)
+      9..=11 => model.any_spliced_plan(edit rng, most_bells: 8, longest_lead: 12).text()
       else => model.any_plan(edit rng, most_bells: 8).text()
     }
 
@@ -55,6 +58,10 @@ fn any_score(edit rng: Rng) -> Score {
 fn uneven_courses(edit rng: Rng) -> Text {
   calls = List.filled_by(400, _ => ["p", "p", "b", "s"][rng.below(4)]).join(" ")
   "bells: 6\npattern: x16x14,12\nbob: 14\nsingle: 1234\ncalls: {calls}"
+}
+
+fn any_leads(edit rng: Rng) -> Text {
+  List.filled_by(1 + rng.below(300), _ => ["P", "L", "Pb", "Lb"][rng.below(4)]).join("")
 }
 
 pub fn scene_of(take app: App, size: (Int, Int)) -> Scene {
@@ -118,6 +125,11 @@ pub fn Scene.lead(self, at: Size) -> Size { @app.score.edges[1..].count(edge => 
 pub fn Scene.call(self, at: Size) -> Char? {
   score = @app.score
   if score.calls.has(at) { score.leads[@lead(at)].call } else { none }
+}
+
+// The letter of the method whose lead has this as its first row.
+pub fn Scene.method(self, at: Size) -> Char? {
+  if at > 0 and @app.score.edges.has(at - 1) { @app.score.method_at(at) } else { none }
 }
 
 // Where the traced bell is in a row.

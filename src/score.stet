@@ -9,12 +9,15 @@ import ./truth { Truth }
 pub type Score {
   pub readonly title: Text,
   pub readonly stage: Stage,
+  pub readonly is_spliced: Bool,
+  letters: List<Char?>,  // Each method's.
   pub readonly longest_lead: Size,
   pub readonly truth: Truth,
   pub readonly leads: List<Lead>,
-  pub readonly edges: List<Size>,  // As in the composition.
-  pub readonly calls: List<Size>,  // The first row that each call alters.
-  pub readonly runs: List<Size>,   // The rows that have a run.
+  pub readonly edges: List<Size>,           // As in the composition.
+  pub readonly calls: List<Size>,           // The first row that each call alters.
+  pub readonly method_changes: List<Size>,  // The first row of each lead that changes the method.
+  pub readonly runs: List<Size>,            // The rows that have a run.
   pub readonly courses: List<Course>,
   pub readonly parts: Size,
 }
@@ -32,10 +35,13 @@ pub fn Score.new(written: Composition) -> Score {
   Score {
     title: written.title,
     stage: written.repertoire.stage,
+    is_spliced: written.repertoire.is_spliced(),
+    letters: written.repertoire.methods.map(method => method.letter),
     longest_lead: longest_lead(written),
     leads: written.leads,
     edges: written.edges,
     calls: call_rows(written),
+    method_changes: method_change_rows(written),
     runs: music.rows_with_runs(found.rows),
     courses: sections.courses(written, found.rows),
     parts: sections.part_count(written.leads),
@@ -64,6 +70,14 @@ pub fn Score.whole_lead(self, at: Size) -> Stretch {
 pub fn Score.is_lead_end(self, at: Size) -> Bool {
   lead = @whole_lead(at)
   (at - lead.start) % lead.size() == 0
+}
+
+// The letter of the method that a row is rung in, if the composition is spliced.
+pub fn Score.method_at(self, at: Size) -> Char? { @letters[@leads[@lead_of(at)].method] }
+
+// The same, but only for a lead's first row.
+pub fn Score.method_starting_at(self, at: Size) -> Char? {
+  if at == @whole_lead(at).start + 1 { @method_at(at) } else { none }
 }
 
 pub fn Score.course_of(self, at: Size) -> Course {
@@ -119,6 +133,17 @@ fn call_rows(written: Composition) -> List<Size> {
   for index, lead in written.leads {
     call = written.repertoire.methods[lead.method].calls.get(lead.call) else continue
     rows.push(written.edges[index] + call.start + 1)
+  }
+
+  rows
+}
+
+fn method_change_rows(written: Composition) -> List<Size> {
+  var rows = List<Size>()
+  for index in 1..written.leads.size {
+    if written.leads[index].method != written.leads[index - 1].method {
+      rows.push(written.edges[index] + 1)
+    }
   }
 
   rows

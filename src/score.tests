@@ -70,15 +70,24 @@ test "a file's calls, runs, courses and parts match the model" (seed: Int) {
   (score, last) = (Score.new(source.parse(plan.text())), touch.orders.size - 1)
 
   var calls = List<Size>(), ends = List<Size>(), leads = List<(Char?, Char)>()
+  var method_changes = List<Size>()
   for index, letter in touch.leads {
     leads.push((touch.methods[index], letter))
     if plan.call_row(touch, index) is some(at) { calls.push(at) }
+    if index > 0 and touch.methods[index] != touch.methods[index - 1] {
+      method_changes.push(touch.starts[index] + 1)
+    }
+
     end = touch.starts.get(index + 1) else last
-    for at in touch.starts[index] + 1..=end { expect score.lead_of(at) == index }
+    for at in touch.starts[index] + 1..=end {
+      expect score.lead_of(at) == index and score.method_at(at) == touch.methods[index]
+    }
+
     if end == last or touch.orders[end].last() == touch.orders[0].last() { ends.push(end) }
   }
 
   expect score.calls == calls and calls.all(at => at <= last)
+  expect score.method_changes == method_changes
   expect score.runs == List.filled_by(last, at => at + 1).filter(at => has_run(touch.orders[at]))
   expect score.courses.map(course => course.rows.last) == ends
   expect score.courses.map(course => course.rows.start) == [0] + ends[..ends.size - 1]

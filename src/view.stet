@@ -105,6 +105,8 @@ fn jump(edit app: App) {
   if ui.is_pressed(:char('C')) { app.go_to_next(:call, :backward) }
   if ui.is_pressed(:char('m')) { app.go_to_next(:run, :forward) }
   if ui.is_pressed(:char('M')) { app.go_to_next(:run, :backward) }
+  if ui.is_pressed(:char('s')) { app.go_to_next(:method_change, :forward) }
+  if ui.is_pressed(:char('S')) { app.go_to_next(:method_change, :backward) }
   if ui.is_pressed(:enter) { app.follow_link(:backward) }
   if ui.is_pressed(:backspace) { app.follow_link(:forward) }
 }
@@ -213,5 +215,6 @@ fn status_line(app: App) {
 
 fn section_name(score: Score, at: Size) -> Text {
   part = if score.parts > 1 { "part {score.part_of(at) + 1}/{score.parts}, " } else { "" }
-  "{part}course {score.course_of(at).name()}, lead {score.lead_of(at) + 1}"
+  method = if score.method_at(at) is some(letter) { " ({letter})" } else { "" }
+  "{part}course {score.course_of(at).name()}, lead {score.lead_of(at) + 1}{method}"
 }

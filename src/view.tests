@@ -98,6 +98,8 @@ const all_keys: List<Text> = [
   "M",
   "c",
   "C",
+  "s",
+  "S",
   "b",
   "B",
   "1",
@@ -111,6 +113,8 @@ const all_keys: List<Text> = [
 const odd_compositions: List<Text> = [
   samples.bob_minor,
   samples.grandsire + "calls: b p ...",
+  samples.spliced_doubles + "leads: P P Gb ...",
+  samples.spliced_minor + "method X: x\nleads: 9(P X Lb 3X)",
   "bells: 2\npattern: x\ncalls: 40p",
   "bells: 33\npattern: Z.1\nbob: 3\ncalls: 3(20p b)",
   "bells: 3\npattern: 1\ncalls: p",
@@ -181,7 +185,12 @@ test "the header's verdict follows from the rows, at every zoom level" (seed: In
 test "a search key goes to the nearest mark of its kind, and round the ends" (seed: Int) {
   var app = any_scene(seed, Zoom.all[seed.floor_mod(4)]).app
   (score, at) = (app.score, app.cursor)
-  for (keys, rows) in [("rR", score.truth.repeats), ("cC", score.calls), ("mM", score.runs)] {
+  for (keys, rows) in [
+    ("rR", score.truth.repeats),
+    ("cC", score.calls),
+    ("mM", score.runs),
+    ("sS", score.method_changes),
+  ] {
     var ahead = copy app, behind = copy app
     _ = frame_after(edit ahead, keys[..1])
     _ = frame_after(edit behind, keys[1..])
@@ -331,9 +340,9 @@ test "all of the help can be read on a short screen, by paging" {
   entries = typed(edit session, edit app, "?")
     .lines()
     .filter_map(line => line.split_text("│").get(1).map(entry => copy entry.trim()))
-  expect entries.size == 16
+  expect entries.size == 17
 
-  session.resize((80, each(9..=21)))
+  session.resize((80, each(9..=23)))
   var seen = typed(edit session, edit app, "")
   for _ in entries { seen.add(typed(edit session, edit app, page_down)) }
   for entry in entries { expect seen.contains(entry) }
@@ -347,4 +356,34 @@ test "a key that arrives with a resize goes by the new size" {
   session.resize((80, 24))
   _ = typed(edit session, edit app, page_down)
   expect (app.bell, app.cursor) == (3, 18)
+}
+
+const plain_and_little = samples.spliced_minor + "leads: 5(P Lb)"
+
+test "s steps through the changes of method, and the status line names each lead's" {
+  expect screen_after(plain_and_little, "")[0].contains("100 changes, 5 calls")
+  expect status_after("", plain_and_little).ends_with("lead 1 (P)")
+  expect status_after("s", plain_and_little).ends_with("| part 1/5, course A, lead 2 (L)")
+  (keys, at) = each(("s", 13), ("ss", 21), ("sss", 33), ("S", 93))
+  expect status_after(keys, plain_and_little).starts_with("Row {at}: ")
+}
+
+test "s says so if there's only one method" {
+  text = each(samples.spliced_minor + "leads: 5P", minimus + "")
+  expect status_after(each("s", "S"), text) == "There are no changes of method."
+}
+
+test "a call in spliced is marked where its own method has it" {
+  text = samples.spliced_doubles + "leads: Gb Pb"
+  expect app_for(text).score.calls == [9, 20]
+  expect app_for(samples.spliced_doubles + "leads: P P Gb ...").score.calls == [29]
+  leads = each("3(PLPb)", "PLPb LPPb PLPb")
+  expect app_for(samples.spliced_minor + "leads: {leads}").score.calls == [32, 64, 96]
+}
+
+test "spliced can come round and still repeat" {
+  text = samples.spliced_minor + "leads: 5(PL)"
+  expect screen_after(text, "")[1].starts_with(" ✗ Not sound: 40 rows repeat  ")
+  expect status_after("r", text).starts_with("Row 32: 123456, repeats row 0 ")
+  expect status_after("rr", text).starts_with("Row 33: 214365, repeats row 1 ")
 }
