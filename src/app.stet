@@ -16,7 +16,7 @@ pub table Mark  | plural: Str {
 pub type Zoom = rows | leads | courses | whole
 
 // How many rows the arrows and the page keys move by, which depends on the zoom and the screen.
-pub data Steps { across: Int, up: Int = 1, down: Int = 1, page_up: Int, page_down: Int }
+pub data Steps { left: Int, right: Int, up: Int = 1, down: Int = 1, page_up: Int, page_down: Int }
 
 // The score is frozen because the state is copied for each key.
 pub type App {
@@ -38,6 +38,19 @@ pub fn App.new(take score: Score) -> App {
 
 // The cursor stops at the first row and at the last.
 pub fn App.move_by(edit self, rows: Int) { @cursor = (@cursor + rows).clamp(0, @score.last()) }
+
+// How many rows it is to move by a lead to the left and to the right, or by `least` if that's more.
+// Spliced leads differ in length, so there it's to a lead end.
+pub fn App.lead_steps(self, least: Size = 1) -> (Int, Int) {
+  if not @score.is_spliced {
+    step = max(@score.longest_lead, least)
+    return (step, step)
+  }
+
+  before = @score.whole_lead(max(@cursor - least + 1, 0)).start
+  after = @score.whole_lead(@cursor + least).last
+  (@cursor - before, after - @cursor)
+}
 
 // A positive number zooms out.
 pub fn App.zoom_by(edit self, levels: Int) {

@@ -27,7 +27,7 @@ fn Layout.new(score: Score, columns: Size, lines: Size) -> Layout {
 pub fn steps(score: Score, columns: Size, lines: Size) -> Steps {
   layout = Layout(score, columns, lines)
   page = layout.span * layout.shown
-  Steps { across: layout.span, page_up: page, page_down: page }
+  Steps { left: layout.span, right: layout.span, page_up: page, page_down: page }
 }
 
 pub fn draw(edit frame: Frame, app: App) {

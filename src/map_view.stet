@@ -82,8 +82,10 @@ fn path_height(score: Score, band_lines: Size) -> Size {
 pub fn steps(app: App, layout: Layout, columns: Size, lines: Size) -> Steps {
   (at, here, page) = (app.cursor, layout.index_of(app.cursor), layout.shown(lines))
   rows_per_cell = layout.span.ceil_div(layout.band(app.score, here, columns).width)
+  (left, right) = app.lead_steps(least: rows_per_cell)
   Steps {
-    across: max(app.score.longest_lead, rows_per_cell),
+    left,
+    right,
     up: at - (layout.level_with(at, here - 1) else at),
     down: (layout.level_with(at, here + 1) else at) - at,
     page_up: at - (layout.level_with(at, here - page) else 0),

@@ -290,3 +290,14 @@ test "the page keys pass over no band" (seed: Int) {
     (bands[0].start + 1, bands[bands.size - 1].last)
   })
 }
+
+test "in spliced, Left and Right go to the nearest lead end that's a cell away" {
+  // The whole view of the longer one has 25 rows to a cell.
+  (count, stops) = each((5, [12, 20, 12, 0]), (500, [32, 60, 32, 0]))
+  var app = app_for(samples.spliced_minor + "leads: {count}(PL)")
+  app.zoom_by(3)
+  for index, key in [right, right, screens.left, screens.left] {
+    _ = frame_after(edit app, key)
+    expect app.cursor == stops[index]
+  }
+}

@@ -18,8 +18,9 @@ fn Listing.marks_column(self) -> Int { @path_column() + @bells_width() }
 fn Listing.link_column(self) -> Int { @marks_column() + 2 }
 fn Listing.end_column(self) -> Int { @link_column() + 2 + @number_width }
 
-pub fn steps(score: Score, lines: Size) -> Steps {
-  Steps { across: score.longest_lead, page_up: lines, page_down: lines }
+pub fn steps(app: App, lines: Size) -> Steps {
+  (left, right) = app.lead_steps()
+  Steps { left, right, page_up: lines, page_down: lines }
 }
 
 pub fn draw(edit frame: Frame, app: App) {

@@ -80,7 +80,7 @@ fn draw(edit frame: Frame, app: App) {
 
 fn steps(app: App, columns: Size, lines: Size) -> Steps {
   match app.zoom {
-    :rows => rows_view.steps(app.score, lines)
+    :rows => rows_view.steps(app, lines)
     :leads => leads_view.steps(app.score, columns, lines)
     :courses => map_view.steps(app, map_view.by_course(app.score, lines), columns, lines)
     :whole => map_view.steps(app, map_view.whole(app.score, columns, lines), columns, lines)
@@ -88,8 +88,8 @@ fn steps(app: App, columns: Size, lines: Size) -> Steps {
 }
 
 fn move_cursor(edit app: App, step: Steps) {
-  if ui.is_pressed(:left) { app.move_by(-step.across) }
-  if ui.is_pressed(:right) { app.move_by(step.across) }
+  if ui.is_pressed(:left) { app.move_by(-step.left) }
+  if ui.is_pressed(:right) { app.move_by(step.right) }
   if ui.is_pressed(:up) { app.move_by(-step.up) }
   if ui.is_pressed(:down) { app.move_by(step.down) }
   if ui.is_pressed(:page_up) { app.move_by(-step.page_up) }

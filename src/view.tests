@@ -387,3 +387,27 @@ test "spliced can come round and still repeat" {
   expect status_after("r", text).starts_with("Row 32: 123456, repeats row 0 ")
   expect status_after("rr", text).starts_with("Row 33: 214365, repeats row 1 ")
 }
+
+test "in spliced, Left and Right go to the nearest lead end" {
+  (keys, status) = each(
+    (right.repeat(1), "Row 12: 135264 |"),
+    (right.repeat(2), "Row 20: 164235, bob |"),
+    (right.repeat(3), "Row 32: 143652 |"),
+    (down.repeat(15) + left, "Row 12: "),
+  )
+  expect status_after(keys, plain_and_little).starts_with(status)
+}
+
+test "Left and Right go to a lead end in spliced, and otherwise move by a lead" (seed: Int) {
+  before = any_scene(seed, :rows).app
+  (at, edges, last) = (before.cursor, before.score.edges, before.score.last())
+  var behind = copy before, ahead = copy before
+  _ = frame_after(edit behind, left)
+  _ = frame_after(edit ahead, right)
+  if before.score.is_spliced {
+    expect behind.cursor == (edges.last_where(edge => edge < at) else 0)
+    expect ahead.cursor == (edges.first_where(edge => at < edge <= last) else last)
+  } else {
+    expect (behind.cursor, ahead.cursor) == (max(at - edges[1], 0), min(at + edges[1], last))
+  }
+}
