@@ -7,37 +7,76 @@ import ./look
 import ./path { Area }
 import ./row
 import ./score { Score }
+import ./sections { Stretch }
 
 const rows_per_line = 2
 const heading_lines = 2
 const margin = 2  // On each side of the path, for marks.
 
-// `span` is the number of rows in a column, and `shown` the number of columns on the screen.
-data Layout { span: Size, width: Size, shown: Size }
+// `room` is the most rows that a column can have, and `shown` the number of columns on the screen.
+data Layout { room: Size, width: Size, shown: Size }
 
-// A column has whole leads if there's room for one, and otherwise a share of a lead, rounded up.
 fn Layout.new(score: Score, columns: Size, lines: Size) -> Layout {
   room = max(lines - heading_lines, 1) * rows_per_line
-  lead = score.longest_lead
-  span = if lead <= room { room / lead * lead } else { lead.ceil_div(lead.ceil_div(room)) }
   width = max(score.stage, "{score.last()}".size) + 2 * margin + 1
-  Layout { span, width, shown: max(columns / width, 1) }
+  Layout { room, width, shown: max(columns / width, 1) }
 }
 
-pub fn steps(score: Score, columns: Size, lines: Size) -> Steps {
-  layout = Layout(score, columns, lines)
-  page = layout.span * layout.shown
-  Steps { left: layout.span, right: layout.span, page_up: page, page_down: page }
+// A column has whole leads if there's room for one, and otherwise a share of a lead, rounded up.
+// In spliced, each lead starts a new column. The last column may run past the last row.
+fn Layout.column_of(self, score: Score, at: Size) -> Stretch {
+  lead = score.whole_lead(at)
+  size = lead.size()
+  span = if size <= @room { @room / size * size } else { size.ceil_div(size.ceil_div(@room)) }
+  origin = if score.is_spliced { lead.start } else { 0 }
+  start = origin + max(at - origin - 1, 0) / span * span
+  Stretch {
+    start,
+    last: if score.is_spliced { min(start + span, lead.last) } else { start + span },
+  }
+}
+
+// The columns for a screenful on each side of the cursor's, and the index of the cursor's own.
+fn Layout.columns_near(self, app: App) -> (List<Stretch>, Size) {
+  var columns: List<Stretch> = [@column_of(app.score, app.cursor)]
+  while columns.size <= @shown and columns[0].start > 0 {
+    columns.insert(0, @column_of(app.score, columns[0].start))
+  }
+
+  here = columns.size - 1
+  for index in here..here + @shown {
+    if columns[index].last >= app.score.last() { break }
+    columns.push(@column_of(app.score, columns[index].last + 1))
+  }
+
+  (columns, here)
+}
+
+pub fn steps(app: App, screen_columns: Size, lines: Size) -> Steps {
+  (layout, at, last) = (Layout(app.score, screen_columns, lines), app.cursor, app.score.last())
+  (columns, here) = layout.columns_near(app)
+  Steps {
+    left: at - (level_with(at, columns, here, -1) else 0),
+    right: (level_with(at, columns, here, 1) else last) - at,
+    page_up: at - (level_with(at, columns, here, -layout.shown) else 0),
+    page_down: (level_with(at, columns, here, layout.shown) else last) - at,
+  }
+}
+
+// The row that's as far down another column as `at` is down its own, if there's such a column. The
+// foot of one is level with the foot of any other.
+fn level_with(at: Size, columns: [Stretch], here: Size, across: Int) -> Size? {
+  (own, other) = (columns[here], try columns.get(here + across))
+  if at == own.last { other.last } else { min(other.start + at - own.start, other.last) }
 }
 
 pub fn draw(edit frame: Frame, app: App) {
   layout = Layout(app.score, frame.columns, frame.rows)
-  count = max(app.score.last().ceil_div(layout.span), 1)
-  first = look.first_shown(max(app.cursor - 1, 0) / layout.span, count, layout.shown)
-  for column in first..min(first + layout.shown, count) {
-    start = column * layout.span
-    last = min(start + layout.span, app.score.last())
-    draw_column(edit frame, app, 1 + (column - first) * layout.width + margin, start, last)
+  (columns, here) = layout.columns_near(app)
+  first = look.first_shown(here, columns.size, layout.shown)
+  for index, column in columns[first..].first_items(layout.shown) {
+    last = min(column.last, app.score.last())
+    draw_column(edit frame, app, 1 + index * layout.width + margin, column.start, last)
   }
 }
 
@@ -45,6 +84,10 @@ pub fn draw(edit frame: Frame, app: App) {
 fn draw_column(edit frame: Frame, app: App, left: Int, start: Size, last: Size) {
   score = app.score
   frame.put(left, 0, "{start}", look.muted)
+  if score.method_starting_at(start + 1) is some(letter) {
+    frame.put(left - margin, 0, "{letter}", look.method)
+  }
+
   for place, bell in score.truth.rows[start].bells {
     frame.put(
       left + place,

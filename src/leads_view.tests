@@ -1,6 +1,6 @@
 import ./samples
 import ./scenes { Scene, any_scene }
-import ./screens { app_for, down, minimus, right, screen_after }
+import ./screens { app_for, down, frame_after, minimus, right, screen_after }
 
 test "each column has a lead, under its first row" {
   screen = screen_after(samples.middleton, "-")
@@ -38,15 +38,22 @@ data Drawn { left: Int, start: Size, last: Size }
 fn Drawn.has(self, at: Size) -> Bool { (@start < at or @start == 0) and at <= @last }
 fn Drawn.line(self, at: Size) -> Int { 1 + (at - @start).ceil_div(2) }
 
+fn end_of_column(scene: Scene, start: Size) -> Size {
+  (edges, lead, room) = (scene.app.score.edges, scene.lead(start + 1), 2 * (scene.view.size - 2))
+  size = edges[lead + 1] - edges[lead]
+  share = size.ceil_div(size.ceil_div(room))
+  if scene.app.score.is_spliced { return min(start + share, edges[lead + 1]) }
+  start + max(share, room - room % size)
+}
+
 // Each column is found by the number at its head, and has to follow on from the one before.
 fn columns_in(scene: Scene) -> List<Drawn> {
   (score, heads) = (scene.app.score, scenes.text_of(scene.view[0]))
-  span = Layout(score, scene.columns, scene.view.size).span
   var found = List<Drawn>()
   for left in 1..heads.size {
     if heads[left - 1] == ' ' and heads[left..].cut(' ').0.to_int() is some(start) {
       expect if found.last() is some(before) { start == before.last }
-      found.push(Drawn { left, start, last: min(start + span, score.last()) })
+      found.push(Drawn { left, start, last: min(end_of_column(scene, start), score.last()) })
     }
   }
 
@@ -120,4 +127,41 @@ test "the page keys pass over no column" (seed: Int) {
     columns = columns_in(scene)
     (columns[0].start + 1, columns[columns.size - 1].last)
   })
+}
+
+test "in spliced, each lead starts a column, under its method's letter" {
+  heads = screen_after(samples.spliced_minor + "leads: 5(P Lb)", "-")[3]
+  expect heads.starts_with(" P 0        L 12       P 20       L 32 ")
+}
+
+test "in spliced, Left and Right keep to a line, or to the foot of a column" {
+  (from, stops) = each((0, [12, 20, 32, 20]), (3, [15, 23, 35, 23]), (10, [20, 32, 40, 32]))
+  var app = app_for(samples.spliced_minor + "leads: 5(P Lb)")
+  app.zoom_by(1)
+  app.move_by(from)
+  for index, key in [right, right, right, screens.left] {
+    _ = frame_after(edit app, key)
+    expect app.cursor == stops[index]
+  }
+}
+
+test "a column has a letter only if it starts a spliced lead, and a line only at a lead end" (
+  seed: Int,
+) {
+  scene = any_scene(seed, :leads)
+  score = scene.app.score
+  var letters = Map<(Int, Int), Char>(), ruled = Map<(Int, Int), Char>()
+  for column in columns_in(scene) {
+    if scene.method(column.start + 1) is some(letter) { letters[(column.left - 2, 0)] = letter }
+    for at in score.edges[1..].filter(at => column.has(at)) {
+      for x in column.left..min(column.left + score.stage, scene.columns) {
+        is_under_path = scene.view[column.line(at)][x].char is '⠁'..='⣿'
+        if not is_under_path { ruled[(x, column.line(at))] = '┈' }
+      }
+    }
+  }
+
+  var heads = scene.spots(scenes.method_letters)
+  heads.retain((spot, _) => spot.1 == 0)  // Those on the next line are bells.
+  expect heads == letters and scene.spots("┈") == ruled
 }

@@ -11,6 +11,9 @@ import ./score { Score }
 import ./screens
 import ./source
 
+// Those of every method that a scene can have.
+pub const method_letters = "ALPZ"
+
 pub data Cell { char: Char, style: Style }
 
 // `view` is the part of the screen that zooms, between the header and the overview.

@@ -81,7 +81,7 @@ fn draw(edit frame: Frame, app: App) {
 fn steps(app: App, columns: Size, lines: Size) -> Steps {
   match app.zoom {
     :rows => rows_view.steps(app, lines)
-    :leads => leads_view.steps(app.score, columns, lines)
+    :leads => leads_view.steps(app, columns, lines)
     :courses => map_view.steps(app, map_view.by_course(app.score, lines), columns, lines)
     :whole => map_view.steps(app, map_view.whole(app.score, columns, lines), columns, lines)
   }
