@@ -71,6 +71,14 @@ pub fn Band.draw_runs(self, edit frame: Frame, app: App, left: Int, line: Int) {
   }
 }
 
+pub fn Band.draw_method_changes(self, edit frame: Frame, app: App, left: Int, line: Int) {
+  for cell in 0..@cell_count() {
+    if app.score.method_change_in(@edge(cell), @edge(cell + 1)) is some(letter) {
+      frame.put(left + cell, line, "{letter}", look.method)
+    }
+  }
+}
+
 pub fn Band.draw_repeats(self, edit frame: Frame, app: App, left: Int, line: Int) {
   for cell in 0..@cell_count() {
     if app.score.has_repeat_in(@edge(cell), @edge(cell + 1)) {

@@ -10,7 +10,7 @@ const keys: List<(Text, Text)> = [
   ("r R", "go to the next repeat, or the one before"),
   ("m M", "the same for music, which is a row with a run"),
   ("c C", "the same for a call"),
-  ("s S", "the same for a change of method"),
+  ("s S", "the same for a change of method (P under a band)"),
   ("Enter", "go to where this row was last rung"),
   ("Backspace", "go to where it's next rung"),
   ("q", "quit"),

@@ -116,6 +116,7 @@ pub fn draw(edit frame: Frame, app: App, layout: Layout) {
     each.draw_runs(edit frame, app, left, top)
     each.draw_courses(edit frame, app, left, top + 1)
     each.draw_labels(edit frame, app, left, top + 1)
+    each.draw_method_changes(edit frame, app, left, top + 2)  // Rule 6: repeats go over these.
     each.draw_repeats(edit frame, app, left, top + 2)
     each.draw_path(edit frame, app, left, top + lines_without_path, layout.path_lines)
   }

@@ -301,3 +301,35 @@ test "in spliced, Left and Right go to the nearest lead end that's a cell away" 
     expect app.cursor == stops[index]
   }
 }
+
+test "a change of method has its letter under the band" {
+  screen = screen_after(samples.spliced_minor + "leads: 3(PLPb)", "--" + down + down)
+  expect screen[4] == " 123456 A" + "━".repeat(30) + "b"
+  expect screen[5] == " ".repeat(20) + "L       P"
+}
+
+test "each cell with a change of method and no repeat has the first one's letter" (seed: Int) {
+  scene = any_scene(seed, each(Zoom.courses, :whole))
+  score = scene.app.score
+  for band in bands_in(scene) {
+    with_repeats = Set.of(score.truth.repeats.filter(at => band.has(at)).map(at => band.column(at)))
+    var letters = Map<Int, Char>()
+    for at in reverse score.method_changes.filter(at => band.has(at)) {
+      if not with_repeats.has(band.column(at)) { letters[band.column(at)] = try scene.method(at) }
+    }
+
+    for column, cell in scene.view[band.top + 2] {
+      expect (cell.char is 'A'..='Z') == letters.has(column)
+
+      // A course's name is reversed and colored.
+      expect if letters.get(column) is some(letter) {
+        cell.char == letter and not cell.style.reverse and cell.style.color is :usual
+      }
+    }
+  }
+}
+
+test "every band starts at a lead end" (seed: Int) {
+  scene = any_scene(seed, each(Zoom.courses, :whole))
+  for band in bands_in(scene) { expect scene.app.score.edges.has(band.start) }
+}

@@ -108,6 +108,11 @@ pub fn Score.call_in(self, first: Int, end: Int) -> Char? {
   @leads[@lead_of(at)].call
 }
 
+// The letter of the first method that's changed to in the rows `first..end`.
+pub fn Score.method_change_in(self, first: Int, end: Int) -> Char? {
+  @method_at(try marks.within(@method_changes, first, end).first())
+}
+
 pub fn Score.runs_in(self, first: Int, end: Int) -> Size { marks.within(@runs, first, end).size }
 
 pub fn Score.has_repeat_in(self, first: Int, end: Int) -> Bool {
