@@ -25,6 +25,7 @@ pub type App {
   pub readonly bell: Bell,  // The one that's traced.
   pub readonly zoom: Zoom = :rows,
   pub shows_help: Bool = false,
+  pub shows_work: Bool = false,
   pub notice: Text = "",  // Why the last key did nothing.
 }
   claim @bell < @score.stage

@@ -1,6 +1,7 @@
 // The dialog that explains the keys and the marks.
 import extra/term_ui as ui
 import extra/tui { Run, Style }
+import ./dialog
 import ./look
 
 const keys: List<(Text, Text)> = [
@@ -13,14 +14,13 @@ const keys: List<(Text, Text)> = [
   ("s S", "the same for a change of method (P under a band)"),
   ("Enter", "go to where this row was last rung"),
   ("Backspace", "go to where it's next rung"),
+  ("w", "show whether every bell rings all the work"),
   ("q", "quit"),
 ]
 
-// Returns true when the user closes it. It scrolls if it needs more than `max_lines`.
+// Returns true when the user closes it.
 pub fn show(max_lines: Size) -> Bool {
-  var is_closed = false
-  title = "Keys and marks (Esc closes this)"
-  ui.dialog("help", title, width: :fixed(66), height: :at_most(max_lines), () => {
+  dialog.show("Keys and marks", max_lines, () => {
     for (key, meaning) in keys { entry(key, look.strong, meaning) }
     ui.label("")
     entry("⠑⢄⡠⠊", look.line, "the traced bell's path. The treble's is faint")
@@ -33,12 +33,7 @@ pub fn show(max_lines: Size) -> Bool {
     entry("{look.link_mark} = 582", look.bad, "where else that row is rung")
     entry("b s", look.call, "a bob or a single, or another call by its letter")
     entry("A━━━", Style { color: :cyan }, "a course. Those with one name have the same calls")
-
-    is_closed = ui.is_pressed(:escape) or ui.is_pressed(:char('?')) or ui.is_pressed(:enter)
-    if ui.is_pressed(:char('q')) { ui.quit() }
   })
-
-  is_closed
 }
 
 fn entry(term: Str, style: Style, meaning: Str) {

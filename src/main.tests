@@ -2,6 +2,7 @@
 import sockets { FakeSignals }
 import system { FakeDisk, FakeEnv, FakeLog, FakeStdin, FakeStdout }
 import unix { FakeTerminal }
+import ./samples
 
 with Env = FakeEnv.new(),
   Fs, Disk, FileInfo, FileControl = FakeDisk.new(),
@@ -62,9 +63,9 @@ test "a runaway count is reported like any other mistake" {
   expect Log.lines == ["longline: line 4: a composition can't have more than 2,000,000 changes"]
 }
 
-test "q quits from the help too" {
+test "q quits from the help and the table too" {
   run_as_written()
-  Stdin.after(1s, "?")
+  Stdin.after(1s, each("?", "w"))
   Stdin.after(2s, "q")
   expect main() == 0
 }
@@ -84,4 +85,12 @@ test "Ctrl-Z does nothing on a screen that's too small" {
   Stdin.after(1s, "\x1a")
   Stdin.after(2s, "q")
   expect main() == 0 and Stdout.out.utf8_lossy().count("Enlarge to 20x9") == 1
+}
+
+test "a mistake in a spliced file is reported like any other" {
+  run_as_written()
+  Env.arguments = ["touch.txt"]
+  Fs.files["touch.txt"] = concat([samples.spliced_minor, "leads: P H"])
+  expect main() == 1 and Stdout.out.is_empty()
+  expect Log.lines == ["longline: line 5: no method has been given the letter H"]
 }

@@ -5,6 +5,7 @@ import ./music
 import ./row { Stage }
 import ./sections { Course, Stretch }
 import ./truth { Truth }
+import ./work { Work }
 
 pub type Score {
   pub readonly title: Text,
@@ -20,6 +21,7 @@ pub type Score {
   pub readonly runs: List<Size>,            // The rows that have a run.
   pub readonly courses: List<Course>,
   pub readonly parts: Size,
+  pub readonly work: Work,
 }
   claim @edges.size == @leads.size + 1 and @truth.rows.size - 1 <= @edges[@leads.size]
   claim @parts > 0 and @leads.size % @parts == 0
@@ -30,6 +32,9 @@ pub type Score {
 pub fn Score.new(written: Composition) -> Score {
   // What's checked and shown is what was rung, so rules 1, 2 and 5 carry over.
   claim result.truth.rows == written.ring().rows
+
+  // Rule 9 is judged on those same rows.
+  claim result.work.is_all() == work.is_all_the_work(written, result.truth.rows)
 
   found = Truth.new(written.ring())
   Score {
@@ -45,6 +50,7 @@ pub fn Score.new(written: Composition) -> Score {
     runs: music.rows_with_runs(found.rows),
     courses: sections.courses(written, found.rows),
     parts: sections.part_count(written.leads),
+    work: Work.new(written, found.rows),
     truth: found,
   }
 }

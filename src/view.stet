@@ -10,6 +10,7 @@ import ./row
 import ./rows_view
 import ./score { Score }
 import ./truth { Truth }
+import ./work_view
 
 const sound = Run { text: "✓ Sound: it comes round, and no other row repeats", style: look.good }
 
@@ -64,9 +65,12 @@ fn show_composition(edit app: App, screen_columns: Size, screen_lines: Size) {
   if ui.is_pressed(:char('-')) { app.zoom_by(1) }
   if ui.is_pressed(:char('+')) or ui.is_pressed(:char('=')) { app.zoom_by(-1) }
   if ui.is_pressed(:char('?')) { app.shows_help = true }
+  if ui.is_pressed(:char('w')) { app.shows_work = true }
 
-  // The help is centered, and mustn't cover the verdict.
-  if app.shows_help and help.show(screen_lines - 2 * header_lines) { app.shows_help = false }
+  // A dialog is centered, and mustn't cover the verdict.
+  dialog_lines = screen_lines - 2 * header_lines
+  if app.shows_help and help.show(dialog_lines) { app.shows_help = false }
+  if app.shows_work and work_view.show(app.score, dialog_lines) { app.shows_work = false }
 }
 
 fn draw(edit frame: Frame, app: App) {

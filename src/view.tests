@@ -73,7 +73,8 @@ test "the status line names the part" {
 test "? explains the keys and the marks, and takes the keys until it's closed" {
   shown = screen_after(samples.middleton, "?").join("\n")
   expect shown.contains("zoom out or in") and shown.contains("have the same calls")
-  expect screen_after(samples.middleton, "?-c?") == screen_after(samples.middleton, "")
+  expect shown.contains("change of method (P under a band)") and shown.contains("all the work")
+  expect screen_after(samples.middleton, "?-cw?") == screen_after(samples.middleton, "")
 }
 
 test "a narrow status line keeps the link" {
@@ -107,6 +108,7 @@ const all_keys: List<Text> = [
   "\r",
   "\x7f",
   "??",
+  "ww",
 ]
 
 // Ordinary ones, the fewest and the most bells, a single change, and a tenor that never moves.
@@ -320,8 +322,8 @@ test "any screen that's too small has only the request, and only q does anything
   (columns, lines) = each((Int(cramped) % 20, Int(other) % 50), (Int(other), Int(cramped) % 9))
   var app = app_for(samples.bob_minor), session = ui.Session.new((80, 24))
 
-  // A notice and the help have to come back too.
-  before = typed(edit session, edit app, "c3-" + each("", "r", "?"))
+  // A notice, the help and the table have to come back too.
+  before = typed(edit session, edit app, "c3-" + each("", "r", "?", "w"))
   session.resize((columns, lines))
   request = "Enlarge to 20x9".first_bytes(if lines > 0 { columns } else { 0 }).trim_end()
   for key in keys.map(key => all_keys[key % all_keys.size]) + ["?", "\x1b"] {
@@ -340,7 +342,7 @@ test "all of the help can be read on a short screen, by paging" {
   entries = typed(edit session, edit app, "?")
     .lines()
     .filter_map(line => line.split_text("│").get(1).map(entry => copy entry.trim()))
-  expect entries.size == 17
+  expect entries.size == 18
 
   session.resize((80, each(9..=23)))
   var seen = typed(edit session, edit app, "")
