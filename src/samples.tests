@@ -5,6 +5,7 @@ pub const flawed: Str = embed "../compositions/cambridge-false.txt"
 pub const bob_minor: Str = embed "../compositions/plain-bob-720.txt"
 pub const grandsire: Str = embed "../compositions/grandsire-120.txt"
 pub const bristol: Str = embed "../compositions/bristol-960.txt"
+pub const plain_and_little: Str = embed "../compositions/spliced-100.txt"
 
 pub const spliced_minor = """
   bells: 6

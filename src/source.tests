@@ -21,6 +21,7 @@ test "the samples are sound, at their known lengths" {
   expect outcome(samples.bob_minor) == (720, true, 0)
   expect outcome(samples.grandsire) == (120, true, 0)
   expect outcome(samples.bristol) == (960, true, 0)
+  expect outcome(samples.plain_and_little) == (100, true, 0)
 }
 
 test "the flawed peal comes round, but repeats" {

@@ -1,5 +1,5 @@
 import ./app { Zoom }
-import ./samples
+import ./samples { plain_and_little }
 import ./scenes { any_scene, scene_of }
 import ./screens {
   app_for, frame_after, down, end, home, left, minimus, page_down, page_up, right, screen_after, up,
@@ -359,8 +359,6 @@ test "a key that arrives with a resize goes by the new size" {
   _ = typed(edit session, edit app, page_down)
   expect (app.bell, app.cursor) == (3, 18)
 }
-
-const plain_and_little = samples.spliced_minor + "leads: 5(P Lb)"
 
 test "s steps through the changes of method, and the status line names each lead's" {
   expect screen_after(plain_and_little, "")[0].contains("100 changes, 5 calls")

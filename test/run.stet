@@ -38,10 +38,27 @@ const longest = "bells: 4\npattern: x14x14,12\ncalls: 250000p"
 // No verdict on twelve bells is wider than this one's.
 const widest = "bells: 12\npattern: x1Tx1Tx1Tx1Tx1Tx1T,12\ncalls: 83326p"
 
+const spliced = """
+  bells: 6
+  method P Plain Bob: x16x16x16,12
+  method L Little Bob: x16x14,12
+  bob: 14
+  leads: 100000(PL)
+  """
+
+const spliced_session: List<(Text, Text)> = [
+  ("", "2,000,000 changes"),
+  ("w", "199,999 changes of method"),
+  ("wS", "Row 1999993: "),
+  ("-", "L 1999992"),
+  ("--", "whole  bell 6"),
+]
+
 fn main() {
   play(million_rows, session)
   play(longest, [("", "2,000,000 changes"), ("---R", "Row 2000000: 1342, repeats row 1999976")])
   play(widest, [("--", "1,999,561 rows repeat, ends at 13527496E8T0       courses  bell T")])
+  play(spliced, spliced_session)
 }
 
 fn play(composition: Str, steps: [(Text, Text)]) {
