@@ -108,6 +108,8 @@ pub fn plain_course(take repertoire: Repertoire, title: Str, limit: Size) -> Com
         current.bells.get(place_at(repertoire, [], bell, leads.size * size + offset)) == bell
       }
 
+      proof composition.start_of_added(repertoire, [], leads.size)
+      proof composition.place_in_lead(repertoire, [], leads.size, offset)
       current = current.after(method.change(plain, offset))
     }
 
@@ -117,7 +119,26 @@ pub fn plain_course(take repertoire: Repertoire, title: Str, limit: Size) -> Com
   }
 
   length = leads.size * lead_size
+  proof writing_out(repertoire, [], leads)
   Composition.new(title, repertoire, leads, length)
+}
+
+// Adding the plain leads that would follow a list doesn't alter what's rung.
+proof fn writing_out(repertoire: Repertoire, listed: [Lead], all: [Lead]) {
+  require all.size > listed.size, every index, lead in all { lead == nth_lead(listed, index) }
+
+  spec size = composition.size_of(repertoire, nth_lead(listed, listed.size))
+  spec end = start_of(repertoire, listed, listed.size) + (all.size - listed.size) * size
+  claim start_of(repertoire, all, all.size) == end
+  claim start_of(repertoire, all, all.size - 1) == end - size
+  claim every at in 0..=end {
+    is_rounds_at(repertoire, all, at) == is_rounds_at(repertoire, listed, at)
+  } by {
+    composition.same_places(repertoire, all, listed, all.size, at)
+  }
+
+  composition.same_leads(repertoire, all, listed, all.size)
+  composition.start_of_added(repertoire, listed, all.size - listed.size)
 }
 
 pub fn Calling.new(take repertoire: Repertoire, limit: Size) -> Calling {
@@ -196,6 +217,7 @@ pub fn Calling.finish(take self, title: Str) -> Composition {
     added = lead_at(@leads, @leads.size)
     lead_size = @repertoire.methods[added.method].changes.size
     @leads.grow_by((length - @listed_changes).ceil_div(lead_size), added)
+    proof writing_out(@repertoire, old @leads, @leads)
   }
 
   Composition.new(title, @repertoire, @leads, length)
@@ -212,7 +234,7 @@ fn Calling.take_step(edit self, step: Step) {
       and every lead in before..@leads.size - 1 { @leads[lead] == nth_lead(@leads, @leads.size) }
   }
 
-  claim if succeeds and step.method is not none {
+  claim if succeeds {
     @repertoire.methods[@leads[@leads.size - 1].method].letter == step.method
   }
 
@@ -250,12 +272,12 @@ fn lead_for(repertoire: Repertoire, step: Step) -> Lead {
   // Rule 5: a call that its method lacks is never rung as a plain lead.
   claim if succeeds {
     repertoire.methods.get(result.method) is some(method)
-      and (step.method is none or method.letter == step.method)
+      and method.letter == step.method
       and result.call == step.letter
       and (step.letter == plain or method.calls.has(step.letter))
   }
 
-  index = if step.method is some(letter) { method_index(repertoire.methods, letter) } else { 0 }
+  index = method_index(repertoire.methods, step.method)
   if step.letter != plain and not repertoire.methods[index].calls.has(step.letter) {
     owner = if step.method is some(letter) { " of method {letter}" } else { "" }
     fail Mistake { message: "no call{owner} has been given the letter {step.letter}" }
@@ -264,12 +286,16 @@ fn lead_for(repertoire: Repertoire, step: Step) -> Lead {
   Lead { method: index, call: step.letter }
 }
 
-pub fn method_index(methods: [Method], letter: Char) -> Size {
-  methods.find_where(method => method.letter == letter)
-    else fail Mistake { message: "no method has been given the letter {letter}" }
+// With no letter, it finds the pattern.
+pub fn method_index(methods: [Method], letter: Char?) -> Size {
+  if methods.find_where(method => method.letter == letter) is some(index) { return index }
+
+  missing = letter else panic("a file that isn't spliced has a pattern")
+  fail Mistake { message: "no method has been given the letter {missing}" }
 }
 
 fn Calling.add_lead(edit self, lead: Lead) {
+  proof composition.same_leads(@repertoire, @leads, @leads + [lead], @leads.size)
   @tenor_place = @tenor_after(lead)
   @listed_changes += @repertoire.methods[lead.method].changes.size
   @leads.push(lead)
@@ -278,12 +304,15 @@ fn Calling.add_lead(edit self, lead: Lead) {
 fn Calling.tenor_after(self, lead: Lead) -> Bell {
   claim result == tenor_at_end(@repertoire, @leads + [lead])
 
+  proof composition.same_leads(@repertoire, @leads, @leads + [lead], @leads.size)
+  proof composition.same_places(@repertoire, @leads, @leads + [lead], @leads.size, @listed_changes)
   method = @repertoire.methods[lead.method]
   var place = @tenor_place
   for offset in 0..method.changes.size {
     invariant place
       == place_at(@repertoire, @leads + [lead], @repertoire.stage - 1, @listed_changes + offset)
 
+    proof composition.place_in_lead(@repertoire, @leads + [lead], @leads.size, offset)
     place = method.change(lead.call, offset).moves(place)
   }
 
@@ -320,6 +349,8 @@ fn Calling.next_rounds(self) -> Size? {
   earliest = @earliest_end()
   var current = row.rounds(@repertoire.stage), at = 0, index = 0, offset = 0
   loop {
+    invariant index >= 0 and at == start_of(@repertoire, @leads, index) + offset
+    invariant 0 <= offset < composition.size_of(@repertoire, nth_lead(@leads, index))
     invariant at >= 0 and current.bells.size == @repertoire.stage
     invariant every bell in 0..@repertoire.stage {
       current.bells.get(place_at(@repertoire, @leads, bell, at)) == bell
@@ -330,6 +361,7 @@ fn Calling.next_rounds(self) -> Size? {
     }
 
     if at >= @limit { fail TooLong {} }
+    proof composition.place_in_lead(@repertoire, @leads, index, offset)
     lead = lead_at(@leads, index)
     method = @repertoire.methods[lead.method]
     current = current.after(method.change(lead.call, offset))

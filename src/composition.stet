@@ -90,6 +90,76 @@ pub spec fn place_at(repertoire: Repertoire, leads: [Lead], bell: Int, at: Int) 
   row.source(swaps_from(repertoire, leads, 0, at - 1), place_at(repertoire, leads, bell, at - 1))
 }
 
+// Counting from a lead's start finds the same change as counting from row 0.
+proof fn swaps_from_lead(repertoire: Repertoire, leads: [Lead], index: Int, offset: Int) {
+  require index >= 0, offset >= 0
+  claim swaps_from(repertoire, leads, 0, start_of(repertoire, leads, index) + offset)
+    == swaps_from(repertoire, leads, index, offset)
+
+  if index > 0 {
+    swaps_from_lead(
+      repertoire,
+      leads,
+      index - 1,
+      offset + size_of(repertoire, nth_lead(leads, index - 1)),
+    )
+  }
+}
+
+pub proof fn place_in_lead(repertoire: Repertoire, leads: [Lead], index: Int, offset: Int) {
+  require index >= 0, 0 <= offset < size_of(repertoire, nth_lead(leads, index))
+
+  spec at = start_of(repertoire, leads, index) + offset
+  spec swaps = swaps_in(repertoire, nth_lead(leads, index), offset)
+  claim every bell in 0..repertoire.stage {
+    place_at(repertoire, leads, bell, at + 1)
+      == row.source(swaps, place_at(repertoire, leads, bell, at))
+  }
+
+  swaps_from_lead(repertoire, leads, index, offset)
+}
+
+// Two lists that agree on their first `count` leads ring those leads alike.
+pub proof fn same_leads(repertoire: Repertoire, one: [Lead], other: [Lead], count: Int) {
+  require count >= 0, every index in 0..count { nth_lead(one, index) == nth_lead(other, index) }
+  claim start_of(repertoire, one, count) == start_of(repertoire, other, count)
+  claim every at in 0..start_of(repertoire, one, count) {
+    swaps_from(repertoire, one, 0, at) == swaps_from(repertoire, other, 0, at)
+  }
+
+  if count > 0 {
+    same_leads(repertoire, one, other, count - 1)
+    spec start = start_of(repertoire, one, count - 1)
+    prove every at in start..start_of(repertoire, one, count) {
+      swaps_from(repertoire, one, 0, at) == swaps_from(repertoire, other, 0, at)
+    } by {
+      swaps_from_lead(repertoire, one, count - 1, at - start)
+      swaps_from_lead(repertoire, other, count - 1, at - start)
+    }
+  }
+}
+
+pub proof fn same_places(repertoire: Repertoire, one: [Lead], other: [Lead], count: Int, at: Int) {
+  require count >= 0, every index in 0..count { nth_lead(one, index) == nth_lead(other, index) }
+  require at <= start_of(repertoire, one, count)
+  claim every bell in 0..repertoire.stage {
+    place_at(repertoire, one, bell, at) == place_at(repertoire, other, bell, at)
+  }
+
+  same_leads(repertoire, one, other, count)
+  if at > 0 { same_places(repertoire, one, other, count, at - 1) }
+}
+
+// The leads that follow a list are all of one length.
+pub proof fn start_of_added(repertoire: Repertoire, leads: [Lead], added: Int) {
+  require added >= 0
+  claim start_of(repertoire, leads, leads.size + added)
+    == start_of(repertoire, leads, leads.size)
+      + added * size_of(repertoire, nth_lead(leads, leads.size))
+
+  if added > 0 { start_of_added(repertoire, leads, added - 1) }
+}
+
 // `length` counts changes, and the last lead may be cut short. `edges` has the row that each lead
 // starts from, and then the one that the last ends with, if it's whole.
 pub type Composition {
@@ -149,15 +219,40 @@ pub fn Composition.ring(self) -> Ringing {
 
   var rows: List<Row> = [row.rounds(@repertoire.stage)]
   for index, lead in @leads {
+    invariant rows.size == min(@edges[index], @length) + 1 and is_rung(@repertoire, @leads, rows)
+
     (method, start) = (@repertoire.methods[lead.method], @edges[index])
     for at in start..min(@edges[index + 1], @length) {
+      invariant rows.size == at + 1 and is_rung(@repertoire, @leads, rows)
+
+      proof swaps_from_lead(@repertoire, @leads, index, at - start)
+      prove swaps_from(@repertoire, @leads, 0, at) == method.change(lead.call, at - start).swaps
       rows.push(rows[at].after(method.change(lead.call, at - start)))
     }
+  }
+
+  prove every index, lead in @leads {
+    every at in @edges[index]..@edges[index + 1] {
+      swaps_from(@repertoire, @leads, 0, at) == swaps_in(@repertoire, lead, at - @edges[index])
+    }
+  } by {
+    swaps_from_lead(@repertoire, @leads, index, at - @edges[index])
   }
 
   Ringing { rows }
 }
 
-pub spec fn follows(from: Row, swaps: [Bell], to: Row) -> Bool {
+// These are the first rows that the leads make.
+spec fn is_rung(repertoire: Repertoire, leads: [Lead], rows: [Row]) -> Bool {
+  every at, each in rows {
+    each.bells.size == repertoire.stage
+      and (every bell in 0..repertoire.stage {
+        each.bells.get(place_at(repertoire, leads, bell, at)) == bell
+      })
+      and (at == 0 or follows(rows[at - 1], swaps_from(repertoire, leads, 0, at - 1), each))
+  }
+}
+
+spec fn follows(from: Row, swaps: [Bell], to: Row) -> Bool {
   every place, bell in to.bells { from.bells.get(row.source(swaps, place)) == bell }
 }

@@ -12,6 +12,11 @@ pub spec fn has_row(stretch: Stretch, at: Int) -> Bool { stretch.start < at <= s
 // Pieces of `most_leads` leads, but for the last. `edges` are the rows between the stretch's leads.
 pub fn Stretch.split(self, edges: [Size], most_leads: Size) -> List<Stretch> {
   claim result.size == (edges.size + 1).ceil_div(most_leads)
+  claim every index, piece in result {
+    piece.start == (edges.get(index * most_leads - 1) else @start)
+      and piece.last == (edges.get((index + 1) * most_leads - 1) else @last)
+  }
+
   claim if @start < @last
       and every i, edge in edges { (edges.get(i - 1) else @start) < edge < @last } {
     every piece in result { piece.start < piece.last }
@@ -22,10 +27,20 @@ pub fn Stretch.split(self, edges: [Size], most_leads: Size) -> List<Stretch> {
   }
 
   cuts = edges.size / most_leads
-  List.filled_by(cuts + 1, piece => Stretch {
-    start: if piece == 0 { @start } else { edges[piece * most_leads - 1] },
-    last: if piece == cuts { @last } else { edges[(piece + 1) * most_leads - 1] },
-  })
+  var pieces = List<Stretch>(), start = @start
+  for cut in 0..cuts {
+    invariant pieces.size == cut and start == (edges.get(cut * most_leads - 1) else @start)
+    invariant every at in @start + 1..=start {
+      any piece in pieces { has_row(piece, at) }
+    }
+
+    last = edges[(cut + 1) * most_leads - 1]
+    pieces.push(Stretch { start, last })
+    start = last
+  }
+
+  pieces.push(Stretch { start, last: @last })
+  pieces
 }
 
 // A course lasts until a lead ends with the tenor back in last place. Courses that have the same

@@ -44,15 +44,15 @@ spec fn misses(written: Composition, rows: [Row], method: Size, bell: Int, place
     and not rings(written, rows, method, bell, place)
 }
 
+spec fn is_complete(written: Composition, rows: [Row], method: Size) -> Bool {
+  every bell in 0..written.repertoire.stage {
+    every place in 0..written.repertoire.stage { not misses(written, rows, method, bell, place) }
+  }
+}
+
 // Rule 9: no working bell misses a working place of any method that's rung.
 pub spec fn is_all_the_work(written: Composition, rows: [Row]) -> Bool {
-  every lead in written.leads {
-    every bell in 0..written.repertoire.stage {
-      every place in 0..written.repertoire.stage {
-        not misses(written, rows, lead.method, bell, place)
-      }
-    }
-  }
+  every lead in written.leads { is_complete(written, rows, lead.method) }
 }
 
 pub fn Work.new(written: Composition, rows: [Row]) -> Work {
@@ -61,6 +61,10 @@ pub fn Work.new(written: Composition, rows: [Row]) -> Work {
   working = working_bells(written, rows)
   var methods = List<MethodWork>()
   for index, method in written.repertoire.methods {
+    invariant (every done in methods { has_none(done.missed) }) == every lead in written.leads {
+      if lead.method < index { is_complete(written, rows, lead.method) }
+    }
+
     if not written.leads.any(lead => lead.method == index) { continue }
     methods.push(MethodWork {
       letter: method.letter,
@@ -73,9 +77,9 @@ pub fn Work.new(written: Composition, rows: [Row]) -> Work {
   Work { methods }
 }
 
-pub fn Work.is_all(self) -> Bool {
-  @methods.all(method => method.missed.all(places => places.is_empty()))
-}
+pub fn Work.is_all(self) -> Bool { @methods.all(method => has_none(method.missed)) }
+
+fn has_none(missed: [List<Bell>]) -> Bool { missed.all(places => places.is_empty()) }
 
 fn changes_rung(written: Composition, method: Size) -> Size {
   var changes = 0
@@ -95,7 +99,19 @@ fn working_places(repertoire: Repertoire, method: Size) -> List<Bool> {
 
   rung = repertoire.methods[method]
   var current = row.rounds(repertoire.stage)
-  for offset in 0..rung.changes.size { current = current.after(rung.change(plain, offset)) }
+  for offset in 0..rung.changes.size {
+    invariant current.bells.size == repertoire.stage
+    invariant every bell in 0..repertoire.stage {
+      current.bells.get(place_at(repertoire, [Lead { method }], bell, offset)) == bell
+    }
+
+    invariant every place, bell in current.bells {
+      place_at(repertoire, [Lead { method }], bell, offset) == place
+    }
+
+    current = current.after(rung.change(plain, offset))
+  }
+
   List.filled_by(repertoire.stage, place => current.bells[place] != place)
 }
 
@@ -133,6 +149,8 @@ fn missed_places(
     }
   }
 
+  claim has_none(result) == is_complete(written, rows, method)
+
   stage = written.repertoire.stage
   has_rung = places_rung(written, rows, method)
   var missed = List.filled(stage, List<Bell>())
@@ -142,6 +160,7 @@ fn missed_places(
     }
   }
 
+  prove every places in missed { places.is_empty() or places.has(places[0]) }
   missed
 }
 
@@ -156,8 +175,28 @@ fn places_rung(written: Composition, rows: [Row], method: Size) -> List<List<Boo
   stage = written.repertoire.stage
   var has_rung = List.filled(stage, List.filled(stage, false))
   for index, lead in written.leads {
+    invariant has_rung.size == stage and every places in has_rung { places.size == stage }
+    invariant every bell, places in has_rung {
+      every place, is_rung in places {
+        if is_rung { rings(written, rows, method, bell, place) }
+      }
+    }
+
+    invariant every done in 0..index {
+      if written.leads[done].method == method
+          and written.edges[done + 1] <= written.length
+          and rows.get(written.edges[done]) is some(start) {
+        every place, bell in start.bells {
+          bell < stage and place < stage and has_rung[bell][place]
+        }
+      }
+    }
+
     if lead.method != method or written.edges[index + 1] > written.length { continue }
-    for place, bell in rows[written.edges[index]].bells { has_rung[bell][place] = true }
+    for place, bell in rows[written.edges[index]].bells {
+      prove if bell < stage and place < stage { rings(written, rows, method, bell, place) }
+      has_rung[bell][place] = true
+    }
   }
 
   has_rung
