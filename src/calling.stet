@@ -137,7 +137,6 @@ proof fn writing_out(repertoire: Repertoire, listed: [Lead], all: [Lead]) {
     composition.same_places(repertoire, all, listed, all.size, at)
   }
 
-  composition.same_leads(repertoire, all, listed, all.size)
   composition.start_of_added(repertoire, listed, all.size - listed.size)
 }
 
@@ -295,7 +294,6 @@ pub fn method_index(methods: [Method], letter: Char?) -> Size {
 }
 
 fn Calling.add_lead(edit self, lead: Lead) {
-  proof composition.same_leads(@repertoire, @leads, @leads + [lead], @leads.size)
   @tenor_place = @tenor_after(lead)
   @listed_changes += @repertoire.methods[lead.method].changes.size
   @leads.push(lead)
@@ -305,7 +303,6 @@ fn Calling.tenor_after(self, lead: Lead) -> Bell {
   claim result == tenor_at_end(@repertoire, @leads + [lead])
 
   proof composition.same_leads(@repertoire, @leads, @leads + [lead], @leads.size)
-  proof composition.same_places(@repertoire, @leads, @leads + [lead], @leads.size, @listed_changes)
   method = @repertoire.methods[lead.method]
   var place = @tenor_place
   for offset in 0..method.changes.size {

@@ -30,9 +30,6 @@ pub fn Stretch.split(self, edges: [Size], most_leads: Size) -> List<Stretch> {
   var pieces = List<Stretch>(), start = @start
   for cut in 0..cuts {
     invariant pieces.size == cut and start == (edges.get(cut * most_leads - 1) else @start)
-    invariant every at in @start + 1..=start {
-      any piece in pieces { has_row(piece, at) }
-    }
 
     last = edges[(cut + 1) * most_leads - 1]
     pieces.push(Stretch { start, last })

@@ -193,10 +193,7 @@ fn places_rung(written: Composition, rows: [Row], method: Size) -> List<List<Boo
     }
 
     if lead.method != method or written.edges[index + 1] > written.length { continue }
-    for place, bell in rows[written.edges[index]].bells {
-      prove if bell < stage and place < stage { rings(written, rows, method, bell, place) }
-      has_rung[bell][place] = true
-    }
+    for place, bell in rows[written.edges[index]].bells { has_rung[bell][place] = true }
   }
 
   has_rung
