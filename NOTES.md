@@ -1,7 +1,7 @@
 # Notes
 
 ## Open questions
-None.
+- In a spliced file, should Left and Right go to the nearest lead end at every zoom level? That's taken to be a rule of the rows view. What the other views do is under "Other rules".
 
 ## Rules that must always hold
 1. Every row contains each bell once.
@@ -32,8 +32,8 @@ None.
 - A course's name is left off its band if a call, the cursor or a link's mark would cover any of it.
 - A page key moves by a screenful of rows, columns or bands, and passes over none.
 - A lead that's too long for a column is divided among several. If it doesn't divide evenly, later leads start partway down a column. In a spliced file each lead starts a new one, and only that one has its letter.
-- In a spliced file, Left and Right move by a column in the leads view. In the two farthest views they go to the nearest lead end that's at least a cell's rows away.
-- A course is continued on another band after as many of the longest lead that's rung as there are bells.
+- In a spliced file, Left and Right move by a column in the leads view, keeping to the same line, or to the foot of the column. In the two farthest views they go to the nearest lead end that's at least a cell's rows away.
+- A course is continued on another band after as many leads as there are bells. Every band starts at the start of a lead.
 - In the two farthest views, a line joins the cursor to the other end of its link, unless the cursor is on row 0 or the return to rounds.
 - The overview, which is the line above the status line, has every repeat at every zoom level. If the cursor there covers one, it's a highlighted ✗.
 - A link beside a row is left out if the screen is too narrow for its whole number. If a column of leads is wider than the screen, its repeats are marked on the left.
@@ -42,5 +42,5 @@ None.
 - On a screen that's too small, `q` and Ctrl-C quit, and other keys do nothing, even Ctrl-Z. If the help, the table or a notice was showing, it comes back with the view.
 - The viewer starts by tracing the tenor. The searches for a repeat, a run, a call or a change of method go round from one end to the other.
 - However large its counts, refusing a composition takes no more time or memory than opening the longest one.
-- A row takes about 120 bytes on eight bells, and 370 on 33. If it's refused memory, the program stops with exit code 102.
+- A row takes about 120 bytes on eight bells, and 370 on 33, and a lead about 40 more. If it's refused memory, the program stops with exit code 102.
 - A file that can't be read, or has a mistake, is reported before the screen opens, with exit code 1. A composition that isn't sound is no error.
