@@ -1,7 +1,7 @@
 # Notes
 
 ## Open questions
-- In a spliced file, should Left and Right go to the nearest lead end at every zoom level? That's taken to be a rule of the rows view. What the other views do is under "Other rules".
+- If the screen could hold a reload's warning, but not beside "✓ Sound" or "✗ Not sound", which should give way? The ticket asks for all of the warning, but rule 8 outranks it, so the warning is cut. At 80 columns, that cuts the one about 2,000,000 changes. To show both whole, one would have to leave the second line.
 
 ## Rules that must always hold
 1. Every row contains each bell once.
@@ -13,6 +13,8 @@
 7. A composition is refused for its length exactly when it has more than 2,000,000 changes. It's never cut short to fit.
 8. Whenever the screen shows my composition, I can read whether it's sound.
 9. "All the work" is shown exactly when no working bell misses a working place of any method that's rung.
+10. After a reload that succeeds, the rows, marks, links, counts and table are those that opening the file afresh would give.
+11. A reload that fails changes neither my composition nor my place in it.
 
 ## Other rules
 - Row 0 is the starting order. A lead, a course or a part includes the row that it ends with.
@@ -38,9 +40,10 @@
 - The overview, which is the line above the status line, has every repeat at every zoom level. If the cursor there covers one, it's a highlighted ✗.
 - A link beside a row is left out if the screen is too narrow for its whole number. If a column of leads is wider than the screen, its repeats are marked on the left.
 - The verdict's reasons are worded more briefly if they don't fit. Under 80 columns, or on more than twelve bells, they may then be cut or left out. The bell, and then the zoom, is shown if it still leaves room for "✓ Sound" or "✗ Not sound".
+- A reload's warning may have all of the second line but its margins, the verdict's words and a gap of two columns. The verdict's reasons get what's left, at any width.
 - The help and the table of the work never cover the verdict. They scroll by the page keys, which the help needs under 24 lines. Esc, Enter and `?` close either, and `w` closes the table.
 - On a screen that's too small, `q` and Ctrl-C quit, and other keys do nothing, even Ctrl-Z. If the help, the table or a notice was showing, it comes back with the view.
 - The viewer starts by tracing the tenor. The searches for a repeat, a run, a call or a change of method go round from one end to the other.
 - However large its counts, refusing a composition takes no more time or memory than opening the longest one.
-- A row takes about 120 bytes on eight bells, and 370 on 33, and a lead about 40 more. If it's refused memory, the program stops with exit code 102.
-- A file that can't be read, or has a mistake, is reported before the screen opens, with exit code 1. A composition that isn't sound is no error.
+- A row takes about 120 bytes on eight bells, and 370 on 33, and a lead about 40 more. A reload holds the old composition until the new one is ready. If it's refused memory, the program stops with exit code 102.
+- At the start, a file that can't be read, or has a mistake, is reported before the screen opens, with exit code 1. A composition that isn't sound is no error.
