@@ -8,28 +8,13 @@ import system
 import terminal
 import extra/term_ui as ui
 import ./app { App }
-import ./score { Score }
-import ./source
+import ./loading
 import ./view
 
 // Shows the bell ringing composition in FILE, or a sample if there's no FILE.
 data Options { file: cli.File? }
 
 Options is cli.Cli { file as "FILE" }
-
-const sample: Str = embed "../compositions/cambridge-false.txt"
-
-type Unreadable { message: Text }
-
-fn load(file: cli.File?) -> Score {
-  text: Text = if file is some(named) {
-    io.read_text(named.path()) catch e { fail Unreadable { message: "{e.unquoted()}" } }
-  } else {
-    sample
-  }
-
-  Score.new(source.parse(text) catch problem { fail Unreadable { message: "{problem}" } })
-}
 
 // How long the program has to finish after a signal such as SIGTERM.
 const time_to_stop = 5s
@@ -49,7 +34,7 @@ fn run_on_screen(edit app: App) -> ui.Ending {
 
 fn main() -> u8 {
   options = cli.read<Options>("longline") catch e { return cli.report(e) }
-  score = load(options.file) catch e {
+  score = loading.load(options.file?.path()) catch e {
     return io.report(1, "longline: {system.unquoted_line(e.message)}")
   }
 
