@@ -1,5 +1,6 @@
 // The state of the viewer, and what the user can do to it. This module knows nothing about the
 // screen.
+import ./loading
 import ./marks { Direction }
 import ./row { Bell, Row }
 import ./score { Score }
@@ -20,21 +21,33 @@ pub data Steps { left: Int, right: Int, up: Int = 1, down: Int = 1, page_up: Int
 
 // The score is frozen because the state is copied for each key.
 pub type App {
+  file: Path?,  // The built-in sample has none.
   pub readonly score: Frozen<Score>,
   pub readonly cursor: Size = 0,
   pub readonly bell: Bell,  // The one that's traced.
   pub readonly zoom: Zoom = :rows,
   pub shows_help: Bool = false,
   pub shows_work: Bool = false,
-  pub notice: Text = "",  // Why the last key did nothing.
+  pub notice: Text = "",  // What the last key did, or why it did nothing.
 }
   claim @bell < @score.stage
   claim @cursor < @score.truth.rows.size
 
 // It starts by tracing the tenor.
-pub fn App.new(take score: Score) -> App {
+pub fn App.new(take score: Score, take file: Path? = none) -> App {
   bell = score.stage - 1
-  App { score: Frozen.of(score), bell }
+  App { file, score: Frozen.of(score), bell }
+}
+
+// Reads the file again, and keeps as much of the user's place as the new composition has.
+pub fn App.reload(edit self) {
+  if @file is none { return @notice.add("There's no file to reload.") }
+
+  score = loading.load(@file) catch _ { return }
+  @cursor = min(@cursor, score.last())
+  @bell = min(@bell, score.stage - 1)
+  @score = Frozen.of(score)
+  @notice.add("Reloaded.")
 }
 
 // The cursor stops at the first row and at the last.

@@ -15,6 +15,7 @@ const keys: List<(Text, Text)> = [
   ("Enter", "go to where this row was last rung"),
   ("Backspace", "go to where it's next rung"),
   ("w", "show whether every bell rings all the work"),
+  ("l", "reload the file"),
   ("q", "quit"),
 ]
 
@@ -22,7 +23,6 @@ const keys: List<(Text, Text)> = [
 pub fn show(max_lines: Size) -> Bool {
   dialog.show("Keys and marks", max_lines, () => {
     for (key, meaning) in keys { entry(key, look.strong, meaning) }
-    ui.label("")
     entry("⠑⢄⡠⠊", look.line, "the traced bell's path. The treble's is faint")
     entry(
       "{look.run_mark} {look.runs_mark(2)}",

@@ -34,11 +34,12 @@ fn run_on_screen(edit app: App) -> ui.Ending {
 
 fn main() -> u8 {
   options = cli.read<Options>("longline") catch e { return cli.report(e) }
-  score = loading.load(options.file?.path()) catch e {
+  file = options.file?.path()
+  score = loading.load(file) catch e {
     return io.report(1, "longline: {system.unquoted_line(e.message)}")
   }
 
-  var app = App.new(score)
+  var app = App.new(score, file)
   ending = run_on_screen(edit app) catch e {
     return io.report(1, "longline: can't use the terminal: {e}")
   }

@@ -64,6 +64,7 @@ fn show_composition(edit app: App, screen_columns: Size, screen_lines: Size) {
   jump(edit app)
   if ui.is_pressed(:char('-')) { app.zoom_by(1) }
   if ui.is_pressed(:char('+')) or ui.is_pressed(:char('=')) { app.zoom_by(-1) }
+  if ui.is_pressed(:char('l')) { app.reload() }
   if ui.is_pressed(:char('?')) { app.shows_help = true }
   if ui.is_pressed(:char('w')) { app.shows_work = true }
 

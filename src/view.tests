@@ -74,6 +74,7 @@ test "? explains the keys and the marks, and takes the keys until it's closed" {
   shown = screen_after(samples.middleton, "?").join("\n")
   expect shown.contains("zoom out or in") and shown.contains("have the same calls")
   expect shown.contains("change of method (P under a band)") and shown.contains("all the work")
+  expect shown.contains(" l          reload the file")
   expect screen_after(samples.middleton, "?-cw?") == screen_after(samples.middleton, "")
 }
 
@@ -105,6 +106,7 @@ const all_keys: List<Text> = [
   "B",
   "1",
   "0",
+  "l",
   "\r",
   "\x7f",
   "??",

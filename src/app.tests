@@ -1,0 +1,124 @@
+// These tests reload a file on a fake disk, by typing at the view.
+import io
+import system { FakeDisk }
+import extra/term_ui as ui
+import ./samples
+import ./screens
+import ./view
+
+with Fs, Disk, FileInfo, FileControl = FakeDisk.new()
+
+const major = "bells: 8\npattern: x38x14x1258x36x14x58x16x78,12\nbob: 14\n"
+const minor = "bells: 6\npattern: x16x16x16,12\nbob: 14\n"
+
+// `lines` is the screen after the last key.
+type Viewer { app: App, session: ui.Session, lines: List<Text> = [] }
+
+fn save(contents: [u8]) { Fs.write_file("c.txt", contents) }
+
+fn open(text: Str) -> Viewer {
+  save(text)
+  file: Path = "c.txt"
+  Viewer { app: App.new(loading.load(file), file), session: ui.Session.new((140, 30)) }
+}
+
+fn Viewer.press(edit self, keys: Str) {
+  @session.send_keys(keys)
+  frame = @session.render((edit provider) => with ui.View = edit provider { view.show(edit @app) })
+  @lines = frame.text().lines().map(line => copy line.trim())
+}
+
+fn Viewer.status(self) -> Str { @lines[28] }
+
+test "l shows a mended peal at the same row, zoom and bell" {
+  var viewer = open(major + "calls: 5(2M W 2H 2M H)")
+  viewer.press("r-")
+  save(major + "calls: 5(2M 2W 3H)")
+  viewer.press("5")
+  expect viewer.lines[0].contains("40 calls") and viewer.lines[1].contains("80 rows repeat")
+  expect viewer.status().starts_with("Row 1124: 65124837")
+
+  viewer.press("l")
+  expect viewer.lines[0].contains("5,600 changes, 35 calls") and viewer.status() == "Reloaded."
+  expect viewer.lines[1].starts_with("✓ Sound") and viewer.lines[1].ends_with("leads  bell 5")
+  viewer.press("+")
+  expect viewer.status().starts_with("Row 1124: 34125867")
+  viewer.press("r")
+  expect viewer.status() == "There are no repeats."
+  viewer.press("ll")
+  expect viewer.status() == "Reloaded."
+}
+
+test "l goes by the file's name, and to the last row if the cursor's is gone" {
+  var viewer = open(minor + "calls: 6H")
+  viewer.press(screens.end)
+  expect viewer.status().starts_with("Row 360: ")
+
+  Fs.write_file("new.txt", minor + "calls: 3H")
+  io.rename("new.txt", "c.txt")
+  viewer.press("l")
+  expect viewer.lines[0].contains(" 180 changes") and viewer.lines[1].starts_with("✓ Sound")
+  expect viewer.app.cursor == 180
+
+  save(minor + "calls: 6H")
+  viewer.press("l+")
+  expect viewer.lines[1].contains(" 180 rows repeat")
+  expect viewer.status().starts_with("Row 180: 123456, repeats row 0 ")
+}
+
+test "the bells and the kind of file may change, and the tenor stands in for a bell that's gone" {
+  var viewer = open(major + "calls: 3H")
+  viewer.press(screens.down.repeat(60))
+  expect viewer.lines[1].ends_with("bell 8")
+
+  save(samples.plain_and_little)
+  viewer.press("l8")
+  expect viewer.lines[1].ends_with("bell 6")
+  expect viewer.status().starts_with("Row 60: 136524") and viewer.status().ends_with("lead 6 (L)")
+  viewer.press("sw")
+  expect viewer.status().starts_with("Row 61: ")
+  expect viewer.lines.any(line => line.contains("9 changes of method"))
+  expect viewer.lines.any(line => line.contains("All the work"))
+
+  save(major + "calls: 3H")
+  viewer.press("wl")
+  expect viewer.app.score.stage == 8 and viewer.lines[1].ends_with("bell 6")
+}
+
+test "a file with a mistake isn't reloaded until it's mended" {
+  var viewer = open(minor + "calls: 3H")
+  save(minor + "calls: 3(H")
+  viewer.press("cl")
+  expect viewer.lines[0].contains(" 180 changes") and viewer.status().starts_with("Row 60: ")
+  viewer.press("c")
+  expect viewer.status().starts_with("Row 120: ")
+
+  save(minor + "calls: W H W H")
+  viewer.press("l")
+  expect viewer.lines[0].contains(" 120 changes, 4 calls") and viewer.app.cursor == 120
+}
+
+test "l does nothing while the help or the table is open" {
+  key = each("?", "w")
+  var viewer = open(minor + "calls: 3H")
+  save(minor + "calls: H")
+  viewer.press("{key}l{key}")
+  expect viewer.lines[0].contains(" 180 changes")
+  viewer.press("l")
+  expect viewer.lines[0].contains(" 60 changes")
+}
+
+test "l does nothing on a screen that's too small" {
+  var viewer = open(minor + "calls: 3H")
+  save(minor + "calls: H")
+  viewer.session.resize(each((140, 8), (19, 30)))
+  viewer.press("l")
+  expect viewer.app.score.last() == 180
+}
+
+test "with the sample, l only says that there's no file" {
+  var expected = screens.screen_after(samples.flawed, "r")
+  expect expected[22].starts_with(" Row 1124: ")
+  expected[22] = " There's no file to reload."
+  expect screens.screen_after(samples.flawed, "rl") == expected
+}
