@@ -1,5 +1,6 @@
 // The state of the viewer, and what the user can do to it. This module knows nothing about the
 // screen.
+import system
 import ./loading
 import ./marks { Direction }
 import ./row { Bell, Row }
@@ -28,7 +29,8 @@ pub type App {
   pub readonly zoom: Zoom = :rows,
   pub shows_help: Bool = false,
   pub shows_work: Bool = false,
-  pub notice: Text = "",  // What the last key did, or why it did nothing.
+  pub notice: Text = "",               // What the last key did, or why it did nothing.
+  pub readonly warning: Text? = none,  // Why the last reload failed.
 }
   claim @bell < @score.stage
   claim @cursor < @score.truth.rows.size
@@ -43,10 +45,16 @@ pub fn App.new(take score: Score, take file: Path? = none) -> App {
 pub fn App.reload(edit self) {
   if @file is none { return @notice.add("There's no file to reload.") }
 
-  score = loading.load(@file) catch _ { return }
+  score = loading.load(@file) catch e {
+    // Control characters are escaped, as they are in the message at the start.
+    @warning = "Not reloaded: {system.unquoted_line(e.message)}"
+    return
+  }
+
   @cursor = min(@cursor, score.last())
   @bell = min(@bell, score.stage - 1)
   @score = Frozen.of(score)
+  @warning = none
   @notice.add("Reloaded.")
 }
 

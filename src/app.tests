@@ -2,6 +2,8 @@
 import io
 import system { FakeDisk }
 import extra/term_ui as ui
+import extra/tui { Run }
+import ./look
 import ./samples
 import ./screens
 import ./view
@@ -11,8 +13,8 @@ with Fs, Disk, FileInfo, FileControl = FakeDisk.new()
 const major = "bells: 8\npattern: x38x14x1258x36x14x58x16x78,12\nbob: 14\n"
 const minor = "bells: 6\npattern: x16x16x16,12\nbob: 14\n"
 
-// `lines` is the screen after the last key.
-type Viewer { app: App, session: ui.Session, lines: List<Text> = [] }
+// `lines` is the screen after the last key, and `verdict_runs` is its second line with the styles.
+type Viewer { app: App, session: ui.Session, lines: List<Text> = [], verdict_runs: List<Run> = [] }
 
 fn save(contents: [u8]) { Fs.write_file("c.txt", contents) }
 
@@ -26,6 +28,7 @@ fn Viewer.press(edit self, keys: Str) {
   @session.send_keys(keys)
   frame = @session.render((edit provider) => with ui.View = edit provider { view.show(edit @app) })
   @lines = frame.text().lines().map(line => copy line.trim())
+  @verdict_runs = frame.runs()[1]
 }
 
 fn Viewer.status(self) -> Str { @lines[28] }
@@ -85,17 +88,65 @@ test "the bells and the kind of file may change, and the tenor stands in for a b
   expect viewer.app.score.stage == 8 and viewer.lines[1].ends_with("bell 6")
 }
 
-test "a file with a mistake isn't reloaded until it's mended" {
+const unclosed = "Not reloaded: line 4: a ( isn't closed on this line"
+
+test "a file with a mistake isn't reloaded, and the warning stays until it's mended" {
   var viewer = open(minor + "calls: 3H")
   save(minor + "calls: 3(H")
   viewer.press("cl")
   expect viewer.lines[0].contains(" 180 changes") and viewer.status().starts_with("Row 60: ")
+  expect viewer.lines[1].ends_with(unclosed) and not viewer.lines[1].contains("bell")
+  expect viewer.verdict_runs.any(run => run.text == unclosed and run.style == look.bad)
   viewer.press("c")
-  expect viewer.status().starts_with("Row 120: ")
+  expect viewer.status().starts_with("Row 120: ") and viewer.lines[1].ends_with(unclosed)
+  viewer.press("-3??w")
+  expect viewer.lines[1].ends_with(unclosed)
 
   save(minor + "calls: W H W H")
-  viewer.press("l")
+  viewer.press("wl")
   expect viewer.lines[0].contains(" 120 changes, 4 calls") and viewer.app.cursor == 120
+  expect viewer.lines[1].ends_with("leads  bell 3") and not viewer.lines[1].contains("reloaded")
+}
+
+test "another failure replaces the warning" {
+  var viewer = open(minor + "calls: 3H")
+  save(minor + "calls: 200000p")
+  viewer.press("l")
+  expect viewer.lines[1].ends_with(
+    "  Not reloaded: line 4: a composition can't have more than 2,000,000 changes"
+  )
+
+  io.remove("c.txt")
+  viewer.press("l")
+  expect viewer.lines[1].ends_with("  Not reloaded: c.txt: no such file or folder")
+  expect viewer.lines[1].starts_with("✓ Sound: it comes round, and no other row repeats  ")
+  expect viewer.lines[0].contains(" 180 changes")
+}
+
+test "at any width, the warning gives way only to the verdict's words" {
+  (calls, words) = each(("3H", "✓ Sound"), ("6H", "✗ Not sound"), ("6H p", "✗ Not sound"))
+
+  // The second has a character that takes two columns.
+  (mistake, warning) =
+    each(("3(H", unclosed), ("鐘", "Not reloaded: line 4: expected a call, but found 鐘"))
+  var viewer = open(minor + "calls: {calls}")
+  save(minor + "calls: {mistake}")
+  viewer.press("l")
+  for columns in 20..=130 {
+    viewer.session.resize((columns, 9))
+    viewer.press("")
+    (verdict, rest) = viewer.lines[1].cut_text("  ")
+    shown = (rest else "").trim()
+    expect verdict.starts_with(words)
+    if tui.display_width(" {words}  {warning} ") <= columns {
+      expect shown == warning
+    } else {
+      expect shown.ends_with("…") and warning.starts_with(shown.trim_suffix("…"))
+      expect verdict == words and rest == shown
+    }
+
+    expect tui.display_width(" {viewer.lines[1]} ") == columns
+  }
 }
 
 test "l does nothing while the help or the table is open" {

@@ -1,6 +1,7 @@
 // These tests run the real main on a fake terminal. Time is simulated, so waiting takes no time.
 import sockets { FakeSignals }
 import system { FakeDisk, FakeEnv, FakeLog, FakeStdin, FakeStdout }
+import tasks
 import unix { FakeTerminal }
 import ./samples
 
@@ -93,4 +94,31 @@ test "a mistake in a spliced file is reported like any other" {
   Fs.files["touch.txt"] = concat([samples.spliced_minor, "leads: P H"])
   expect main() == 1 and Stdout.out.is_empty()
   expect Log.lines == ["longline: line 5: no method has been given the letter H"]
+}
+
+test "a reload warns in the words of the message at the start, and q still succeeds" {
+  run_as_written()
+  broken: List<u8> = each(
+    concat(["bells: 4\npattern: x16"]),
+    concat(["bells: 4\npattern: x14\ncalls: \x1b"]),
+    concat(["bells: 4\npattern: x14\ncalls: \u{202e}"]),
+    concat(["bells: 4\npattern: x14\ncalls: \""]),
+    List.filled(1, u8(0xff)),
+    List<u8>(),
+  )
+  Terminal.columns = 140
+  Env.arguments = ["touch.txt"]
+  Fs.write_file("touch.txt", samples.bob_minor)
+  Stdin.after(2s, "l")
+  Stdin.after(3s, "q")
+  tasks.all(
+    () => { expect main() == 0 },
+    () => {
+      _ = tasks.sleep(1s)
+      Fs.write_file("touch.txt", broken)
+    },
+  )
+
+  expect Log.lines.is_empty() and main() == 1
+  expect Stdout.out.contains("Not reloaded: {Log.lines[0].trim_prefix("longline: ")}")
 }

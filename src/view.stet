@@ -138,8 +138,8 @@ fn title_line(score: Score) {
   })
 }
 
-// Rule 8: the room goes first to the verdict's words, then to the bell and the zoom, and last to
-// the reasons.
+// Rule 8: the room goes first to the verdict's words, then to a reload's warning or else the bell
+// and the zoom, and last to the reasons.
 fn verdict_line(app: App, columns: Size) {
   full = verdict(app.score.truth, is_brief: false)
   words = full.text.cut(':').0
@@ -147,8 +147,14 @@ fn verdict_line(app: App, columns: Size) {
   zoom = Run { text: app.zoom.name, style: look.muted }
 
   var room = columns - 2 * header_margin, labels = List<Run>()
-  for label in [bell, zoom] {
-    left = room - header_gap - label.text.char_count()
+  wanted: List<Run> = if app.warning is some(warning) {
+    [Run { text: tui.truncate(warning, room - header_gap - words.char_count()), style: look.bad }]
+  } else {
+    [bell, zoom]
+  }
+
+  for label in wanted {
+    left = room - header_gap - tui.display_width(label.text)
     if left < words.char_count() { continue }
     labels.insert(0, label)
     room = left
