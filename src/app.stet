@@ -43,9 +43,8 @@ pub fn App.new(take score: Score, take file: Path? = none) -> App {
 
 // Reads the file again, and keeps as much of the user's place as the new composition has.
 pub fn App.reload(edit self) {
-  if @file is none { return @notice.add("There's no file to reload.") }
-
-  score = loading.load(@file) catch e {
+  file = @file else return @notice.add("There's no file to reload.")
+  score = loading.load_again(file) catch e {
     // Control characters are escaped, as they are in the message at the start.
     @warning = "Not reloaded: {system.unquoted_line(e.message)}"
     return

@@ -1,4 +1,5 @@
 // These tests reload a file on a fake disk, by typing at the view.
+import file_details
 import io
 import system { FakeDisk }
 import extra/term_ui as ui
@@ -172,4 +173,13 @@ test "with the sample, l only says that there's no file" {
   expect expected[22].starts_with(" Row 1124: ")
   expected[22] = " There's no file to reload."
   expect screens.screen_after(samples.flawed, "rl") == expected
+}
+
+test "a pipe isn't read again" {
+  var viewer = open(minor + "calls: 3H")
+  io.remove("c.txt")
+  file_details.make_pipe("c.txt", 0o600)
+  viewer.press("l")
+  expect viewer.lines[0].contains(" 180 changes")
+  expect viewer.lines[1].ends_with("Not reloaded: a pipe can only be read once")
 }

@@ -17,3 +17,10 @@ pub fn load(file: Path?) -> Score {
 
   Score.new(source.parse(text) catch problem { fail Unreadable { message: "{problem}" } })
 }
+
+// A pipe has been emptied already, and waiting for another writer would freeze the screen.
+pub fn load_again(file: Path) -> Score {
+  found = io.stat(file) catch _ { none }  // `load` says what's wrong, as it would at the start.
+  if found?.kind == :pipe { fail Unreadable { message: "a pipe can only be read once" } }
+  load(file)
+}
