@@ -1,10 +1,12 @@
 // These tests reload a file on a fake disk, by typing at the view.
 import file_details
 import io
+import random
 import system { FakeDisk }
 import extra/term_ui as ui
 import extra/tui { Run }
 import ./look
+import ./model
 import ./samples
 import ./screens
 import ./view
@@ -182,4 +184,47 @@ test "a pipe isn't read again" {
   viewer.press("l")
   expect viewer.lines[0].contains(" 180 changes")
   expect viewer.lines[1].ends_with("Not reloaded: a pipe can only be read once")
+}
+
+// Some are cut off, as if the editor were still saving them.
+fn any_file(edit rng: random.Rng) -> Text {
+  most_bells = if rng.chance(0.3) { 33 } else { 8 }
+  text = if rng.chance(0.5) {
+    model.any_plan(edit rng, most_bells).text()
+  } else {
+    model.any_spliced_plan(edit rng, most_bells, longest_lead: 12).text()
+  }
+
+  if rng.chance(0.3) { text.first_bytes(rng.below(text.size)) } else { text }
+}
+
+test "a reload is like opening the file afresh, or else changes only the warning" (seed: Int) {
+  var rng = random.new(seed), viewer = open(samples.bob_minor)
+  for _ in 0..4 {
+    viewer.app.move_by(rng.below(viewer.app.score.last() + 1) - viewer.app.cursor)
+    viewer.app.trace_bell(rng.below(viewer.app.score.stage))
+    viewer.press(["+", "-", "--"][rng.below(3)])
+    (before, screen) = (copy viewer.app, copy viewer.lines)
+    text = any_file(edit rng)
+    save(text)
+    viewer.press("lx")  // The second key only clears the notice.
+
+    var fresh = open(text) catch _ {
+      after = viewer.app
+      expect after.score == before.score
+      expect (after.cursor, after.bell, after.zoom) == (before.cursor, before.bell, before.zoom)
+      expect viewer.lines[0] == screen[0] and viewer.lines[2..] == screen[2..]
+      expect viewer.lines[1].contains("Not reloaded: ")
+      continue
+    }
+
+    fresh.app.move_by(before.cursor)
+    fresh.app.zoom_by(Int(before.zoom))
+    if before.bell < fresh.app.score.stage { fresh.app.trace_bell(before.bell) }
+    for keys in ["", "w", "w"] {
+      viewer.press(keys)
+      fresh.press(keys)
+      expect viewer.lines == fresh.lines
+    }
+  }
 }

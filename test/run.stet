@@ -59,9 +59,30 @@ fn main() {
   play(longest, [("", "2,000,000 changes"), ("---R", "Row 2000000: 1342, repeats row 1999976")])
   play(widest, [("--", "1,999,561 rows repeat, ends at 13527496E8T0       courses  bell T")])
   play(spliced, spliced_session)
+  reload()
 }
 
 fn play(composition: Str, steps: [(Text, Text)]) {
+  with_viewer(composition, press => {
+    for (keys, expected) in steps { press(keys, expected) }
+  })
+}
+
+// Each save puts a new file in the old one's place, which the program's limits have to allow.
+fn reload() {
+  with_viewer(longest, press => {
+    press("R", "Row 2000000: 1342")
+    io.save("long.txt", spliced)
+    press("lS", "Row 1999993: ")
+    io.remove("long.txt")
+    press("l", "Not reloaded: long.txt: no such file or folder")
+    io.save("long.txt", "bells: 4\npattern: x14")
+    press("l+", "Row 8: 1234, comes round")
+  })
+}
+
+// `use` is given a function that types some keys, and waits for the screen to show some text.
+fn with_viewer<E>(composition: Str, use: fn(fn(Str, Str)) fails E) {
   io.save("long.txt", composition)
   program = settings.program("PROGRAM") else panic("PROGRAM isn't set")
   options = exec.Start {
@@ -75,10 +96,10 @@ fn play(composition: Str, steps: [(Text, Text)]) {
   :started(child) = exec.start("{program} long.txt", options) else panic("it didn't start")
   terminal = Exec.stream(child, :input) else panic("it has no terminal")
   var screen = tui.Pane.new(80, 24, 0)
-  for (keys, expected) in steps {
-    terminal.add(keys.bytes)
+  use((keys, expected) => {
+    terminal.add(keys.bytes) catch e { panic("it didn't take the keys: {e}") }
     wait_for(terminal, edit screen, expected)
-  }
+  })
 
   terminal.add("q".bytes)
 
