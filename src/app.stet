@@ -43,6 +43,23 @@ pub fn App.new(take score: Score, take file: Path? = none) -> App {
 
 // Reads the file again, and keeps as much of the user's place as the new composition has.
 pub fn App.reload(edit self) {
+  claim @zoom == old @zoom
+
+  // Rule 10: nothing of the old score is left. `load` is also what opens the file at the start.
+  claim every loading.load(_) returned fresh {
+    @score == Frozen.of(fresh)
+      and @cursor == (if old @cursor < fresh.truth.rows.size { old @cursor } else { fresh.last() })
+      and @bell == (if old @bell < fresh.stage { old @bell } else { fresh.stage - 1 })
+      and @warning is none
+  }
+
+  // Rule 11. The old composition mustn't pass for the new one, either.
+  claim if not loading.load returned _ {
+    @score == old @score and @cursor == old @cursor and @bell == old @bell
+  }
+
+  claim @file is none or @warning is not none or loading.load returned _
+
   file = @file else return @notice.add("There's no file to reload.")
   score = loading.load_again(file) catch e {
     // Control characters are escaped, as they are in the message at the start.
