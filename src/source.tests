@@ -1,6 +1,7 @@
 import random
 import ./model { Item, Plan, Touch }
 import ./samples { spliced_doubles, spliced_minor }
+import ./score { Score }
 import ./truth { Truth }
 
 const minor = "bells: 6\npattern: x16x16x16,12\n"
@@ -123,6 +124,30 @@ test "each position is in its own place, on any number of bells" {
 
   expect_as_modeled(plan)
   if stage >= 5 { expect plan.ring() is not none }
+}
+
+// How many changes it has, and its last row.
+fn ending(text: Str) -> (Size, Text) {
+  written = parse(text)
+  (written.length, "{written.ring().rows[written.length]}")
+}
+
+test "Wrong comes before Middle in Triples" {
+  triples = "bells: 7\npattern: 7.1.7.1.7.1.7,127\nbob: 147\n"
+  expect outcome(triples + "calls: 5(W M H)") == (420, true, 0)
+  calls = Score.new(parse(triples + "calls: 5(W M H)")).calls
+  expect calls.size == 15 and calls[..3] == [14, 70, 84]
+  expect outcome(triples + "calls: 5(M W H)") == (840, false, 505)
+  expect ending(triples + "calls: 5(M W H)") == (840, "1654327")
+}
+
+test "a Wrong and a Middle end at their known rows in Caters and in Major" {
+  caters = "bells: 9\npattern: 9.1.9.1.9.1.9.1.9,129\nbob: 149\n"
+  major = "bells: 8\npattern: x18x18x18x18,12\nbob: 14\n"
+  expect ending(major + "calls: W") == (16, "12357486")
+  expect ending(major + "calls: M") == (96, "16423857")
+  expect ending(caters + "calls: W") == (18, "123574968")
+  expect ending(caters + "calls: M") == (126, "164238597")
 }
 
 test "three dots match the model for every short touch on three bells" {
