@@ -118,7 +118,8 @@ fn Plan.after_items(self, take touch: Touch, items: [Item]) -> Touch? {
 
 fn Plan.after_position(self, take touch: Touch, letter: Char, position: Char) -> Touch? {
   from_front = " IBFV".char_list().find(position).map(index => index + 1)
-  place = from_front else (@stage - try "HWM".char_list().find(position))
+  last_three = if @stage % 2 == 1 { "WMH" } else { "MWH" }
+  place = from_front else (@stage - 2 + try last_three.char_list().find(position))
   tenor = touch.orders[0][@stage - 1]
 
   // After as many plain leads as there are bells, the tenor has been everywhere that it will go.

@@ -126,6 +126,22 @@ test "each position is in its own place, on any number of bells" {
   if stage >= 5 { expect plan.ring() is not none }
 }
 
+// This is what ringers mean by the names, so it doesn't rely on the model or on README.md.
+test "a course of Plain Bob has the Wrong first, and ends with the Middle and the Home" {
+  stage = each(7..=33)  // On fewer bells, a bob moves the tenor away from one of them.
+  back = row.symbol(stage - 1)
+  half_lead = if stage % 2 == 0 {
+    "x1{back}".repeat(stage / 2)
+  } else {
+    "{back}.1.".repeat(stage / 2) + "{back}"
+  }
+
+  plain_bob = "bells: {stage}\npattern: {half_lead},12\nbob: 14\nsingle: 1234\n"
+  call = each("", "s")
+  leads = ["W", "M", "H"].map(at => parse(plain_bob + "calls: {call}{at}").leads.size)
+  expect leads == [1, stage - 2, stage - 1]
+}
+
 // How many changes it has, and its last row.
 fn ending(text: Str) -> (Size, Text) {
   written = parse(text)
