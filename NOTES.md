@@ -2,6 +2,7 @@
 
 ## Open questions
 - If the screen could hold a reload's warning, but not beside "✓ Sound" or "✗ Not sound", which should give way? The ticket asks for all of the warning, but rule 8 outranks it, so the warning is cut. At 80 columns, that cuts the one about 2,000,000 changes. To show both whole, one would have to leave the second line.
+- In Plain Bob Doubles, should a bob at the first lead be a Wrong? It leaves the tenor in fourths, which the order `W`, `M`, `H` makes a Middle. That order is kept, since it's asked for on any odd number of bells.
 
 ## Rules that must always hold
 1. Every row contains each bell once.
@@ -15,6 +16,7 @@
 9. "All the work" is shown exactly when no working bell misses a working place of any method that's rung.
 10. After a reload that succeeds, the rows, marks, links, counts and table are those that opening the file afresh would give.
 11. A reload that fails changes neither my composition nor my place in it.
+12. A call at a position leaves the tenor in the place that the README gives for that number of bells.
 
 ## Other rules
 - Row 0 is the starting order. A lead, a course or a part includes the row that it ends with.

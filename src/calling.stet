@@ -20,14 +20,14 @@ pub data TooLong {}
 data Step { method: Char? = none, letter: Char, position: Char? = none }
 
 // The place that each calling position stands for: In, Before, Fourths, Fifths, Middle, Wrong and
-// Home.
+// Home. Middle and Wrong change places on an odd number of bells.
 table place_named(position: Char, stage: Stage) -> Int? {
   'I' | _ => 1
   'B' | _ => 2
   'F' | _ => 3
   'V' | _ => 4
-  'M' | _ => stage - 3
-  'W' | _ => stage - 2
+  'M' | _ => if stage % 2 == 0 { stage - 3 } else { stage - 2 }
+  'W' | _ => if stage % 2 == 0 { stage - 2 } else { stage - 3 }
   'H' | _ => stage - 1
   _   | _ => none
 }
