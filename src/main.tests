@@ -96,6 +96,15 @@ test "a mistake in a spliced file is reported like any other" {
   expect Log.lines == ["longline: line 5: no method has been given the letter H"]
 }
 
+test "a count with a space after it is reported like any other mistake" {
+  run_as_written()
+  Env.arguments = ["touch.txt"]
+  Fs.files["touch.txt"] = concat([samples.spliced_with_cambridge, "leads: P2 L"])
+  Stdin.after(1s, "q")  // It would otherwise wait forever if it opened the file.
+  expect main() == 1 and Stdout.out.is_empty()
+  expect Log.lines == ["longline: line 7: a count can't have a space after it"]
+}
+
 test "a reload warns in the words of the message at the start, and q still succeeds" {
   run_as_written()
   broken: List<u8> = each(

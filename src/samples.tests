@@ -1,4 +1,4 @@
-// The files in compositions/, and two spliced ones that lack their leads, for other modules' tests.
+// The files in compositions/, and spliced ones that lack their leads, for other modules' tests.
 
 pub const middleton: Str = embed "../compositions/cambridge-5056.txt"
 pub const flawed: Str = embed "../compositions/cambridge-false.txt"
@@ -12,6 +12,16 @@ pub const spliced_minor = """
   method P Plain Bob: x16x16x16,12
   method L Little Bob: x16x14,12
   bob: 14
+
+  """
+
+pub const spliced_with_cambridge = """
+  bells: 6
+  method P Plain Bob: x16x16x16,12
+  method L Little Bob: x16x14,12
+  method C Cambridge: x36x14x12x36x14x56,12
+  bob: 14
+  single: 1234
 
   """
 

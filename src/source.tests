@@ -1,6 +1,6 @@
 import random
 import ./model { Item, Plan, Touch }
-import ./samples { spliced_doubles, spliced_minor }
+import ./samples { spliced_doubles, spliced_minor, spliced_with_cambridge }
 import ./score { Score }
 import ./truth { Truth }
 
@@ -415,4 +415,24 @@ test "spliced methods, their calls and their leads match the model" (seed: Int) 
   for _ in 0..10 {
     expect_as_modeled(model.any_spliced_plan(edit rng, most_bells: 8))
   }
+}
+
+const spaced_count = "a count can't have a space after it"
+
+test "a count with a space after it is refused" {
+  leads = each("P2 L", "5 (P Lb)")
+  expect problem_in(spliced_with_cambridge + "leads: {leads}") == "line 7: {spaced_count}"
+  calls = each("W 4 H", "3 H", "3\tH", "2 (W H)", "p 3 ...", "0 H", "99999999999999999999 H")
+  expect problem_in(minor + "bob: 14\ncalls: {calls}") == "line 4: {spaced_count}"
+}
+
+test "a count at the end of a line lacks its call, even if spaces follow" {
+  expect problem_in(minor + "calls: p 2" + each("", " ", "\t", " \r\ncalls: p"))
+    == "line 3: expected a call after the number"
+}
+
+test "a count belongs to what it touches next" {
+  expect outcome(spliced_with_cambridge + "leads: 2P L") == (32, true, 0)
+  expect ending(spliced_with_cambridge + "leads: P2L") == (28, "156342")
+  expect outcome(minor + "bob: 14\ncalls: 2( W H )") == (120, true, 0)
 }
