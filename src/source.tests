@@ -436,3 +436,39 @@ test "a count belongs to what it touches next" {
   expect ending(spliced_with_cambridge + "leads: P2L") == (28, "156342")
   expect outcome(minor + "bob: 14\ncalls: 2( W H )") == (120, true, 0)
 }
+
+test "a gap is refused after any count, and changes nothing beside a space or a bracket" (
+  seed: Int,
+) {
+  var rng = random.new(seed)
+  plan = model.any_plan_of_kind(edit rng, is_spliced: each(false, true), most_bells: 8)
+  expected = plan.ring() else return
+
+  lines = plan.text().lines().map(line => copy line)
+  for index, line in lines {
+    if line.cut(':').0 is not "calls" | "leads" { continue }
+    for at in "calls: ".size..line.size {
+      is_after_count = line[at - 1].is_digit()
+      if not is_after_count and not " ()".has(line[at - 1]) and not " ()".has(line[at]) { continue }
+
+      var spaced = copy lines
+      spaced[index].insert(at, try rng.choice([" ", "\t", "  ", "\t "]))
+      text = spaced.join("\n")
+      if is_after_count {
+        expect (text, problem_in(text)) == (text, "line {index + 1}: {spaced_count}")
+      } else {
+        expect (text, touch_of(text)) == (text, some(expected))
+      }
+    }
+  }
+}
+
+test "spliced leads mean the same with no spaces between them" (seed: Int) {
+  var rng = random.new(seed)
+  plan = model.any_spliced_plan(edit rng, most_bells: 8)
+  text = plan.text()
+    .lines()
+    .map(line => if line.starts_with("leads:") { line.replace(" ", "") } else { copy line })
+    .join("\n")
+  expect (text, touch_of(text)) == (text, plan.ring())
+}
