@@ -27,6 +27,7 @@
 - Exactly the leads that are listed are rung, even if rounds comes up sooner. `...` adds no leads if plain ones would never reach rounds, and it may cut the last listed lead short once that lead's call has begun.
 - A change may leave out its first place or its last, so `4` on eight bells is `14`. Any other gap, and `x` on an odd number of bells, is a mistake.
 - A comment has a line to itself, and a bracket closes on the line that it opens on. A no-break space in a pattern or among the calls is a mistake, except after `...`.
+- A lone carriage return or a form feed after a count is skipped, so the count goes with what follows it.
 - A run is four or more consecutive bells, up or down, anywhere in a row. The header counts the rows that have one, apart from row 0.
 - A course ends when a lead leaves the tenor in last place. Courses with the same methods and calls in the same leads share a letter and a color.
 - A composition has parts if its leads' methods and calls repeat exactly from start to end, however they were written. One method with no calls is one part.

@@ -426,6 +426,11 @@ fn parse_count(edit input: scan.Scanner) -> Int {
   written = input.eat_while(digits)
   if written.is_empty() { return 1 }
 
+  // The count in "P2 L" may be meant for the P, and the one in "W 4 H" may mean Fourths.
+  if input.peek() is some(' ' | '\t') {
+    fail Mistake { message: "a count can't have a space after it" }
+  }
+
   count = written.to_int() else fail TooLong {}  // It's too large even for an Int.
   if count == 0 {
     fail Mistake { message: "a call can't be made {written} times" }

@@ -35,7 +35,7 @@ fn leads_of(lines: Str) -> Text {
 
 test "letters are leads, and counts and brackets repeat them" {
   expect leads_of(each("p p b s", "ppbs", "2p b\ns")) == "ppbs"
-  expect leads_of("2(p 2(b s)) 3 p") == "pbsbspbsbsppp"
+  expect leads_of("2(p 2(b s)) 3p") == "pbsbspbsbsppp"
   expect called(bob_major(), "3p").length == 48
 }
 
@@ -82,6 +82,7 @@ test "a mistake is refused with its reason" {
   expect leads_of("2(p") == "a ( isn't closed on this line"
   expect leads_of("9()") == "there's no call between ( and )"
   expect leads_of("p 2") == "expected a call after the number"
+  expect leads_of("2(p 2(b s)) 3 p") == "a count can't have a space after it"
   expect leads_of("p, b") == "expected a call, but found ,"
   expect leads_of("0p") == "a call can't be made 0 times"
   expect leads_of("99999999999999999999p") == "too long"

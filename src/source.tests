@@ -326,7 +326,7 @@ test "spliced touches have their known lengths and repeats" {
 }
 
 test "a capital is a lead, and a small letter straight after it is its call" {
-  leads = each("P Lb Lb P", "PLbLbPp", "P2LbP", "Pp 2 (Lb)\nleads: (P)")
+  leads = each("P Lb Lb P", "PLbLbPp", "P2LbP", "Pp 2(Lb)\nleads: (P)")
   expect leads_in(spliced_minor + "leads: {leads}") == "Pp Lb Lb Pp"
 }
 
