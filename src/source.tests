@@ -190,6 +190,13 @@ test "three dots cut the last lead short only once its call has begun" {
   expect parse(stumble + "bob: 14 at 3").length == 4
 }
 
+test "three dots end at rounds in a plain last lead, but not before it" {
+  // No plain lead of this Grandsire course ends in rounds.
+  grandsire = "bells: 5\npattern: 3,1.5.1.5.1\nbob: 3.1\n"
+  expect outcome(grandsire + "calls: " + each("p b p ...", "p b p p ...")) == (39, true, 0)
+  expect outcome(minor + "calls: 6p ...") == (120, true, 60)
+}
+
 test "a stray character is refused with its line, wherever it is" (seed: Int) {
   var rng = random.new(seed)
   plan = model.any_plan_of_kind(edit rng, is_spliced: each(false, true), most_bells: 12)
@@ -284,6 +291,13 @@ test "only the changes that three dots leave are counted" {
   expect parse(minor + "bob: 14\ncalls: b ...", limit: 12).length == 12
 }
 
+test "a plain last lead may start within the limit and come round there" {
+  // Rounds comes two changes into each lead of three, and the last lead ends past the limit.
+  text = "bells: 2\npattern: x.x.12\ncalls: 666667p"
+  expect parse(text + each(" ...", "\ncalls: ...")).length == 2_000_000
+  expect problem_in(text) == "line 3: {over_limit}"
+}
+
 test "a course far longer than the limit isn't rung to its end" {
   // A lead moves the bells in cycles of 3, 4, 5, 7 and 11, so a course has 462 million changes.
   lead = "3THV.1478AJ" + "xx".repeat(50_000)
@@ -333,6 +347,17 @@ test "a capital is a lead, and a small letter straight after it is its call" {
 test "three dots ring on in the last listed lead's method" {
   expect leads_in(spliced_minor + each("leads: P L ...", "leads: PL\nleads: ...")) == "Pp Lp Lp Lp"
   expect outcome(spliced_doubles + "leads: P P Gb ...") == (29, true, 0)
+}
+
+test "three dots end a spliced touch partway through a plain last lead" {
+  text = spliced_with_cambridge + "leads: Pb C Ls C ..."
+  expect outcome(text) == (46, true, 0) and Score.new(parse(text)).calls.size == 2
+}
+
+test "a last lead is rung past rounds without the dots, or if its call is still to come" {
+  (leads, repeats, last) = each(("Pb C Ls C", 5, "164532"), ("Pb C Ls Cb ...", 4, "156432"))
+  text = spliced_with_cambridge + "leads: {leads}"
+  expect outcome(text) == (68, false, repeats) and ending(text) == (68, last)
 }
 
 test "methods are in order of letter, and needn't have a name" {

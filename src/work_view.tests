@@ -1,4 +1,4 @@
-import ./samples { spliced_minor }
+import ./samples { spliced_minor, spliced_with_cambridge }
 import ./screens { app_for, frame_after, page_down, screen_after }
 import ./view
 
@@ -41,6 +41,12 @@ test "each bell that misses anything has a line under the method" {
     bell 5 misses 234
     bell 6 misses 235
     """
+}
+
+test "a plain last lead that three dots cut short isn't whole" {
+  lines = table_for(spliced_with_cambridge + "leads: Pb C Ls C ...")
+  expect lines[..3] == ["3 changes of method", "Not all the work", "C Cambridge: 26 changes"]
+  expect lines[4] == "bell 3 misses 2456"
 }
 
 test "a pattern has no letter, and a method needn't have a name" {
