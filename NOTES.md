@@ -17,6 +17,7 @@
 10. After a reload that succeeds, the rows, marks, links, counts and table are those that opening the file afresh would give.
 11. A reload that fails changes neither my composition nor my place in it.
 12. A call at a position leaves the tenor in the place that the README gives for that number of bells.
+13. Three dots end the ringing at the first rounds after all my listed leads and calls have begun.
 
 ## Other rules
 - Row 0 is the starting order. A lead, a course or a part includes the row that it ends with.

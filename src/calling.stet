@@ -53,8 +53,7 @@ spec fn is_rounds_at(repertoire: Repertoire, leads: [Lead], at: Int) -> Bool {
   every bell in 0..repertoire.stage { place_at(repertoire, leads, bell, at) == bell }
 }
 
-// The ringing may end at row `at`: all of these leads have been rung, or the last one's call has
-// begun.
+// The ringing may end at row `at`: all of these leads have begun, and so has the last one's call.
 spec fn may_end_at(repertoire: Repertoire, leads: [Lead], at: Int) -> Bool {
   if leads.last() is some(lead)
       and repertoire.methods.get(lead.method) is some(method)
@@ -62,7 +61,7 @@ spec fn may_end_at(repertoire: Repertoire, leads: [Lead], at: Int) -> Bool {
     return at > start_of(repertoire, leads, leads.size - 1) + call.start
   }
 
-  at >= start_of(repertoire, leads, leads.size) and at > 0
+  at > start_of(repertoire, leads, leads.size - 1)
 }
 
 // What's rung if there's no list of calls.
@@ -183,7 +182,7 @@ pub fn Calling.finish(take self, title: Str) -> Composition {
     every lead in listed..result.leads.size { result.leads[lead] == nth_lead(old @leads, listed) }
   }
 
-  // Only three dots alter the length. They end it at the first rounds that loses no call.
+  // Rule 13: only three dots alter the length, to the first rounds that loses no lead and no call.
   claim if succeeds {
     result.length == old @listed_changes
       or (old @rings_on

@@ -154,11 +154,16 @@ fn Plan.after_plain_course(self, before: Touch) -> Touch {
   touch
 }
 
-// Rings a whole plain course after the listed leads, and then looks for the first rounds.
+// Rings a whole plain course after the listed leads, and then looks for the first rounds once every
+// listed lead and call has begun.
 fn Plan.rung_on(self, listed: Touch) -> Touch {
   longer = @after_plain_course(listed)
-  last_call = if listed.leads.is_empty() { none } else { @call_row(listed, listed.leads.size - 1) }
-  for at in (last_call else max(listed.orders.size - 1, 1))..longer.orders.size {
+  var all_begun = 1
+  for lead, start in listed.starts {
+    all_begun = max(all_begun, @call_row(listed, lead) else (start + 1))
+  }
+
+  for at in all_begun..longer.orders.size {
     if longer.orders[at] == longer.orders[0] {
       count = longer.starts.count(start => start < at)
       return Touch {
