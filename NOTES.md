@@ -25,7 +25,7 @@
 - A touch that rings every row equally often, more than once, isn't sound.
 - The first `pattern`, `calls`, `method` or `leads` line decides which kind a file is. In a file with `pattern`, `bob G` is refused for naming a method that isn't given.
 - `bob G` needs no `bob`, and then only G has a bob. A call that every method replaces has to be well written, but needn't fit any of them.
-- Exactly the leads that are listed are rung, even if rounds comes up sooner. `...` adds no leads if plain ones would never reach rounds, and it may cut the last listed lead short once that lead's call has begun.
+- `...` adds no leads if plain ones would never reach rounds, even partway through a lead.
 - A change may leave out its first place or its last, so `4` on eight bells is `14`. Any other gap, and `x` on an odd number of bells, is a mistake.
 - A comment has a line to itself, and a bracket closes on the line that it opens on. A no-break space in a pattern or among the calls is a mistake, except after `...`.
 - A lone carriage return or a form feed after a count is skipped, so the count goes with what follows it.

@@ -315,16 +315,16 @@ fn Calling.tenor_after(self, lead: Lead) -> Bell {
   place
 }
 
-// The first row at which three dots could end the ringing without losing a call.
+// The first row at which three dots could end the ringing without losing a lead or a call.
 fn Calling.earliest_end(self) -> Size {
   lead = @leads.last() else return 0
   method = @repertoire.methods[lead.method]
-  call = method.calls.get(lead.call) else return @listed_changes
-  @listed_changes - method.changes.size + call.start + 1
+  before_call = method.calls.get(lead.call)?.start else 0
+  @listed_changes - method.changes.size + before_call + 1
 }
 
-// The first row that's rounds, once the last lead's call has been made, if plain leads ever reach
-// it. It fails if the ringing passes the limit first.
+// The first row that's rounds, once the last lead and its call have begun, if plain leads ever
+// reach it. It fails if the ringing passes the limit first.
 fn Calling.next_rounds(self) -> Size? {
   claim if succeeds and result is some(at) {
     may_end_at(@repertoire, @leads, at) and is_rounds_at(@repertoire, @leads, at)
