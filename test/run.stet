@@ -1,5 +1,5 @@
 // Types into the built program, PROGRAM, on a terminal of its own, and checks what it draws. The
-// compositions have a million rows and two million, which is the most that's allowed.
+// long compositions have a million rows and two million, which is the most that's allowed.
 import exec
 import io
 import net
@@ -60,17 +60,20 @@ fn main() {
   play(widest, [("--", "1,999,561 rows repeat, ends at 13527496E8T0       courses  bell T")])
   play(spliced, spliced_session)
   reload()
+  reload_terminal()
 }
 
 fn play(composition: Str, steps: [(Text, Text)]) {
-  with_viewer(composition, press => {
+  io.save("long.txt", composition)
+  with_viewer("long.txt", press => {
     for (keys, expected) in steps { press(keys, expected) }
   })
 }
 
 // Each save puts a new file in the old one's place, which the program's limits have to allow.
 fn reload() {
-  with_viewer(longest, press => {
+  io.save("long.txt", longest)
+  with_viewer("long.txt", press => {
     press("R", "Row 2000000: 1342")
     io.save("long.txt", spliced)
     press("lS", "Row 1999993: ")
@@ -81,9 +84,20 @@ fn reload() {
   })
 }
 
+// The composition is typed at the program's own terminal, and ended by Ctrl-D.
+fn reload_terminal() {
+  with_viewer("/dev/stdin", press => {
+    press("bells: 6\npattern: x16x16x16,12\n\x04", "60 changes")
+    press("\x1b[B", "Row 1: ")
+    press("l", "Not reloaded: a terminal or other device can only be read once")
+    press("", "✓ Sound")
+    press("", "Row 1: ")
+    press("\x1b[B", "Row 2: ")
+  })
+}
+
 // `use` is given a function that types some keys, and waits for the screen to show some text.
-fn with_viewer<E>(composition: Str, use: fn(fn(Str, Str)) fails E) {
-  io.save("long.txt", composition)
+fn with_viewer<E>(file: Path, use: fn(fn(Str, Str)) fails E) {
   program = settings.program("PROGRAM") else panic("PROGRAM isn't set")
   options = exec.Start {
     input: :terminal,
@@ -93,7 +107,8 @@ fn with_viewer<E>(composition: Str, use: fn(fn(Str, Str)) fails E) {
     input_permit: exec.any_input(),
   }
 
-  :started(child) = exec.start("{program} long.txt", options) else panic("it didn't start")
+  :started(child) =
+    exec.start("{program} {exec.any_argument(file)}", options) else panic("it didn't start")
   terminal = Exec.stream(child, :input) else panic("it has no terminal")
   var screen = tui.Pane.new(80, 24, 0)
   use((keys, expected) => {
