@@ -18,6 +18,7 @@
 11. A reload that fails changes neither my composition nor my place in it.
 12. A call at a position leaves the tenor in the place that the README gives for that number of bells.
 13. Three dots end the ringing at the first rounds after all my listed leads and calls have begun.
+14. After `l`, the viewer still answers my keys.
 
 ## Other rules
 - Row 0 is the starting order. A lead, a course or a part includes the row that it ends with.

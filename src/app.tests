@@ -186,6 +186,16 @@ test "a pipe isn't read again" {
   expect viewer.lines[1].ends_with("Not reloaded: a pipe can only be read once")
 }
 
+test "a terminal or other device isn't read again, by any name" {
+  var viewer = open(minor + "calls: 3H")
+  Fs.write_file("/dev/tty", minor)
+  io.remove("c.txt")
+  file_details.make_symlink(each<Path>("/dev/tty", "/dev/null"), "c.txt")
+  viewer.press("cl")
+  expect viewer.lines[0].contains(" 180 changes") and viewer.status().starts_with("Row 60: ")
+  expect viewer.lines[1].ends_with("Not reloaded: a terminal or other device can only be read once")
+}
+
 // Some are cut off, as if the editor were still saving them.
 fn any_file(edit rng: random.Rng) -> Text {
   most_bells = if rng.chance(0.3) { 33 } else { 8 }

@@ -1,4 +1,5 @@
 // What the screen shows, and what each key does.
+import io
 import extra/term_ui as ui
 import extra/tui { Frame, Run }
 import ./app { App, Steps }
@@ -23,6 +24,16 @@ const header_gap = 2
 const header_margin = 1
 
 pub fn show(edit app: App) {
+  // Rule 14: no key reads a file that could keep it waiting. Each is looked at first, and it's an
+  // ordinary one, or else nothing that can be opened as a file.
+  claim before io.read_text(path, _) {
+    last io.stat(seen) returned found
+      and identical(seen, path)
+      and found?.kind is none | some(:file | :folder | :socket)
+  }
+
+  claim never uses files except [io.stat, io.read_text]
+
   ui.with_size((columns, lines) => {
     if columns < min_columns or lines < min_lines {
       ask_to_enlarge()
