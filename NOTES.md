@@ -51,5 +51,5 @@
 - The viewer starts by tracing the tenor. The searches for a repeat, a run, a call or a change of method go round from one end to the other.
 - However large its counts, refusing a composition takes no more time or memory than opening the longest one.
 - A row takes about 120 bytes on eight bells, and 370 on 33, and a lead about 40 more. A reload takes up to three times as much, since it holds the old composition and, for a moment, two of the new. If it's refused memory, the program stops with exit code 102.
-- A file that's a pipe isn't reloaded, and the warning says so.
+- A device that isn't a terminal, such as /dev/null, isn't reloaded either, and gets the same warning.
 - At the start, a file that can't be read, or has a mistake, is reported before the screen opens, with exit code 1. A composition that isn't sound is no error.

@@ -18,9 +18,13 @@ pub fn load(file: Path?) -> Score {
   Score.new(source.parse(text) catch problem { fail Unreadable { message: "{problem}" } })
 }
 
-// A pipe has been emptied already, and waiting for another writer would freeze the screen.
+// A pipe or a terminal has been emptied already, and waiting for more would freeze the screen.
 pub fn load_again(file: Path) -> Score {
-  found = io.stat(file) catch _ { none }  // `load` says what's wrong, as it would at the start.
-  if found?.kind == :pipe { fail Unreadable { message: "a pipe can only be read once" } }
-  load(file)
+  found = io.stat(file) catch e { fail Unreadable { message: "{e.unquoted()}" } }
+  match found?.kind {
+    // If it isn't a file, `load` says what's wrong, as it would at the start.
+    none | some(:file | :folder | :socket) => load(file)
+    some(:pipe) => fail Unreadable { message: "a pipe can only be read once" }
+    else => fail Unreadable { message: "a terminal or other device can only be read once" }
+  }
 }
