@@ -52,6 +52,12 @@ test "r finds a repeat, Enter follows its link, and Backspace comes back" {
   expect screen_after(stumble, "r\r\x7f") == screen_after(stumble, "R")
 }
 
+test "Backspace can be byte 8 or byte 127" {
+  for (keys, at) in [("", 582), ("\x08", 1124), ("\x08\r", 582), ("\x08\r\x7f", 1124)] {
+    expect status_after("r\r{keys}", samples.flawed).starts_with("Row {at}: ")
+  }
+}
+
 test "c steps through the calls" {
   expect status_after("c").starts_with("Row 64: ")
     and status_after("c").ends_with("bob | course A, lead 2")
