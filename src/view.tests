@@ -119,6 +119,31 @@ const all_keys: List<Text> = [
   "ww",
 ]
 
+// Each key that terminals send in more than one way: the tests' usual code, and then the others.
+const key_codes: List<(Text, List<Text>)> = [
+  ("\x7f", ["\x08", "\x1b[127u"]),
+  ("\r", ["\x1bOM", "\x1b[13u"]),
+  (up, ["\x1bOA"]),
+  (down, ["\x1bOB"]),
+  (right, ["\x1bOC"]),
+  (left, ["\x1bOD"]),
+  (home, ["\x1bOH", "\x1b[1~", "\x1b[7~"]),
+  (end, ["\x1bOF", "\x1b[4~", "\x1b[8~"]),
+]
+
+test "a key does the same, whichever of its codes the terminal sends" (seed: Int) {
+  before = any_scene(seed, Zoom.all[seed.floor_mod(4)]).app
+  (usual, others) = each(key_codes)
+  for dialog in ["", "?"] {
+    var app = copy before
+    expected = frame_after(edit app, dialog + usual).text()
+    for code in others {
+      app = copy before
+      expect (code, frame_after(edit app, dialog + code).text()) == (code, expected)
+    }
+  }
+}
+
 // Ordinary ones, the fewest and the most bells, a single change, and a tenor that never moves.
 const odd_compositions: List<Text> = [
   samples.bob_minor,
