@@ -124,7 +124,11 @@ fn jump(edit app: App) {
   if ui.is_pressed(:char('s')) { app.go_to_next(:method_change, :forward) }
   if ui.is_pressed(:char('S')) { app.go_to_next(:method_change, :backward) }
   if ui.is_pressed(:enter) { app.follow_link(:backward) }
-  if ui.is_pressed(:backspace) { app.follow_link(:forward) }
+
+  // Some terminals send Backspace as Ctrl-H.
+  if ui.is_pressed(:backspace) or ui.is_pressed(:char('h'), mods: :ctrl) {
+    app.follow_link(:forward)
+  }
 }
 
 fn choose_bell(edit app: App) {
