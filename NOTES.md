@@ -1,7 +1,6 @@
 # Notes
 
 ## Open questions
-- If the screen could hold a reload's warning, but not beside "✓ Sound" or "✗ Not sound", which should give way? The ticket asks for all of the warning, but rule 8 outranks it, so the warning is cut. At 80 columns, that cuts the one about 2,000,000 changes. To show both whole, one would have to leave the second line.
 - In Plain Bob Doubles, should a bob at the first lead be a Wrong? It leaves the tenor in fourths, which the order `W`, `M`, `H` makes a Middle. That order is kept, since it's asked for on any odd number of bells.
 
 ## Rules that must always hold
