@@ -2,6 +2,7 @@
 
 ## Open questions
 - In Plain Bob Doubles, should a bob at the first lead be a Wrong? It leaves the tenor in fourths, which the order `W`, `M`, `H` makes a Middle. That order is kept, since it's asked for on any odd number of bells.
+- What should a reload do if it runs short of memory? Today the old composition and its verdict stay, with no "Not reloaded: " warning, and only a notice that the next key clears. REVIEWS.md has the input.
 
 ## Rules that must always hold
 1. Every row contains each bell once.
@@ -49,6 +50,6 @@
 - On a screen that's too small, `q` and Ctrl-C quit, and other keys do nothing, even Ctrl-Z. If the help, the table or a notice was showing, it comes back with the view.
 - The viewer starts by tracing the tenor. The searches for a repeat, a run, a call or a change of method go round from one end to the other.
 - However large its counts, refusing a composition takes no more time or memory than opening the longest one.
-- A row takes about 120 bytes on eight bells, and 370 on 33, and a lead about 40 more. A reload takes up to three times as much, since it holds the old composition and, for a moment, two of the new. If it's refused memory, the program stops with exit code 102.
-- A device that isn't a terminal, such as /dev/null, isn't reloaded either, and gets the same warning.
+- A row takes about 120 bytes on eight bells, and 370 on 33, and a lead about 40 more. A reload takes up to three times as much, since it holds the old composition and, for a moment, two of the new.
+- A device that isn't a terminal, such as /dev/null, isn't reloaded, and gets the same warning as a terminal.
 - At the start, a file that can't be read, or has a mistake, is reported before the screen opens, with exit code 1. A composition that isn't sound is no error.
