@@ -182,7 +182,7 @@ pub fn Calling.finish(take self, title: Str) -> Composition {
     every lead in listed..result.leads.size { result.leads[lead] == nth_lead(old @leads, listed) }
   }
 
-  // Rule 13: only three dots alter the length, to the first rounds that loses no lead and no call.
+  // Rule 5: only three dots alter the length, to the first rounds that loses no lead and no call.
   claim if succeeds {
     result.length == old @listed_changes
       or (old @rings_on

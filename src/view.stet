@@ -24,7 +24,7 @@ const header_gap = 2
 const header_margin = 1
 
 pub fn show(edit app: App) {
-  // Rule 14: no key reads a file that could keep it waiting. Each is looked at first, and it's an
+  // Rule 12: no key reads a file that could keep it waiting. Each is looked at first, and it's an
   // ordinary one, or else nothing that can be opened as a file.
   claim before io.read_text(path, _) {
     last io.stat(seen) returned found
