@@ -177,6 +177,24 @@ test "with the sample, l only says that there's no file" {
   expect screens.screen_after(samples.flawed, "rl") == expected
 }
 
+test "a folder in the file's place is warned of, until the file is back" {
+  var viewer = open(minor + "calls: 3H")
+  viewer.session.resize((120, 24))
+  viewer.press("c")
+  io.remove("c.txt")
+  io.make_folders("c.txt")
+  viewer.press("l")
+  expect viewer.lines[0].contains(" 180 changes") and viewer.lines[22].starts_with("Row 60: ")
+  expect viewer.lines[1].starts_with("✓ Sound")
+  expect viewer.lines[1].ends_with("  Not reloaded: c.txt: it's a folder")
+
+  io.remove("c.txt")
+  save(minor + "calls: H")
+  viewer.press("l")
+  expect viewer.lines[0].contains(" 60 changes") and viewer.lines[1].contains("ends at 142356")
+  expect not viewer.lines[1].contains("reloaded")
+}
+
 test "a pipe isn't read again" {
   var viewer = open(minor + "calls: 3H")
   io.remove("c.txt")

@@ -55,6 +55,13 @@ test "a file that's missing or has a mistake is reported" {
   expect main() == 1 and Log.lines.last() == "longline: line 2: 6 isn't a place on 4 bells"
 }
 
+test "a file with several mistakes is refused for one of them" {
+  run_as_written()
+  Env.arguments = ["touch.txt"]
+  Fs.write_file("touch.txt", "bells: 6\nbob: 18\npattern: x19\ncalls: z")
+  expect main() == 1 and Log.lines == ["longline: line 3: 9 isn't a place on 6 bells"]
+}
+
 test "a runaway count is reported like any other mistake" {
   run_as_written()
   Env.arguments = ["touch.txt"]

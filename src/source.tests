@@ -43,6 +43,13 @@ test "lines can come in any order, with comments, CR LF and a byte-order mark" {
   expect outcome(text) == (180, true, 0) and parse(text).title == "No. 1: Ähm"
 }
 
+test "only a line feed ends a comment" {
+  ended = minor + "bob: 14\n# one Home\ncalls: H"
+  expect ending(ended) == (60, "142356") and Score.new(parse(ended)).calls.size == 1
+  unended = minor + "bob: 14\n# one Home" + each("\r", "\u{2028}") + "calls: H"
+  expect outcome(unended) == (60, true, 0) and Score.new(parse(unended)).calls.is_empty()
+}
+
 test "a call can come in the middle of a lead, as in Stedman" {
   stedman = "bells: 7\npattern: 3.1.7.3.1.3,1\ncall e: 5 at 3\ncall l: 5 at 9\n"
   expect parse(stedman).repertoire.methods[0].calls['l'].start == 8
@@ -75,6 +82,20 @@ test "a mistake after the pattern is refused with its line" {
     ("calls: p\ncalls: s", "line 4: no call has been given the letter s"),
   )
   expect problem_in(minor + lines) == problem
+}
+
+test "a mistake in the pattern is found before one in a call, and that before a missing line" {
+  expect problem_in("bells: 6\nbob: 18\npattern: x19\ncalls: z")
+    == "line 3: 9 isn't a place on 6 bells"
+  expect problem_in("bells: 6\nbob: 18\n" + each("pattern: x16x16x16,12\ncalls: z", ""))
+    == "line 2: 8 isn't a place on 6 bells"
+  expect problem_in("bells: 6\nbob: 14") == "it needs a line such as pattern: x18x18x18x18,12"
+}
+
+test "each line of calls is read whole, and then rung, before the next is read" {
+  expect problem_in(minor + "bob: 14\ncalls: z 2(p") == "line 4: a ( isn't closed on this line"
+  expect problem_in(minor + "bob: 14\ncalls: z\ncalls: 2(p")
+    == "line 4: no call has been given the letter z"
 }
 
 test "a damaged file is read or refused, and never crashes" (at: u8, stray: Char, cut: Bool) {
@@ -164,6 +185,21 @@ test "a Wrong and a Middle end at their known rows in Caters and in Major" {
   expect ending(major + "calls: M") == (96, "16423857")
   expect ending(caters + "calls: W") == (18, "123574968")
   expect ending(caters + "calls: M") == (126, "164238597")
+}
+
+test "pH rings plain leads until the tenor is home, and makes no call" {
+  expect outcome(minor + "bob: 14\ncalls: ppH") == (60, true, 0)
+  (calls, count, length, last) =
+    each(("ppH", 0, 60, "123456"), ("p p H", 1, 60, "142356"), ("pW", 0, 12, "135264"))
+  text = minor + "bob: 14\ncalls: {calls}"
+  expect ending(text) == (length, last) and Score.new(parse(text)).calls.size == count
+}
+
+test "in Doubles, a Middle is Fourths and a Wrong is Before" {
+  doubles = "bells: 5\npattern: 5.1.5.1.5,125\nbob: 145\n"
+  expect ending(doubles + "calls: " + each("F", "M")) == (10, "12354")
+  expect ending(doubles + "calls: " + each("B", "W")) == (20, "13542")
+  expect outcome(doubles + "calls: 3H") == (120, true, 0)
 }
 
 test "three dots match the model for every short touch on three bells" {

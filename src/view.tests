@@ -275,6 +275,19 @@ test "80 columns have both reasons, the zoom and the bell" {
   expect line.ends_with("  {zoom.name}  bell T") and not line.contains("…")
 }
 
+test "as the screen widens, the bell, the zoom and the reasons each find room" {
+  (columns, line) = each(
+    (20, " ✗ Not sound   rows"),
+    (21, " ✗ Not sound  bell 6"),
+    (26, " ✗ Not sound: en…  bell 6"),
+    (27, " ✗ Not sound  rows  bell 6"),
+    (44, " ✗ Not sound: ends at 135264   rows  bell 6"),
+    (62, " ✗ Not sound: it ends at 135264, not in rounds   rows  bell 6"),
+  )
+  text = "bells: 6\npattern: x16x16x16,12\nbob: 14\ncalls: p"
+  expect screen_after(text, "", (columns, 24))[1] == line
+}
+
 test "the help doesn't cover the verdict on a short screen" {
   expect screen_after(samples.flawed, "?", (80, 16))[1].starts_with(" ✗ Not sound: 80 rows repeat")
 }
