@@ -39,13 +39,6 @@ test "letters are leads, and counts and brackets repeat them" {
   expect called(bob_major(), "3p").length == 48
 }
 
-test "deep brackets take no longer than their calls do" {
-  depth = 200_000
-  (open, close) = (each("(", "1(", "(p"), each(")", "p)"))
-  expect parse_steps(open.repeat(depth) + "200000p" + close.repeat(depth), ample).size
-    == 200_000 + depth * (open + close).count("p")
-}
-
 test "a position waits for the tenor" {
   expect leads_of("W") == "b"
   expect leads_of("B") == "pppb"

@@ -4,6 +4,9 @@ import ./row { Bell, Change, Row, Stage }
 // The letter of a lead that has no call.
 pub const plain: Char = 'p'
 
+// The composition would have more changes than its limit.
+pub data TooLong {}
+
 // Changes that are rung in place of the pattern's, from `start` changes into a lead.
 pub data Call { start: Size, changes: List<Change> }
 

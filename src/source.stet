@@ -1,6 +1,7 @@
 // Reads a composition's file, whose lines are "name: value". README.md describes them.
-import ./calling { Calling, TooLong }
-import ./composition { Call, Composition, Method, Repertoire, plain }
+import ./call_notation
+import ./calling { Calling }
+import ./composition { Call, Composition, Method, Repertoire, TooLong, plain }
 import ./notation { Mistake }
 import ./row { Stage }
 
@@ -116,8 +117,8 @@ fn parse_name(word: Str) -> Name {
     ["calls"] => :calls
     ["leads"] => :leads
     ["method", ..] => :method(parse_method_letter(words.get(1) else ""))
-    ["bob"] => :call(calling.bob, none)
-    ["bob", method] => :call(calling.bob, parse_method_letter(method))
+    ["bob"] => :call(call_notation.bob, none)
+    ["bob", method] => :call(call_notation.bob, parse_method_letter(method))
     ["single"] => :call('s', none)
     ["single", method] => :call('s', parse_method_letter(method))
     ["call", letter] => :call(parse_call_letter(letter), none)
