@@ -1,4 +1,5 @@
-import ./composition { Call }
+import ./composition { Call, Composition }
+import ./ending
 
 const ample = 1_000_000  // A limit that only a runaway count reaches.
 
@@ -18,7 +19,7 @@ fn grandsire() -> Repertoire { pattern_of("3,1.5.1.5.1", 5, "3.1", "3.123") }
 fn called(take pattern: Repertoire, lines: Str) -> Composition {
   var calling = Calling.new(pattern, ample)
   for line in lines.lines() { calling.add(line) }
-  calling.finish("")
+  ending.finish(calling, "")
 }
 
 // The letters of the leads, or else the mistake.

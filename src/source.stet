@@ -2,6 +2,7 @@
 import ./call_notation
 import ./calling { Calling }
 import ./composition { Call, Composition, Method, Repertoire, TooLong, plain }
+import ./ending
 import ./notation { Mistake }
 import ./row { Stage }
 
@@ -36,7 +37,7 @@ pub fn parse(text: Str, limit: Size = max_changes) -> Composition {
   } else {
     pattern = required(entries, :pattern, "pattern: x18x18x18x18,12")
     if not entries.any(entry => entry.name is :calls) {
-      return calling.plain_course(repertoire, title, limit) catch TooLong(_) {
+      return ending.plain_course(repertoire, title, limit) catch TooLong(_) {
         fail too_long(pattern.line, limit)
       }
     }
@@ -56,7 +57,7 @@ pub fn parse(text: Str, limit: Size = max_changes) -> Composition {
     }
   }
 
-  calls.finish(title) catch TooLong(_) { fail too_long(limit_line, limit) }
+  ending.finish(calls, title) catch TooLong(_) { fail too_long(limit_line, limit) }
 }
 
 fn too_long(line: Int, limit: Size) -> Problem {

@@ -45,7 +45,7 @@ test "lines can come in any order, with comments, CR LF and a byte-order mark" {
 
 test "only a line feed ends a comment" {
   ended = minor + "bob: 14\n# one Home\ncalls: H"
-  expect ending(ended) == (60, "142356") and Score.new(parse(ended)).calls.size == 1
+  expect end_of(ended) == (60, "142356") and Score.new(parse(ended)).calls.size == 1
   unended = minor + "bob: 14\n# one Home" + each("\r", "\u{2028}") + "calls: H"
   expect outcome(unended) == (60, true, 0) and Score.new(parse(unended)).calls.is_empty()
 }
@@ -164,7 +164,7 @@ test "a course of Plain Bob has the Wrong first, and ends with the Middle and th
 }
 
 // How many changes it has, and its last row.
-fn ending(text: Str) -> (Size, Text) {
+fn end_of(text: Str) -> (Size, Text) {
   written = parse(text)
   (written.length, "{written.ring().rows[written.length]}")
 }
@@ -175,16 +175,16 @@ test "Wrong comes before Middle in Triples" {
   calls = Score.new(parse(triples + "calls: 5(W M H)")).calls
   expect calls.size == 15 and calls[..3] == [14, 70, 84]
   expect outcome(triples + "calls: 5(M W H)") == (840, false, 505)
-  expect ending(triples + "calls: 5(M W H)") == (840, "1654327")
+  expect end_of(triples + "calls: 5(M W H)") == (840, "1654327")
 }
 
 test "a Wrong and a Middle end at their known rows in Caters and in Major" {
   caters = "bells: 9\npattern: 9.1.9.1.9.1.9.1.9,129\nbob: 149\n"
   major = "bells: 8\npattern: x18x18x18x18,12\nbob: 14\n"
-  expect ending(major + "calls: W") == (16, "12357486")
-  expect ending(major + "calls: M") == (96, "16423857")
-  expect ending(caters + "calls: W") == (18, "123574968")
-  expect ending(caters + "calls: M") == (126, "164238597")
+  expect end_of(major + "calls: W") == (16, "12357486")
+  expect end_of(major + "calls: M") == (96, "16423857")
+  expect end_of(caters + "calls: W") == (18, "123574968")
+  expect end_of(caters + "calls: M") == (126, "164238597")
 }
 
 test "pH rings plain leads until the tenor is home, and makes no call" {
@@ -192,13 +192,13 @@ test "pH rings plain leads until the tenor is home, and makes no call" {
   (calls, count, length, last) =
     each(("ppH", 0, 60, "123456"), ("p p H", 1, 60, "142356"), ("pW", 0, 12, "135264"))
   text = minor + "bob: 14\ncalls: {calls}"
-  expect ending(text) == (length, last) and Score.new(parse(text)).calls.size == count
+  expect end_of(text) == (length, last) and Score.new(parse(text)).calls.size == count
 }
 
 test "in Doubles, a Middle is Fourths and a Wrong is Before" {
   doubles = "bells: 5\npattern: 5.1.5.1.5,125\nbob: 145\n"
-  expect ending(doubles + "calls: " + each("F", "M")) == (10, "12354")
-  expect ending(doubles + "calls: " + each("B", "W")) == (20, "13542")
+  expect end_of(doubles + "calls: " + each("F", "M")) == (10, "12354")
+  expect end_of(doubles + "calls: " + each("B", "W")) == (20, "13542")
   expect outcome(doubles + "calls: 3H") == (120, true, 0)
 }
 
@@ -393,7 +393,7 @@ test "three dots end a spliced touch partway through a plain last lead" {
 test "a last lead is rung past rounds without the dots, or if its call is still to come" {
   (leads, repeats, last) = each(("Pb C Ls C", 5, "164532"), ("Pb C Ls Cb ...", 4, "156432"))
   text = spliced_with_cambridge + "leads: {leads}"
-  expect outcome(text) == (68, false, repeats) and ending(text) == (68, last)
+  expect outcome(text) == (68, false, repeats) and end_of(text) == (68, last)
 }
 
 test "methods are in order of letter, and needn't have a name" {
@@ -494,7 +494,7 @@ test "a count at the end of a line lacks its call, even if spaces follow" {
 
 test "a count belongs to what it touches next" {
   expect outcome(spliced_with_cambridge + "leads: 2P L") == (32, true, 0)
-  expect ending(spliced_with_cambridge + "leads: P2L") == (28, "156342")
+  expect end_of(spliced_with_cambridge + "leads: P2L") == (28, "156342")
   expect outcome(minor + "bob: 14\ncalls: 2( W H )") == (120, true, 0)
 }
 
