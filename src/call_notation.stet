@@ -1,6 +1,6 @@
 // Reads the text of a `calls` line, such as "5(2M 2W 3H)", or of a `leads` line, such as "5(P Lb)".
 import scan
-import ./composition { TooLong, plain }
+import ./composition { Kind, TooLong, plain }
 import ./notation { Mistake }
 
 // The call that's made at a position that has no letter before it.
@@ -13,7 +13,7 @@ const digits = ascii_set("0123456789")
 pub data Step { method: Char? = none, letter: Char, position: Char? = none }
 
 // Writes out the counts and the brackets, which are the same in both kinds of file.
-pub fn parse(text: Str, limit: Size, is_spliced: Bool = false) -> List<Step> {
+pub fn parse(text: Str, kind: Kind, limit: Size) -> List<Step> {
   var input = scan.new(text), steps = List<Step>()
   var open_groups = List<(Size, Int)>()  // Each one's first step, and its count.
   while input.skip_to_token() is not none {
@@ -27,9 +27,11 @@ pub fn parse(text: Str, limit: Size, is_spliced: Bool = false) -> List<Step> {
     if input.eat_token("(") {
       open_groups.push((steps.size, count))
     } else {
-      steps.push(
-        if is_spliced { parse_spliced_step(edit input) } else { parse_unspliced_step(edit input) }
-      )
+      steps.push(match kind {
+        :unspliced => parse_unspliced_step(edit input)
+        :spliced => parse_spliced_step(edit input)
+      })
+
       repeat(edit steps, steps.size - 1, count, limit)
     }
   }

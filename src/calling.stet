@@ -55,12 +55,12 @@ pub fn Calling.add(edit self, line: Str) {
     fail Mistake { message: "nothing can follow the three dots" }
   }
 
-  for step in call_notation.parse(calls, @limit, @repertoire.is_spliced()) {
+  for step in call_notation.parse(calls, @repertoire.kind, @limit) {
     @take_step(step)
     if @earliest_end() > @limit { fail TooLong {} }
   }
 
-  if after_dots is not none and @leads.is_empty() and @repertoire.is_spliced() {
+  if after_dots is not none and @leads.is_empty() and @repertoire.kind is :spliced {
     fail Mistake { message: "the three dots need a lead before them, to give their method" }
   }
 
@@ -161,7 +161,8 @@ fn lead_for(repertoire: Repertoire, step: Step) -> Lead {
   Lead { method: index, call: step.letter }
 }
 
-// With no letter, it finds the pattern.
+// With no letter, it finds the pattern. Only the steps of an unspliced file lack a letter, and such
+// a file is refused before its calls are read if it has no pattern.
 pub fn method_index(methods: [Method], letter: Char?) -> Size {
   if methods.find_where(method => method.letter == letter) is some(index) { return index }
 

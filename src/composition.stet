@@ -33,10 +33,12 @@ pub fn Method.change(self, letter: Char, offset: Size) -> read Change {
   @changes[offset]
 }
 
-// All that a conductor has to choose from. The methods are in order of letter.
-pub data Repertoire { stage: Stage, methods: List<Method> }
+// An unspliced file has a pattern and calls, and a spliced one has methods and leads.
+pub type Kind = unspliced | spliced
 
-pub fn Repertoire.is_spliced(self) -> Bool { @methods.all(method => method.letter is not none) }
+// All that a conductor has to choose from. An unspliced file has one method, which is its pattern.
+// A spliced file's are in order of letter, and it has none if its `method` lines are missing.
+pub data Repertoire { stage: Stage, kind: Kind = :unspliced, methods: List<Method> }
 
 // `method` is an index into the repertoire's.
 pub data Lead { method: Size = 0, call: Char = plain }

@@ -40,7 +40,7 @@ pub fn Score.new(written: Composition) -> Score {
   Score {
     title: written.title,
     stage: written.repertoire.stage,
-    is_spliced: written.repertoire.is_spliced(),
+    is_spliced: written.repertoire.kind is :spliced,
     letters: written.repertoire.methods.map(method => method.letter),
     longest_lead: longest_lead(written),
     leads: written.leads,

@@ -1,7 +1,7 @@
 // Reads a composition's file, whose lines are "name: value". README.md describes them.
 import ./call_notation
 import ./calling { Calling }
-import ./composition { Call, Composition, Method, Repertoire, TooLong, plain }
+import ./composition { Call, Composition, Kind, Method, Repertoire, TooLong, plain }
 import ./ending
 import ./notation { Mistake }
 import ./row { Stage }
@@ -19,6 +19,13 @@ pub Problem is Shown {
 
 type Name = title | bells | pattern | method(Char) | call(Char, method: Char?) | calls | leads
 
+// The kind of file that a line belongs in, unless it suits both.
+table kind_of(name: Name) -> Kind? {
+  :pattern or :calls              => :unspliced
+  :method(_) or :leads            => :spliced
+  :title or :bells or :call(_, _) => none
+}
+
 // `heading` is what comes before the colon.
 data Entry { line: Int, name: Name, heading: Str, value: Str }
 
@@ -27,22 +34,33 @@ pub fn parse(text: Str, limit: Size = max_changes) -> Composition {
   // No file can ask for more changes than the limit, however it's written.
   claim if succeeds { result.length <= limit }
 
-  entries = parse_entries(text)
+  (entries, kind) = parse_entries(text)
   bells = required(entries, :bells, "bells: 8")
   stage = on_line(bells.line, () => parse_stage(bells.value))
-  repertoire = Repertoire { stage, methods: parse_methods(entries, stage) }
+  repertoire = Repertoire { stage, kind, methods: parse_methods(entries, stage) }
   title = entries.first_where(entry => entry.name is :title)?.value else "Untitled"
-  if entries.any(entry => entry.name is :method(_) | :leads) {
-    _ = required(entries, :leads, "leads: 5(P Lb)")
-  } else {
-    pattern = required(entries, :pattern, "pattern: x18x18x18x18,12")
-    if not entries.any(entry => entry.name is :calls) {
-      return ending.plain_course(repertoire, title, limit) catch TooLong(_) {
-        fail too_long(pattern.line, limit)
+  match kind {
+    :spliced => _ = required(entries, :leads, "leads: 5(P Lb)")
+    :unspliced => {
+      pattern = required(entries, :pattern, "pattern: x18x18x18x18,12")
+      if not entries.any(entry => entry.name is :calls) {
+        return ending.plain_course(repertoire, title, limit) catch TooLong(_) {
+          fail too_long(pattern.line, limit)
+        }
       }
     }
   }
 
+  parse_calling(entries, repertoire, title, limit)
+}
+
+// What's rung for the `calls` or `leads` lines.
+fn parse_calling(
+  entries: [Entry],
+  take repertoire: Repertoire,
+  title: Str,
+  limit: Size,
+) -> Composition {
   // `limit_line` is the last line that starts within the limit, so it's the one to pass it. That
   // may only be known later, since three dots can cut its last lead short.
   var calls = Calling.new(repertoire, limit), limit_line = 0
@@ -73,9 +91,10 @@ fn required(entries: [Entry], name: Name, example: Str) -> Entry {
     else fail Problem { line: none, message: "it needs a line such as {example}" }
 }
 
-fn parse_entries(text: Str) -> List<Entry> {
+// The first line that belongs in only one kind of file decides which this is.
+fn parse_entries(text: Str) -> (List<Entry>, Kind) {
   var entries = List<Entry>()
-  var first_unspliced: Int? = none, first_spliced: Int? = none  // The first line of each kind.
+  var kind = Kind.unspliced, deciding_line: Int? = none
   for index, whole_line in text.trim_prefix("\u{feff}").lines() {
     line = index + 1
     content = whole_line.trim()
@@ -85,12 +104,15 @@ fn parse_entries(text: Str) -> List<Entry> {
       else fail Problem { line, message: "expected a name, a colon and a value" }
 
     name = on_line(line, () => parse_name(word.trim()))
-    if name is :pattern | :calls { first_unspliced = first_unspliced else line }
-    if name is :method(_) | :leads { first_spliced = first_spliced else line }
-    if first_unspliced is some(one) and first_spliced is some(other) {
-      fail Problem {
-        line,
-        message: "this can't go with line {min(one, other)}: use pattern and calls, or method and leads",
+    if kind_of(name) is some(wanted) {
+      match deciding_line {
+        none => (kind, deciding_line) = (wanted, line)
+        some(first) => if wanted != kind {
+          fail Problem {
+            line,
+            message: "this can't go with line {first}: use pattern and calls, or method and leads",
+          }
+        }
       }
     }
 
@@ -106,7 +128,7 @@ fn parse_entries(text: Str) -> List<Entry> {
     entries.push(Entry { line, name, heading: word, value: value.trim() })
   }
 
-  entries
+  (entries, kind)
 }
 
 fn parse_name(word: Str) -> Name {
