@@ -153,9 +153,9 @@ fn lead_for(repertoire: Repertoire, step: Step) -> Lead {
   }
 
   index = method_index(repertoire.methods, step.method)
-  if step.letter != plain and not repertoire.methods[index].calls.has(step.letter) {
-    owner = if step.method is some(letter) { " of method {letter}" } else { "" }
-    fail Mistake { message: "no call{owner} has been given the letter {step.letter}" }
+  method = repertoire.methods[index]
+  if step.letter != plain and not method.calls.has(step.letter) {
+    fail Mistake { message: "no call{method.as_owner()} has been given the letter {step.letter}" }
   }
 
   Lead { method: index, call: step.letter }

@@ -18,6 +18,11 @@ pub data Method {
   calls: Map<Char, Call> = Map(),
 } where changes.size > 0
 
+// The words that name this method in a message, as in "no call of method P". A pattern needs none.
+pub fn Method.as_owner(self) -> Text {
+  if @letter is some(letter) { " of method {letter}" } else { "" }
+}
+
 // The change that's rung `offset` changes into a lead that has this letter.
 pub fn Method.change(self, letter: Char, offset: Size) -> read Change {
   require offset < @changes.size

@@ -4,7 +4,7 @@ import ./calling { Calling }
 import ./composition { Call, Composition, Kind, Method, Repertoire, TooLong, plain }
 import ./ending
 import ./notation { Mistake }
-import ./row { Stage }
+import ./row { Change, Stage }
 
 const max_changes = 2_000_000  // The owner chose this limit.
 
@@ -29,6 +29,13 @@ table kind_of(name: Name) -> Kind? {
 // `heading` is what comes before the colon.
 data Entry { line: Int, name: Name, heading: Str, value: Str }
 
+// A call as it's written, before it's fitted to any method's lead.
+data WrittenCall { start: CallStart, changes: List<Change> }
+
+// A call ends with the lead, unless it says which change it starts at, as in "5 at 3". The message
+// for an invalid start depends on the method, so that's only refused later.
+type CallStart = before_lead_end | at_change(Int) | invalid
+
 // Tests pass a lower `limit`, so that short compositions reach it.
 pub fn parse(text: Str, limit: Size = max_changes) -> Composition {
   // No file can ask for more changes than the limit, however it's written.
@@ -37,7 +44,9 @@ pub fn parse(text: Str, limit: Size = max_changes) -> Composition {
   (entries, kind) = parse_entries(text)
   bells = required(entries, :bells, "bells: 8")
   stage = on_line(bells.line, () => parse_stage(bells.value))
-  repertoire = Repertoire { stage, kind, methods: parse_methods(entries, stage) }
+  var methods = parse_methods(entries, stage)
+  hand_out_calls(edit methods, entries, stage)
+  repertoire = Repertoire { stage, kind, methods }
   title = entries.first_where(entry => entry.name is :title)?.value else "Untitled"
   match kind {
     :spliced => _ = required(entries, :leads, "leads: 5(P Lb)")
@@ -162,7 +171,12 @@ fn parse_method_letter(word: Str) -> Char {
   fail Mistake { message: "a method needs one capital letter" }
 }
 
-// The methods in order of letter, or else the pattern, each with the calls that serve it.
+fn parse_stage(text: Str) -> Stage {
+  if text.to_int() is some(number) and Stage.of(number) is some(stage) { return stage }
+  fail Mistake { message: "there can be from 2 to {row.symbols.size} bells" }
+}
+
+// The methods in order of letter, or else the pattern. They have no calls yet.
 fn parse_methods(entries: [Entry], stage: Stage) -> List<Method> {
   var methods = List<Method>()
   for entry in entries {
@@ -178,58 +192,63 @@ fn parse_methods(entries: [Entry], stage: Stage) -> List<Method> {
   }
 
   methods.sort_by(method => method.letter else ' ')
+  methods
+}
+
+// Gives each call to the methods that it serves.
+fn hand_out_calls(edit methods: List<Method>, entries: [Entry], stage: Stage) {
   for entry in entries {
     :call(letter, only) = entry.name else continue
     on_line(entry.line, () => {
-      served: List<Int> = if only is some(method) {
-        [calling.method_index(methods, method)]
-      } else {
-        List
-          .filled_by(methods.size, index => index)
-          .filter(index => not has_own_call(entries, methods[index], letter))
+      served = methods_served(methods, entries, letter, only)
+      written = parse_call(entry.value, stage)
+
+      // A call that every method replaces has no lead to fit, but a mistake in it is still refused.
+      if served.is_empty() and written.start is :invalid {
+        fail Mistake { message: "this call has to start at a change from 1 on" }
       }
 
-      if served.is_empty() { check_unused_call(entry.value, stage) }
       for index in served {
-        call = parse_call(entry.value, stage, methods[index])
+        call = written.fitted_to(methods[index])
         methods[index].calls[letter] = call
       }
     })
   }
+}
 
-  methods
+// A call serves the `only` method that it names, or else each that has none of its own.
+fn methods_served(methods: [Method], entries: [Entry], letter: Char, only: Char?) -> List<Int> {
+  if only is some(method) { return [calling.method_index(methods, method)] }
+
+  indexes = List.filled_by(methods.size, index => index)
+  indexes.filter(index => not has_own_call(entries, methods[index], letter))
 }
 
 fn has_own_call(entries: [Entry], method: Method, letter: Char) -> Bool {
   method.letter is not none and entries.any(entry => entry.name == :call(letter, method.letter))
 }
 
-fn parse_stage(text: Str) -> Stage {
-  if text.to_int() is some(number) and Stage.of(number) is some(stage) { return stage }
-  fail Mistake { message: "there can be from 2 to {row.symbols.size} bells" }
-}
-
-// A call ends with the lead, unless it says which change it starts at, as in "5 at 3".
-fn parse_call(text: Str, stage: Stage, method: Method) -> Call {
-  owner = if method.letter is some(letter) { " of method {letter}" } else { "" }
-  (written, first) = text.cut_text(" at ")
-  changes = notation.parse(written, stage)
-  last_start = Size.of(method.changes.size - changes.size)
-    else fail Mistake { message: "this call is longer than the pattern{owner}" }
-
-  chosen = first else return Call { start: last_start, changes }
-  if chosen.trim().to_int() is some(number) and 1 <= number <= last_start + 1 {
-    return Call { start: number - 1, changes }
+fn parse_call(text: Str, stage: Stage) -> WrittenCall {
+  (changes, at) = text.cut_text(" at ")
+  start: CallStart = match at {
+    none => :before_lead_end
+    some(chosen) if chosen.trim().to_int() is some(number) and number >= 1 => :at_change(number)
+    some(_) => :invalid
   }
 
-  fail Mistake { message: "this call has to start at a change from 1 to {last_start + 1}{owner}" }
+  WrittenCall { start, changes: notation.parse(changes, stage) }
 }
 
-// A call that every method replaces has no lead to fit, but a mistake in it is still refused.
-fn check_unused_call(text: Str, stage: Stage) {
-  (written, first) = text.cut_text(" at ")
-  _ = notation.parse(written, stage)
-  if first is some(chosen) and not (chosen.trim().to_int() is some(number) and number >= 1) {
-    fail Mistake { message: "this call has to start at a change from 1 on" }
+fn WrittenCall.fitted_to(self, method: Method) -> Call {
+  owner = method.as_owner()
+  last_start = Size.of(method.changes.size - @changes.size)
+    else fail Mistake { message: "this call is longer than the pattern{owner}" }
+
+  match @start {
+    :before_lead_end => Call { start: last_start, changes: @changes }
+    :at_change(number) if number <= last_start + 1 => Call { start: number - 1, changes: @changes }
+    :at_change(_) | :invalid => fail Mistake {
+      message: "this call has to start at a change from 1 to {last_start + 1}{owner}",
+    }
   }
 }
