@@ -9,7 +9,6 @@ import ./look
 import ./model
 import ./samples
 import ./screens
-import ./view
 
 with Fs, Disk, FileInfo, FileControl = FakeDisk.new()
 
@@ -28,8 +27,7 @@ fn open(text: Str) -> Viewer {
 }
 
 fn Viewer.press(edit self, keys: Str) {
-  @session.send_keys(keys)
-  frame = @session.render((edit provider) => with ui.View = edit provider { view.show(edit @app) })
+  frame = screens.type_keys(edit @session, edit @app, keys)
   @lines = frame.text().lines().map(line => copy line.trim())
   @verdict_runs = frame.runs()[1]
 }

@@ -21,10 +21,16 @@ pub fn app_for(text: Str) -> App {
   App.new(Score.new(source.parse(text) catch problem { panic("{problem}") }))
 }
 
-pub fn frame_after(edit app: App, keys: Str, size: (Int, Int) = (80, 24)) -> Frame {
-  var session = ui.Session.new(size)
+// The screen after these keys are typed, in a session that goes on.
+pub fn type_keys(edit session: ui.Session, edit app: App, keys: Str) -> Frame {
   session.send_keys(keys)
   session.render((edit provider) => with ui.View = edit provider { view.show(edit app) })
+}
+
+// The same, in a new session.
+pub fn frame_after(edit app: App, keys: Str, size: (Int, Int) = (80, 24)) -> Frame {
+  var session = ui.Session.new(size)
+  type_keys(edit session, edit app, keys)
 }
 
 // The lines of the screen, after these keys are typed at this composition.

@@ -2,7 +2,8 @@ import ./app { Zoom }
 import ./samples { plain_and_little }
 import ./scenes { any_scene, scene_of }
 import ./screens {
-  app_for, frame_after, down, end, home, left, minimus, page_down, page_up, right, screen_after, up,
+  app_for, frame_after, down, end, home, left, minimus, page_down, page_up, right, screen_after,
+  type_keys, up,
 }
 
 // The status line, with a bar in place of the gap in it.
@@ -292,22 +293,16 @@ test "the help doesn't cover the verdict on a short screen" {
   expect screen_after(samples.flawed, "?", (80, 16))[1].starts_with(" ✗ Not sound: 80 rows repeat")
 }
 
-// The screen after these keys are typed, in a session that goes on.
-fn typed(edit session: ui.Session, edit app: App, keys: Str) -> Text {
-  session.send_keys(keys)
-  session.render((edit provider) => with ui.View = edit provider { show(edit app) }).text()
-}
-
 test "a screen that's too small asks to be enlarged, and then the view comes back" {
   var app = app_for(samples.flawed), session = ui.Session.new((80, 24))
-  before = typed(edit session, edit app, "r3-")
+  before = type_keys(edit session, edit app, "r3-").text()
   expect app.zoom is :leads and app.cursor == 1124 and before.contains("bell 3")
 
   session.resize(each((80, 8), (19, 24)))
-  expect typed(edit session, edit app, "").trim_end() == "Enlarge to 20x9"
-  expect typed(edit session, edit app, "r-").trim_end() == "Enlarge to 20x9"
+  expect type_keys(edit session, edit app, "").text().trim_end() == "Enlarge to 20x9"
+  expect type_keys(edit session, edit app, "r-").text().trim_end() == "Enlarge to 20x9"
   session.resize((80, 24))
-  expect typed(edit session, edit app, "") == before
+  expect type_keys(edit session, edit app, "").text() == before
 }
 
 // A sound composition, and one with each fault and with both, and the words for each.
@@ -369,40 +364,44 @@ test "any screen that's too small has only the request, and only q does anything
   var app = app_for(samples.bob_minor), session = ui.Session.new((80, 24))
 
   // A notice, the help and the table have to come back too.
-  before = typed(edit session, edit app, "c3-" + each("", "r", "?", "w"))
+  before = type_keys(edit session, edit app, "c3-" + each("", "r", "?", "w")).text()
   session.resize((columns, lines))
   request = "Enlarge to 20x9".first_bytes(if lines > 0 { columns } else { 0 }).trim_end()
   for key in keys.map(key => all_keys[key % all_keys.size]) + ["?", "\x1b"] {
-    expect typed(edit session, edit app, key).trim_end() == request
+    expect type_keys(edit session, edit app, key).text().trim_end() == request
   }
 
   session.resize((80, 24))
-  expect typed(edit session, edit app, "") == before and not session.has_quit()
+  expect type_keys(edit session, edit app, "").text() == before and not session.has_quit()
   session.resize((columns, lines))
-  _ = typed(edit session, edit app, "q")
+  _ = type_keys(edit session, edit app, "q")
   expect session.has_quit()
 }
 
 test "all of the help can be read on a short screen, by paging" {
   var app = app_for(minimus), session = ui.Session.new((80, 24))
-  entries = typed(edit session, edit app, "?")
+  entries = type_keys(edit session, edit app, "?")
+    .text()
     .lines()
     .filter_map(line => line.split_text("│").get(1).map(entry => copy entry.trim()))
   expect entries.size == 18
 
   session.resize((80, each(9..=23)))
-  var seen = typed(edit session, edit app, "")
-  for _ in entries { seen.add(typed(edit session, edit app, page_down)) }
+  var seen = type_keys(edit session, edit app, "").text()
+  for _ in entries {
+    seen.add(type_keys(edit session, edit app, page_down).text())
+  }
+
   for entry in entries { expect seen.contains(entry) }
 }
 
 test "a key that arrives with a resize goes by the new size" {
   var app = app_for(minimus), session = ui.Session.new((80, 24))
-  _ = typed(edit session, edit app, "")
+  _ = type_keys(edit session, edit app, "")
   session.resize((80, 8))
-  _ = typed(edit session, edit app, "1")
+  _ = type_keys(edit session, edit app, "1")
   session.resize((80, 24))
-  _ = typed(edit session, edit app, page_down)
+  _ = type_keys(edit session, edit app, page_down)
   expect (app.bell, app.cursor) == (3, 18)
 }
 

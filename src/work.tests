@@ -44,7 +44,8 @@ test "a second hunt bell and a cover aren't working bells" {
   expect work_of("bells: 6\npattern: 36,16.56.16.56.16").summary() == ["- 30"]
 }
 
-// The summary, from the ticket's words. A place is named by the bell that has it in rounds.
+// The summary, from the definitions under "The work" in README.md. A place is named by the bell
+// that has it in rounds.
 fn modeled_summary(plan: Plan, touch: Touch) -> List<Text> {
   rounds = touch.orders[0]
   var working_places = Set<(Char, Char)>(), working_bells = Set<Char>()

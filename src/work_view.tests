@@ -1,6 +1,5 @@
 import ./samples { spliced_minor, spliced_with_cambridge }
-import ./screens { app_for, frame_after, page_down, screen_after }
-import ./view
+import ./screens { app_for, frame_after, page_down, screen_after, type_keys }
 
 // The lines of the table that are on this screen, apart from blank ones. The scrollbar is part of
 // the border.
@@ -69,9 +68,7 @@ test "on any screen, paging shows all of the table, and the verdict isn't covere
   // A page may start with lines that ended the one before.
   var session = ui.Session.new(size), seen = List<Text>()
   for page in 0..150 {
-    session.send_keys(if page == 0 { "w" } else { page_down })
-    screen =
-      session.render((edit provider) => with ui.View = edit provider { view.show(edit app) }).text()
+    screen = type_keys(edit session, edit app, if page == 0 { "w" } else { page_down }).text()
     expect screen.lines()[1] == before.lines()[1]
 
     lines = lines_in(screen)
