@@ -7,13 +7,10 @@ import extra/term_ui as ui
 import extra/tui { Run }
 import ./look
 import ./model
-import ./samples
+import ./samples { cambridge_major, minor }
 import ./screens
 
 with Fs, Disk, FileInfo, FileControl = FakeDisk.new()
-
-const major = "bells: 8\npattern: x38x14x1258x36x14x58x16x78,12\nbob: 14\n"
-const minor = "bells: 6\npattern: x16x16x16,12\nbob: 14\n"
 
 // `lines` is the screen after the last key, and `verdict_runs` is its second line with the styles.
 type Viewer { app: App, session: ui.Session, lines: List<Text> = [], verdict_runs: List<Run> = [] }
@@ -35,9 +32,9 @@ fn Viewer.press(edit self, keys: Str) {
 fn Viewer.status(self) -> Str { @lines[28] }
 
 test "l shows a mended peal at the same row, zoom and bell" {
-  var viewer = open(major + "calls: 5(2M W 2H 2M H)")
+  var viewer = open(cambridge_major + "calls: 5(2M W 2H 2M H)")
   viewer.press("r-")
-  save(major + "calls: 5(2M 2W 3H)")
+  save(cambridge_major + "calls: 5(2M 2W 3H)")
   viewer.press("5")
   expect viewer.lines[0].contains("40 calls") and viewer.lines[1].contains("80 rows repeat")
   expect viewer.status().starts_with("Row 1124: 65124837")
@@ -71,7 +68,7 @@ test "l goes by the file's name, and to the last row if the cursor's is gone" {
 }
 
 test "the bells and the kind of file may change, and the tenor stands in for a bell that's gone" {
-  var viewer = open(major + "calls: 3H")
+  var viewer = open(cambridge_major + "calls: 3H")
   viewer.press(screens.down.repeat(60))
   expect viewer.lines[1].ends_with("bell 8")
 
@@ -84,7 +81,7 @@ test "the bells and the kind of file may change, and the tenor stands in for a b
   expect viewer.lines.any(line => line.contains("9 changes of method"))
   expect viewer.lines.any(line => line.contains("All the work"))
 
-  save(major + "calls: 3H")
+  save(cambridge_major + "calls: 3H")
   viewer.press("wl")
   expect viewer.app.score.stage == 8 and viewer.lines[1].ends_with("bell 6")
 }

@@ -13,8 +13,8 @@ fn pattern_of(text: Str, stage: Stage, bob_text: Str, single_text: Str) -> Reper
   Repertoire { stage, methods: [pattern] }
 }
 
-fn bob_major() -> Repertoire { pattern_of("x18x18x18x18,12", 8, "14", "1234") }
-fn grandsire() -> Repertoire { pattern_of("3,1.5.1.5.1", 5, "3.1", "3.123") }
+fn major_repertoire() -> Repertoire { pattern_of("x18x18x18x18,12", 8, "14", "1234") }
+fn grandsire_repertoire() -> Repertoire { pattern_of("3,1.5.1.5.1", 5, "3.1", "3.123") }
 
 fn called(take pattern: Repertoire, lines: Str) -> Composition {
   var calling = Calling.new(pattern, ample)
@@ -24,7 +24,7 @@ fn called(take pattern: Repertoire, lines: Str) -> Composition {
 
 // The letters of the leads, or else the mistake.
 fn leads_of(lines: Str) -> Text {
-  found = called(bob_major(), lines) catch e {
+  found = called(major_repertoire(), lines) catch e {
     return match e {
       Mistake(mistake) => mistake.message
       TooLong(_) => "too long"
@@ -37,7 +37,7 @@ fn leads_of(lines: Str) -> Text {
 test "letters are leads, and counts and brackets repeat them" {
   expect leads_of(each("p p b s", "ppbs", "2p b\ns")) == "ppbs"
   expect leads_of("2(p 2(b s)) 3p") == "pbsbspbsbsppp"
-  expect called(bob_major(), "3p").length == 48
+  expect called(major_repertoire(), "3p").length == 48
 }
 
 test "a position waits for the tenor" {
@@ -51,7 +51,7 @@ test "a position waits for the tenor" {
 
 test "the tenor ends a call in the place that its position names" {
   (position, place) = each(("I", 1), ("B", 2), ("F", 3), ("V", 4), ("M", 5), ("W", 6), ("H", 7))
-  rows = called(bob_major(), "b s p {position}").ring().rows
+  rows = called(major_repertoire(), "b s p {position}").ring().rows
   expect rows[rows.size - 1].place_of(7) == place
 }
 
@@ -59,7 +59,7 @@ test "three dots ring on until rounds, even partway through a lead" {
   expect leads_of("...") == "ppppppp"
   expect leads_of("3W ...") == "b" + "ppppppb".repeat(2) + "pppppp"
   expect leads_of("3H ...") == leads_of("3H")
-  expect called(grandsire(), "...").length == 30
+  expect called(grandsire_repertoire(), "...").length == 30
 
   // A single leaves the course that has rounds one change before its end.
   snap = called(pattern_of("x14x14,12", 4, "14", "1234"), "s ...")

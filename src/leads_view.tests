@@ -1,6 +1,6 @@
-import ./samples
+import ./samples { minimus }
 import ./scenes { Scene, any_scene }
-import ./screens { app_for, down, frame_after, minimus, right, screen_after }
+import ./screens { app_for, down, frame_after, right, screen_after }
 
 test "each column has a lead, under its first row" {
   screen = screen_after(samples.middleton, "-")

@@ -1,7 +1,7 @@
 import ./app { Zoom }
-import ./samples
+import ./samples { minimus }
 import ./scenes { Scene, any_scene }
-import ./screens { app_for, down, end, frame_after, minimus, page_down, right, screen_after, up }
+import ./screens { app_for, down, end, frame_after, page_down, right, screen_after, up }
 
 test "each course has a band, with its first row, its name and its calls" {
   screen = screen_after(samples.bob_minor, "--")

@@ -1,6 +1,6 @@
-import ./samples
+import ./samples { minimus }
 import ./scenes { Scene, any_scene }
-import ./screens { app_for, columns_in_style, end, frame_after, minimus, right, screen_after }
+import ./screens { app_for, columns_in_style, end, frame_after, right, screen_after }
 
 test "rows are listed with their numbers, and a call is beside the row that it alters" {
   screen = screen_after(minimus + "calls: b", "")

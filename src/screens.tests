@@ -15,8 +15,6 @@ pub const end = "\x1b[F"
 pub const page_up = "\x1b[5~"
 pub const page_down = "\x1b[6~"
 
-pub const minimus = "bells: 4\npattern: x14x14,12\nbob: 14\nsingle: 1234\n"
-
 pub fn app_for(text: Str) -> App {
   App.new(Score.new(source.parse(text) catch problem { panic("{problem}") }))
 }

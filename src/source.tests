@@ -1,10 +1,11 @@
 import random
 import ./model { Item, Plan, Touch }
-import ./samples { spliced_doubles, spliced_minor, spliced_with_cambridge }
+import ./samples {
+  bare_minimus, bare_minor, minor, plain_bob_major, spliced_doubles, spliced_minor,
+  spliced_with_cambridge,
+}
 import ./score { Score }
 import ./truth { Truth }
-
-const minor = "bells: 6\npattern: x16x16x16,12\n"
 
 // How many changes it has, whether it comes round, and how many rows repeat.
 fn outcome(text: Str) -> (Size, Bool, Size) {
@@ -30,7 +31,7 @@ test "the flawed peal comes round, but repeats" {
 }
 
 test "with no calls it's the plain course" {
-  expect outcome(minor) == (60, true, 0) and parse(minor).title == "Untitled"
+  expect outcome(bare_minor) == (60, true, 0) and parse(bare_minor).title == "Untitled"
 }
 
 test "the plain course goes on past rounds in the middle of a lead" {
@@ -39,14 +40,14 @@ test "the plain course goes on past rounds in the middle of a lead" {
 }
 
 test "lines can come in any order, with comments, CR LF and a byte-order mark" {
-  text = "\u{feff}calls: 3H\r\n\r\n # A note\r\nbob : 4\r\ntitle: No. 1: Ähm\r\n{minor}"
+  text = "\u{feff}calls: 3H\r\n\r\n # A note\r\nbob : 4\r\ntitle: No. 1: Ähm\r\n{bare_minor}"
   expect outcome(text) == (180, true, 0) and parse(text).title == "No. 1: Ähm"
 }
 
 test "only a line feed ends a comment" {
-  ended = minor + "bob: 14\n# one Home\ncalls: H"
+  ended = minor + "# one Home\ncalls: H"
   expect end_of(ended) == (60, "142356") and Score.new(parse(ended)).calls.size == 1
-  unended = minor + "bob: 14\n# one Home" + each("\r", "\u{2028}") + "calls: H"
+  unended = minor + "# one Home" + each("\r", "\u{2028}") + "calls: H"
   expect outcome(unended) == (60, true, 0) and Score.new(parse(unended)).calls.is_empty()
 }
 
@@ -81,7 +82,7 @@ test "a mistake after the pattern is refused with its line" {
     ("bob: x14 at 0", "line 3: this call has to start at a change from 1 to 11"),
     ("calls: p\ncalls: s", "line 4: no call has been given the letter s"),
   )
-  expect problem_in(minor + lines) == problem
+  expect problem_in(bare_minor + lines) == problem
 }
 
 test "a mistake in the pattern is found before one in a call, and that before a missing line" {
@@ -93,9 +94,8 @@ test "a mistake in the pattern is found before one in a call, and that before a 
 }
 
 test "each line of calls is read whole, and then rung, before the next is read" {
-  expect problem_in(minor + "bob: 14\ncalls: z 2(p") == "line 4: a ( isn't closed on this line"
-  expect problem_in(minor + "bob: 14\ncalls: z\ncalls: 2(p")
-    == "line 4: no call has been given the letter z"
+  expect problem_in(minor + "calls: z 2(p") == "line 4: a ( isn't closed on this line"
+  expect problem_in(minor + "calls: z\ncalls: 2(p") == "line 4: no call has been given the letter z"
 }
 
 test "a damaged file is read or refused, and never crashes" (at: u8, stray: Char, cut: Bool) {
@@ -180,18 +180,17 @@ test "Wrong comes before Middle in Triples" {
 
 test "a Wrong and a Middle end at their known rows in Caters and in Major" {
   caters = "bells: 9\npattern: 9.1.9.1.9.1.9.1.9,129\nbob: 149\n"
-  major = "bells: 8\npattern: x18x18x18x18,12\nbob: 14\n"
-  expect end_of(major + "calls: W") == (16, "12357486")
-  expect end_of(major + "calls: M") == (96, "16423857")
+  expect end_of(plain_bob_major + "calls: W") == (16, "12357486")
+  expect end_of(plain_bob_major + "calls: M") == (96, "16423857")
   expect end_of(caters + "calls: W") == (18, "123574968")
   expect end_of(caters + "calls: M") == (126, "164238597")
 }
 
 test "pH rings plain leads until the tenor is home, and makes no call" {
-  expect outcome(minor + "bob: 14\ncalls: ppH") == (60, true, 0)
+  expect outcome(minor + "calls: ppH") == (60, true, 0)
   (calls, count, length, last) =
     each(("ppH", 0, 60, "123456"), ("p p H", 1, 60, "142356"), ("pW", 0, 12, "135264"))
-  text = minor + "bob: 14\ncalls: {calls}"
+  text = minor + "calls: {calls}"
   expect end_of(text) == (length, last) and Score.new(parse(text)).calls.size == count
 }
 
@@ -228,9 +227,9 @@ test "three dots cut the last lead short only once its call has begun" {
 
 test "three dots end at rounds in a plain last lead, but not before it" {
   // No plain lead of this Grandsire course ends in rounds.
-  grandsire = "bells: 5\npattern: 3,1.5.1.5.1\nbob: 3.1\n"
-  expect outcome(grandsire + "calls: " + each("p b p ...", "p b p p ...")) == (39, true, 0)
-  expect outcome(minor + "calls: 6p ...") == (120, true, 60)
+  with_bob = "bells: 5\npattern: 3,1.5.1.5.1\nbob: 3.1\n"
+  expect outcome(with_bob + "calls: " + each("p b p ...", "p b p p ...")) == (39, true, 0)
+  expect outcome(bare_minor + "calls: 6p ...") == (120, true, 60)
 }
 
 test "a stray character is refused with its line, wherever it is" (seed: Int) {
@@ -259,36 +258,32 @@ test "a stray character is refused with its line, wherever it is" (seed: Int) {
 }
 
 test "a no-break space after three dots is only a space" {
-  expect outcome(minor + "calls: p ...\u{a0}") == (60, true, 0)
+  expect outcome(bare_minor + "calls: p ...\u{a0}") == (60, true, 0)
 }
 
-const minimus = "bells: 4\npattern: x14x14,12\n"
 const over_limit = "a composition can't have more than 2,000,000 changes"
 
 test "a composition can have two million changes, and no more" {
-  expect parse(minimus + "calls: 250000p").length == 2_000_000
-  expect problem_in(minimus + "calls: 250001p") == "line 3: {over_limit}"
+  expect parse(bare_minimus + "calls: 250000p").length == 2_000_000
+  expect problem_in(bare_minimus + "calls: 250001p") == "line 3: {over_limit}"
 }
 
 test "three dots and positions count toward the limit" {
-  expect parse(minimus + "calls: 249998p ...").length == 1_999_992
-  expect problem_in(minimus + "calls: 250000p\ncalls: ...") == "line 4: {over_limit}"
-  expect parse(minor + "bob: 14\ncalls: 33333H").length == 1_999_980
-  expect problem_in(minor + "bob: 14\ncalls: 33334H") == "line 4: {over_limit}"
+  expect parse(bare_minimus + "calls: 249998p ...").length == 1_999_992
+  expect problem_in(bare_minimus + "calls: 250000p\ncalls: ...") == "line 4: {over_limit}"
+  expect parse(minor + "calls: 33333H").length == 1_999_980
+  expect problem_in(minor + "calls: 33334H") == "line 4: {over_limit}"
 }
 
 test "a runaway count is refused with its line" {
   calls = each("10000000p", "9999999999999H", "100000(100000(100000p))", "99999999999999999999p")
-  expect problem_in(minor + "bob: 14\ncalls: {calls}") == "line 4: {over_limit}"
+  expect problem_in(minor + "calls: {calls}") == "line 4: {over_limit}"
 }
 
 test "the line that passes the limit is named, even if a later one runs away" {
-  expect parse(minor + "bob: 14\ncalls: 2b\ncalls: 9999p", limit: 23) fails Problem {
-    line: some(4),
-    ..,
-  }
+  expect parse(minor + "calls: 2b\ncalls: 9999p", limit: 23) fails Problem { line: some(4), .. }
 
-  expect parse(minor + "bob: 14 at 2\ncalls: 2b\ncalls: 9999p", limit: 23) fails Problem {
+  expect parse(bare_minor + "bob: 14 at 2\ncalls: 2b\ncalls: 9999p", limit: 23) fails Problem {
     line: some(4),
     ..,
   }
@@ -324,7 +319,7 @@ test "only the changes that three dots leave are counted" {
   // They cut the first of these short, and add nothing to the second, which never comes round.
   expect parse("bells: 4\npattern: xx14.14\nbob: x at 2\ncalls: b\ncalls: ...", limit: 2).length
     == 2
-  expect parse(minor + "bob: 14\ncalls: b ...", limit: 12).length == 12
+  expect parse(minor + "calls: b ...", limit: 12).length == 12
 }
 
 test "a plain last lead may start within the limit and come round there" {
@@ -459,9 +454,9 @@ test "methods and leads need each other, and can't follow a pattern" {
   expect problem_in("bells: 6\nbob: 14\nleads: P")
     == "line 3: no method has been given the letter P"
   expect problem_in("bells: 6\nleads: ...").starts_with("line 2: the three dots need a lead")
-  expect problem_in(minor + each("leads: P", "method P: x\nleads: P"))
+  expect problem_in(bare_minor + each("leads: P", "method P: x\nleads: P"))
     .starts_with("line 3: this can't go with line 2")
-  expect problem_in(minor + "bob P: 14") == "line 3: no method has been given the letter P"
+  expect problem_in(bare_minor + "bob P: 14") == "line 3: no method has been given the letter P"
 }
 
 test "a spliced composition has the same limit" {
@@ -484,18 +479,18 @@ test "a count with a space after it is refused" {
   leads = each("P2 L", "5 (P Lb)")
   expect problem_in(spliced_with_cambridge + "leads: {leads}") == "line 7: {spaced_count}"
   calls = each("W 4 H", "3 H", "3\tH", "2 (W H)", "p 3 ...", "0 H", "99999999999999999999 H")
-  expect problem_in(minor + "bob: 14\ncalls: {calls}") == "line 4: {spaced_count}"
+  expect problem_in(minor + "calls: {calls}") == "line 4: {spaced_count}"
 }
 
 test "a count at the end of a line lacks its call, even if spaces follow" {
-  expect problem_in(minor + "calls: p 2" + each("", " ", "\t", " \r\ncalls: p"))
+  expect problem_in(bare_minor + "calls: p 2" + each("", " ", "\t", " \r\ncalls: p"))
     == "line 3: expected a call after the number"
 }
 
 test "a count belongs to what it touches next" {
   expect outcome(spliced_with_cambridge + "leads: 2P L") == (32, true, 0)
   expect end_of(spliced_with_cambridge + "leads: P2L") == (28, "156342")
-  expect outcome(minor + "bob: 14\ncalls: 2( W H )") == (120, true, 0)
+  expect outcome(minor + "calls: 2( W H )") == (120, true, 0)
 }
 
 test "a gap is refused after any count, and changes nothing beside a space or a bracket" (

@@ -1,9 +1,9 @@
 import ./app { Zoom }
-import ./samples { plain_and_little }
+import ./samples { minimus, plain_and_little }
 import ./scenes { any_scene, scene_of }
 import ./screens {
-  app_for, frame_after, down, end, home, left, minimus, page_down, page_up, right, screen_after,
-  type_keys, up,
+  app_for, frame_after, down, end, home, left, page_down, page_up, right, screen_after, type_keys,
+  up,
 }
 
 // The status line, with a bar in place of the gap in it.
@@ -265,7 +265,7 @@ const zoom_keys: List<Text> = ["", "-", "--", "---"]
 test "the smallest screen has the verdict's words" {
   keys = each(zoom_keys)
   expect screen_after(samples.flawed, keys, (20, 9))[1].starts_with(" ✗ Not sound")
-  expect screen_after("bells: 6\npattern: x16x16x16,12", keys, (20, 9))[1].starts_with(" ✓ Sound")
+  expect screen_after(samples.bare_minor, keys, (20, 9))[1].starts_with(" ✓ Sound")
 }
 
 test "80 columns have both reasons, the zoom and the bell" {
@@ -285,8 +285,7 @@ test "as the screen widens, the bell, the zoom and the reasons each find room" {
     (44, " ✗ Not sound: ends at 135264   rows  bell 6"),
     (62, " ✗ Not sound: it ends at 135264, not in rounds   rows  bell 6"),
   )
-  text = "bells: 6\npattern: x16x16x16,12\nbob: 14\ncalls: p"
-  expect screen_after(text, "", (columns, 24))[1] == line
+  expect screen_after(samples.minor + "calls: p", "", (columns, 24))[1] == line
 }
 
 test "the help doesn't cover the verdict on a short screen" {
