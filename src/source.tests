@@ -1,22 +1,25 @@
 import random
-import ./model { Item, Plan, Touch }
-import ./samples {
-  bare_minimus, bare_minor, minor, plain_bob_major, spliced_doubles, spliced_minor,
-  spliced_with_cambridge,
-}
+import ./model { Plan }
+import ./readings { end_of, expect_as_modeled, outcome, problem_in, touch_of }
+import ./samples { bare_minimus, bare_minor, minor, spliced_doubles, spliced_minor }
 import ./score { Score }
-import ./truth { Truth }
 
-// How many changes it has, whether it comes round, and how many rows repeat.
-fn outcome(text: Str) -> (Size, Bool, Size) {
-  found = Truth.new(parse(text).ring())
-  (found.last(), found.comes_round(), found.repeats.size)
+const over_limit = "a composition can't have more than 2,000,000 changes"
+
+// It's rung whole if it fits, and is otherwise refused on the line that rings one change too many.
+fn expect_limit_as_modeled(plan: Plan, length: Size, limit: Size) {
+  text = plan.text()
+  written = parse(text, limit) catch problem {
+    expect length > limit
+    expect (text, problem) == (text, too_long(plan.line_of(limit + 1), limit))
+    return
+  }
+
+  expect length <= limit
+  expect (text, written.length) == (text, length)
 }
 
-fn problem_in(text: Str) -> Text {
-  _ = parse(text) catch problem { return "{problem}" }
-  ""
-}
+// ## Whole compositions
 
 test "the samples are sound, at their known lengths" {
   expect outcome(samples.middleton) == (5056, true, 0)
@@ -30,14 +33,31 @@ test "the flawed peal comes round, but repeats" {
   expect outcome(samples.flawed) == (5600, true, 80)
 }
 
-test "with no calls it's the plain course" {
-  expect outcome(bare_minor) == (60, true, 0) and parse(bare_minor).title == "Untitled"
+test "spliced touches have their known lengths and repeats" {
+  (leads, expected) = each(
+    ("5(P Lb)", (100, true, 0)),
+    ("3(PLPb)", (96, true, 0)),
+    ("PLPb LPPb PLPb", (96, true, 0)),
+    ("5(PL)", (100, true, 40)),
+    ("P L ...", (36, true, 0)),
+    ("5P", (60, true, 0)),
+  )
+  expect outcome(spliced_minor + "leads: {leads}") == expected
 }
 
-test "the plain course goes on past rounds in the middle of a lead" {
-  // Plain Bob Minimus with a lead of 16 changes, of which the first 8 are plain hunt.
-  expect outcome("bells: 4\npattern: x14x14x14x14,12") == (48, true, 24)
+test "positions, counts, brackets and three dots match the model" (seed: Int) {
+  var rng = random.new(seed)
+  for _ in 0..10 { expect_as_modeled(model.any_plan(edit rng, most_bells: 12)) }
 }
+
+test "spliced methods, their calls and their leads match the model" (seed: Int) {
+  var rng = random.new(seed)
+  for _ in 0..10 {
+    expect_as_modeled(model.any_spliced_plan(edit rng, most_bells: 8))
+  }
+}
+
+// ## Lines, methods and calls
 
 test "lines can come in any order, with comments, CR LF and a byte-order mark" {
   text = "\u{feff}calls: 3H\r\n\r\n # A note\r\nbob : 4\r\ntitle: No. 1: Ähm\r\n{bare_minor}"
@@ -51,12 +71,42 @@ test "only a line feed ends a comment" {
   expect outcome(unended) == (60, true, 0) and Score.new(parse(unended)).calls.is_empty()
 }
 
+test "a dot can stand beside a cross, and have spaces round it" {
+  expect outcome("bells: 6\npattern: x.16.x . 16 x16,12") == (60, true, 0)
+}
+
+test "methods are in order of letter, and needn't have a name" {
+  methods = parse("leads: H\nmethod X  St  Simon's : x\nmethod H: 14\nbells: 4").repertoire.methods
+  expect methods.filter_map(method => method.letter) == "HX".char_list()
+  expect methods.map(method => method.name) == ["", "St Simon's"]
+}
+
 test "a call can come in the middle of a lead, as in Stedman" {
   stedman = "bells: 7\npattern: 3.1.7.3.1.3,1\ncall e: 5 at 3\ncall l: 5 at 9\n"
   expect parse(stedman).repertoire.methods[0].calls['l'].start == 8
   expect "{parse(stedman + "calls: e").ring().rows[3]}" == "3241576"
   expect outcome(stedman) == (84, true, 0)
 }
+
+test "a call is counted from each method's own lead end, or from its start" {
+  methods = parse(spliced_minor + "call e: 14 at 2\nleads: P").repertoire.methods
+  expect methods.map(method => (method.calls['b'].start, method.calls['e'].start))
+    == [(7, 1), (11, 1)]
+}
+
+test "a method's own call replaces the common one, whichever comes first" {
+  text = each(spliced_doubles, spliced_doubles.lines().reversed().join("\n"))
+  rows = parse(text + "\nleads: Gb Pb").ring().rows
+  expect "{rows[20]}" == "14532" and rows[19] == rows[9]
+}
+
+test "a call needn't fit a method that has its own" {
+  own = each("call e L: 14 at 2", "call e L: 14\ncall e P: 14")
+  expect problem_in(spliced_minor + "call e: 14 at 10\nleads: P\n{own}") == ""
+  expect problem_in(spliced_minor + "single: 14 at 99\nsingle L: 12\nsingle P: 12\nleads: Ps") == ""
+}
+
+// ## Mistakes
 
 test "a mistake is refused with its line" {
   expect problem_in("") == "it needs a line such as bells: 8"
@@ -83,336 +133,6 @@ test "a mistake after the pattern is refused with its line" {
     ("calls: p\ncalls: s", "line 4: no call has been given the letter s"),
   )
   expect problem_in(bare_minor + lines) == problem
-}
-
-test "a mistake in the pattern is found before one in a call, and that before a missing line" {
-  expect problem_in("bells: 6\nbob: 18\npattern: x19\ncalls: z")
-    == "line 3: 9 isn't a place on 6 bells"
-  expect problem_in("bells: 6\nbob: 18\n" + each("pattern: x16x16x16,12\ncalls: z", ""))
-    == "line 2: 8 isn't a place on 6 bells"
-  expect problem_in("bells: 6\nbob: 14") == "it needs a line such as pattern: x18x18x18x18,12"
-}
-
-test "each line of calls is read whole, and then rung, before the next is read" {
-  expect problem_in(minor + "calls: z 2(p") == "line 4: a ( isn't closed on this line"
-  expect problem_in(minor + "calls: z\ncalls: 2(p") == "line 4: no call has been given the letter z"
-}
-
-test "a damaged file is read or refused, and never crashes" (at: u8, stray: Char, cut: Bool) {
-  var chars = samples.grandsire.char_list()
-  position = chars.size - 1 - Int(at) % 90
-  if cut { _ = chars.remove(position) } else { chars[position] = stray }
-  found = parse(chars.map(char => "{char}").join("")) catch _ { return }
-  expect found.ring().rows.size == found.length + 1
-}
-
-// What the program rings for this file, or none if it can't reach one of the positions.
-fn touch_of(text: Str) -> Touch? {
-  written = parse(text) catch problem {
-    expect problem.message.contains(" never puts the tenor at ")
-    return none
-  }
-
-  Touch {
-    orders: written.ring().rows.map(each => "{each}".char_list()),
-    leads: written.leads.map(lead => lead.call),
-    methods: written.leads.map(lead => written.repertoire.methods[lead.method].letter),
-    starts: written.edges[..written.leads.size],
-  }
-}
-
-// The file's text is there so that a failure shows it.
-fn expect_as_modeled(plan: Plan) {
-  text = plan.text()
-  expect (text, touch_of(text)) == (text, plan.ring())
-}
-
-test "positions, counts, brackets and three dots match the model" (seed: Int) {
-  var rng = random.new(seed)
-  for _ in 0..10 { expect_as_modeled(model.any_plan(edit rng, most_bells: 12)) }
-}
-
-test "each position is in its own place, on any number of bells" {
-  // Each lead is two changes of plain hunt, which bring the tenor to every place in turn.
-  (stage, position) = (each(2..=33), each("IBFVMWH".char_list()))
-  hunt: List<model.Places> = if stage % 2 == 0 { [[], [1, stage]] } else { [[stage], [1]] }
-  plan = Plan {
-    stage,
-    pattern: hunt,
-    calls: [model.Call { letter: 'b', at: 2, changes: [hunt[1]] }],
-    lines: [[Item.position('b', position)]],
-  }
-
-  expect_as_modeled(plan)
-  if stage >= 5 { expect plan.ring() is not none }
-}
-
-// This is what ringers mean by the names, so it doesn't rely on the model or on README.md.
-test "a course of Plain Bob has the Wrong first, and ends with the Middle and the Home" {
-  stage = each(7..=33)  // On fewer bells, a bob moves the tenor away from one of them.
-  back = row.symbol(stage - 1)
-  half_lead = if stage % 2 == 0 {
-    "x1{back}".repeat(stage / 2)
-  } else {
-    "{back}.1.".repeat(stage / 2) + "{back}"
-  }
-
-  plain_bob = "bells: {stage}\npattern: {half_lead},12\nbob: 14\nsingle: 1234\n"
-  call = each("", "s")
-  leads = ["W", "M", "H"].map(at => parse(plain_bob + "calls: {call}{at}").leads.size)
-  expect leads == [1, stage - 2, stage - 1]
-}
-
-// How many changes it has, and its last row.
-fn end_of(text: Str) -> (Size, Text) {
-  written = parse(text)
-  (written.length, "{written.ring().rows[written.length]}")
-}
-
-test "Wrong comes before Middle in Triples" {
-  triples = "bells: 7\npattern: 7.1.7.1.7.1.7,127\nbob: 147\n"
-  expect outcome(triples + "calls: 5(W M H)") == (420, true, 0)
-  calls = Score.new(parse(triples + "calls: 5(W M H)")).calls
-  expect calls.size == 15 and calls[..3] == [14, 70, 84]
-  expect outcome(triples + "calls: 5(M W H)") == (840, false, 505)
-  expect end_of(triples + "calls: 5(M W H)") == (840, "1654327")
-}
-
-test "a Wrong and a Middle end at their known rows in Caters and in Major" {
-  caters = "bells: 9\npattern: 9.1.9.1.9.1.9.1.9,129\nbob: 149\n"
-  expect end_of(plain_bob_major + "calls: W") == (16, "12357486")
-  expect end_of(plain_bob_major + "calls: M") == (96, "16423857")
-  expect end_of(caters + "calls: W") == (18, "123574968")
-  expect end_of(caters + "calls: M") == (126, "164238597")
-}
-
-test "pH rings plain leads until the tenor is home, and makes no call" {
-  expect outcome(minor + "calls: ppH") == (60, true, 0)
-  (calls, count, length, last) =
-    each(("ppH", 0, 60, "123456"), ("p p H", 1, 60, "142356"), ("pW", 0, 12, "135264"))
-  text = minor + "calls: {calls}"
-  expect end_of(text) == (length, last) and Score.new(parse(text)).calls.size == count
-}
-
-test "in Doubles, a Middle is Fourths and a Wrong is Before" {
-  doubles = "bells: 5\npattern: 5.1.5.1.5,125\nbob: 145\n"
-  expect end_of(doubles + "calls: " + each("F", "M")) == (10, "12354")
-  expect end_of(doubles + "calls: " + each("B", "W")) == (20, "13542")
-  expect outcome(doubles + "calls: 3H") == (120, true, 0)
-}
-
-test "three dots match the model for every short touch on three bells" {
-  changes: List<model.Places> = [[1], [3], [1, 2, 3]]
-  for pattern in changes.flat_map(a => changes.flat_map(b => changes.map(c => [a, b, c]))) {
-    for (at, call) in [1, 2, 3].flat_map(at => changes.map(call => (at, call))) {
-      for leads in ["", "p", "b", "pp", "pb", "bp", "bb"] {
-        expect_as_modeled(Plan {
-          stage: 3,
-          pattern,
-          calls: [model.Call { letter: 'b', at, changes: [call] }],
-          lines: leads.char_list().map(letter => [Item.lead(letter)]),
-          rings_on: true,
-        })
-      }
-    }
-  }
-}
-
-test "three dots cut the last lead short only once its call has begun" {
-  // Rounds comes up at row 2 in a plain lead.
-  stumble = "bells: 4\npattern: xx14.14\ncalls: b ...\n"
-  expect parse(stumble + "bob: x at 2").length == 2
-  expect parse(stumble + "bob: 14 at 3").length == 4
-}
-
-test "three dots end at rounds in a plain last lead, but not before it" {
-  // No plain lead of this Grandsire course ends in rounds.
-  with_bob = "bells: 5\npattern: 3,1.5.1.5.1\nbob: 3.1\n"
-  expect outcome(with_bob + "calls: " + each("p b p ...", "p b p p ...")) == (39, true, 0)
-  expect outcome(bare_minor + "calls: 6p ...") == (120, true, 60)
-}
-
-test "a stray character is refused with its line, wherever it is" (seed: Int) {
-  var rng = random.new(seed)
-  plan = model.any_plan_of_kind(edit rng, is_spliced: each(false, true), most_bells: 12)
-  if plan.ring() is none { return }
-
-  lines = plan.text().lines().map(line => copy line)
-  for index, line in lines {
-    var damaged = copy lines
-    stray = try rng.choice(["?", "!", "*", "&", "/", ";", "=", "[", "]", "é", "\u{a0}", ":"])
-    damaged[index].insert(rng.below(line.size + 1), stray)
-    text = damaged.join("\n")
-    name = damaged[index].cut(':').0.trim()
-    if damaged[index].ends_with(": ...\u{a0}") {
-      expect touch_of(text) == plan.ring()
-    } else if lines[index + 1..].find_where(later => later.starts_with("{name}:")) is some(between)
-        and name.starts_with("call ") {
-      // A colon has made a method's own call into the common one, which is then given twice.
-      expect problem_in(text)
-        == "line {index + between + 2}: line {index + 1} has already given this"
-    } else {
-      expect (text, problem_in(text).cut(':').0) == (text, "line {index + 1}")
-    }
-  }
-}
-
-test "a no-break space after three dots is only a space" {
-  expect outcome(bare_minor + "calls: p ...\u{a0}") == (60, true, 0)
-}
-
-const over_limit = "a composition can't have more than 2,000,000 changes"
-
-test "a composition can have two million changes, and no more" {
-  expect parse(bare_minimus + "calls: 250000p").length == 2_000_000
-  expect problem_in(bare_minimus + "calls: 250001p") == "line 3: {over_limit}"
-}
-
-test "three dots and positions count toward the limit" {
-  expect parse(bare_minimus + "calls: 249998p ...").length == 1_999_992
-  expect problem_in(bare_minimus + "calls: 250000p\ncalls: ...") == "line 4: {over_limit}"
-  expect parse(minor + "calls: 33333H").length == 1_999_980
-  expect problem_in(minor + "calls: 33334H") == "line 4: {over_limit}"
-}
-
-test "a runaway count is refused with its line" {
-  calls = each("10000000p", "9999999999999H", "100000(100000(100000p))", "99999999999999999999p")
-  expect problem_in(minor + "calls: {calls}") == "line 4: {over_limit}"
-}
-
-test "the line that passes the limit is named, even if a later one runs away" {
-  expect parse(minor + "calls: 2b\ncalls: 9999p", limit: 23) fails Problem { line: some(4), .. }
-
-  expect parse(bare_minor + "bob: 14 at 2\ncalls: 2b\ncalls: 9999p", limit: 23) fails Problem {
-    line: some(4),
-    ..,
-  }
-}
-
-// It's rung whole if it fits, and is otherwise refused on the line that rings one change too many.
-fn expect_limit_as_modeled(plan: Plan, length: Size, limit: Size) {
-  text = plan.text()
-  written = parse(text, limit) catch problem {
-    expect length > limit
-    expect (text, problem) == (text, too_long(plan.line_of(limit + 1), limit))
-    return
-  }
-
-  expect length <= limit
-  expect (text, written.length) == (text, length)
-}
-
-test "a file is refused for its length exactly when the model rings too many changes" (seed: Int) {
-  var rng = random.new(seed)
-  is_spliced = each(false, true)
-  for _ in 0..5 {
-    plan = model.any_plan_of_kind(edit rng, is_spliced, most_bells: 8)
-    touch = plan.ring() else continue
-    length = touch.orders.size - 1
-    for limit in [rng.below(length), length - 1, length, length + 1] {
-      expect_limit_as_modeled(plan, length, limit)
-    }
-  }
-}
-
-test "only the changes that three dots leave are counted" {
-  // They cut the first of these short, and add nothing to the second, which never comes round.
-  expect parse("bells: 4\npattern: xx14.14\nbob: x at 2\ncalls: b\ncalls: ...", limit: 2).length
-    == 2
-  expect parse(minor + "calls: b ...", limit: 12).length == 12
-}
-
-test "a plain last lead may start within the limit and come round there" {
-  // Rounds comes two changes into each lead of three, and the last lead ends past the limit.
-  text = "bells: 2\npattern: x.x.12\ncalls: 666667p"
-  expect parse(text + each(" ...", "\ncalls: ...")).length == 2_000_000
-  expect problem_in(text) == "line 3: {over_limit}"
-}
-
-test "a course far longer than the limit isn't rung to its end" {
-  // A lead moves the bells in cycles of 3, 4, 5, 7 and 11, so a course has 462 million changes.
-  lead = "3THV.1478AJ" + "xx".repeat(50_000)
-  text = "bells: 30\npattern: {lead}\nbob: 12\n"
-  expect problem_in(text) == "line 2: {over_limit}"
-  expect problem_in(text + "calls: p ...") == "line 4: {over_limit}"
-  expect parse(text + "calls: b ...").length == 100_002
-}
-
-test "a spare dot is refused with its line" {
-  spare_dot = "a dot needs a change on each side, so is one missing?"
-  pattern = each("5.1..1.5,125", "5.1. .1.5,125", ".1.5.1.5,125", "5.1.5.1.,125")
-  expect problem_in("bells: 5\npattern: {pattern}") == "line 2: {spare_dot}"
-
-  call = each("bob: 3..1", "single: .123", "call e: 3. at 2")
-  expect problem_in("bells: 5\npattern: 3,1.5.1.5.1\n{call}") == "line 3: {spare_dot}"
-}
-
-test "a dot can stand beside a cross, and have spaces round it" {
-  expect outcome("bells: 6\npattern: x.16.x . 16 x16,12") == (60, true, 0)
-}
-
-// Each lead's method and call, as in "Pp Lb".
-fn leads_in(text: Str) -> Text {
-  written = parse(text)
-  letters = written.repertoire.methods.filter_map(method => method.letter)
-  written.leads.map(lead => "{letters[lead.method]}{lead.call}").join(" ")
-}
-
-test "spliced touches have their known lengths and repeats" {
-  (leads, expected) = each(
-    ("5(P Lb)", (100, true, 0)),
-    ("3(PLPb)", (96, true, 0)),
-    ("PLPb LPPb PLPb", (96, true, 0)),
-    ("5(PL)", (100, true, 40)),
-    ("P L ...", (36, true, 0)),
-    ("5P", (60, true, 0)),
-  )
-  expect outcome(spliced_minor + "leads: {leads}") == expected
-}
-
-test "a capital is a lead, and a small letter straight after it is its call" {
-  leads = each("P Lb Lb P", "PLbLbPp", "P2LbP", "Pp 2(Lb)\nleads: (P)")
-  expect leads_in(spliced_minor + "leads: {leads}") == "Pp Lb Lb Pp"
-}
-
-test "three dots ring on in the last listed lead's method" {
-  expect leads_in(spliced_minor + each("leads: P L ...", "leads: PL\nleads: ...")) == "Pp Lp Lp Lp"
-  expect outcome(spliced_doubles + "leads: P P Gb ...") == (29, true, 0)
-}
-
-test "three dots end a spliced touch partway through a plain last lead" {
-  text = spliced_with_cambridge + "leads: Pb C Ls C ..."
-  expect outcome(text) == (46, true, 0) and Score.new(parse(text)).calls.size == 2
-}
-
-test "a last lead is rung past rounds without the dots, or if its call is still to come" {
-  (leads, repeats, last) = each(("Pb C Ls C", 5, "164532"), ("Pb C Ls Cb ...", 4, "156432"))
-  text = spliced_with_cambridge + "leads: {leads}"
-  expect outcome(text) == (68, false, repeats) and end_of(text) == (68, last)
-}
-
-test "methods are in order of letter, and needn't have a name" {
-  methods = parse("leads: H\nmethod X  St  Simon's : x\nmethod H: 14\nbells: 4").repertoire.methods
-  expect methods.filter_map(method => method.letter) == "HX".char_list()
-  expect methods.map(method => method.name) == ["", "St Simon's"]
-}
-
-test "a call is counted from each method's own lead end, or from its start" {
-  methods = parse(spliced_minor + "call e: 14 at 2\nleads: P").repertoire.methods
-  expect methods.map(method => (method.calls['b'].start, method.calls['e'].start))
-    == [(7, 1), (11, 1)]
-}
-
-test "a method's own call replaces the common one, whichever comes first" {
-  text = each(spliced_doubles, spliced_doubles.lines().reversed().join("\n"))
-  rows = parse(text + "\nleads: Gb Pb").ring().rows
-  expect "{rows[20]}" == "14532" and rows[19] == rows[9]
-}
-
-test "a call needn't fit a method that has its own" {
-  own = each("call e L: 14 at 2", "call e L: 14\ncall e P: 14")
-  expect problem_in(spliced_minor + "call e: 14 at 10\nleads: P\n{own}") == ""
-  expect problem_in(spliced_minor + "single: 14 at 99\nsingle L: 12\nsingle P: 12\nleads: Ps") == ""
 }
 
 test "a mistake in a spliced file is refused with its line" {
@@ -459,6 +179,68 @@ test "methods and leads need each other, and can't follow a pattern" {
   expect problem_in(bare_minor + "bob P: 14") == "line 3: no method has been given the letter P"
 }
 
+test "a spare dot is refused with its line" {
+  spare_dot = "a dot needs a change on each side, so is one missing?"
+  pattern = each("5.1..1.5,125", "5.1. .1.5,125", ".1.5.1.5,125", "5.1.5.1.,125")
+  expect problem_in("bells: 5\npattern: {pattern}") == "line 2: {spare_dot}"
+
+  call = each("bob: 3..1", "single: .123", "call e: 3. at 2")
+  expect problem_in("bells: 5\npattern: 3,1.5.1.5.1\n{call}") == "line 3: {spare_dot}"
+}
+
+test "a mistake in the pattern is found before one in a call, and that before a missing line" {
+  expect problem_in("bells: 6\nbob: 18\npattern: x19\ncalls: z")
+    == "line 3: 9 isn't a place on 6 bells"
+  expect problem_in("bells: 6\nbob: 18\n" + each("pattern: x16x16x16,12\ncalls: z", ""))
+    == "line 2: 8 isn't a place on 6 bells"
+  expect problem_in("bells: 6\nbob: 14") == "it needs a line such as pattern: x18x18x18x18,12"
+}
+
+test "each line of calls is read whole, and then rung, before the next is read" {
+  expect problem_in(minor + "calls: z 2(p") == "line 4: a ( isn't closed on this line"
+  expect problem_in(minor + "calls: z\ncalls: 2(p") == "line 4: no call has been given the letter z"
+}
+
+test "a stray character is refused with its line, wherever it is" (seed: Int) {
+  var rng = random.new(seed)
+  plan = model.any_plan_of_kind(edit rng, is_spliced: each(false, true), most_bells: 12)
+  if plan.ring() is none { return }
+
+  lines = plan.text().lines().map(line => copy line)
+  for index, line in lines {
+    var damaged = copy lines
+    stray = try rng.choice(["?", "!", "*", "&", "/", ";", "=", "[", "]", "é", "\u{a0}", ":"])
+    damaged[index].insert(rng.below(line.size + 1), stray)
+    text = damaged.join("\n")
+    name = damaged[index].cut(':').0.trim()
+    if damaged[index].ends_with(": ...\u{a0}") {
+      expect touch_of(text) == plan.ring()
+    } else if lines[index + 1..].find_where(later => later.starts_with("{name}:")) is some(between)
+        and name.starts_with("call ") {
+      // A colon has made a method's own call into the common one, which is then given twice.
+      expect problem_in(text)
+        == "line {index + between + 2}: line {index + 1} has already given this"
+    } else {
+      expect (text, problem_in(text).cut(':').0) == (text, "line {index + 1}")
+    }
+  }
+}
+
+test "a damaged file is read or refused, and never crashes" (at: u8, stray: Char, cut: Bool) {
+  var chars = samples.grandsire.char_list()
+  position = chars.size - 1 - Int(at) % 90
+  if cut { _ = chars.remove(position) } else { chars[position] = stray }
+  found = parse(chars.map(char => "{char}").join("")) catch _ { return }
+  expect found.ring().rows.size == found.length + 1
+}
+
+// ## The limit
+
+test "a composition can have two million changes, and no more" {
+  expect parse(bare_minimus + "calls: 250000p").length == 2_000_000
+  expect problem_in(bare_minimus + "calls: 250001p") == "line 3: {over_limit}"
+}
+
 test "a spliced composition has the same limit" {
   longest = spliced_minor + "leads: 100000(PL)\n"
   expect parse(longest).length == 2_000_000
@@ -466,65 +248,59 @@ test "a spliced composition has the same limit" {
   expect problem_in(spliced_minor + "leads: 100000(100000(PL))") == "line 5: {over_limit}"
 }
 
-test "spliced methods, their calls and their leads match the model" (seed: Int) {
-  var rng = random.new(seed)
-  for _ in 0..10 {
-    expect_as_modeled(model.any_spliced_plan(edit rng, most_bells: 8))
+test "three dots and positions count toward the limit" {
+  expect parse(bare_minimus + "calls: 249998p ...").length == 1_999_992
+  expect problem_in(bare_minimus + "calls: 250000p\ncalls: ...") == "line 4: {over_limit}"
+  expect parse(minor + "calls: 33333H").length == 1_999_980
+  expect problem_in(minor + "calls: 33334H") == "line 4: {over_limit}"
+}
+
+test "only the changes that three dots leave are counted" {
+  // They cut the first of these short, and add nothing to the second, which never comes round.
+  expect parse("bells: 4\npattern: xx14.14\nbob: x at 2\ncalls: b\ncalls: ...", limit: 2).length
+    == 2
+  expect parse(minor + "calls: b ...", limit: 12).length == 12
+}
+
+test "a plain last lead may start within the limit and come round there" {
+  // Rounds comes two changes into each lead of three, and the last lead ends past the limit.
+  text = "bells: 2\npattern: x.x.12\ncalls: 666667p"
+  expect parse(text + each(" ...", "\ncalls: ...")).length == 2_000_000
+  expect problem_in(text) == "line 3: {over_limit}"
+}
+
+test "a runaway count is refused with its line" {
+  calls = each("10000000p", "9999999999999H", "100000(100000(100000p))", "99999999999999999999p")
+  expect problem_in(minor + "calls: {calls}") == "line 4: {over_limit}"
+}
+
+test "the line that passes the limit is named, even if a later one runs away" {
+  expect parse(minor + "calls: 2b\ncalls: 9999p", limit: 23) fails Problem { line: some(4), .. }
+
+  expect parse(bare_minor + "bob: 14 at 2\ncalls: 2b\ncalls: 9999p", limit: 23) fails Problem {
+    line: some(4),
+    ..,
   }
 }
 
-const spaced_count = "a count can't have a space after it"
-
-test "a count with a space after it is refused" {
-  leads = each("P2 L", "5 (P Lb)")
-  expect problem_in(spliced_with_cambridge + "leads: {leads}") == "line 7: {spaced_count}"
-  calls = each("W 4 H", "3 H", "3\tH", "2 (W H)", "p 3 ...", "0 H", "99999999999999999999 H")
-  expect problem_in(minor + "calls: {calls}") == "line 4: {spaced_count}"
+test "a course far longer than the limit isn't rung to its end" {
+  // A lead moves the bells in cycles of 3, 4, 5, 7 and 11, so a course has 462 million changes.
+  lead = "3THV.1478AJ" + "xx".repeat(50_000)
+  text = "bells: 30\npattern: {lead}\nbob: 12\n"
+  expect problem_in(text) == "line 2: {over_limit}"
+  expect problem_in(text + "calls: p ...") == "line 4: {over_limit}"
+  expect parse(text + "calls: b ...").length == 100_002
 }
 
-test "a count at the end of a line lacks its call, even if spaces follow" {
-  expect problem_in(bare_minor + "calls: p 2" + each("", " ", "\t", " \r\ncalls: p"))
-    == "line 3: expected a call after the number"
-}
-
-test "a count belongs to what it touches next" {
-  expect outcome(spliced_with_cambridge + "leads: 2P L") == (32, true, 0)
-  expect end_of(spliced_with_cambridge + "leads: P2L") == (28, "156342")
-  expect outcome(minor + "calls: 2( W H )") == (120, true, 0)
-}
-
-test "a gap is refused after any count, and changes nothing beside a space or a bracket" (
-  seed: Int,
-) {
+test "a file is refused for its length exactly when the model rings too many changes" (seed: Int) {
   var rng = random.new(seed)
-  plan = model.any_plan_of_kind(edit rng, is_spliced: each(false, true), most_bells: 8)
-  expected = plan.ring() else return
-
-  lines = plan.text().lines().map(line => copy line)
-  for index, line in lines {
-    if line.cut(':').0 is not "calls" | "leads" { continue }
-    for at in "calls: ".size..line.size {
-      is_after_count = line[at - 1].is_digit()
-      if not is_after_count and not " ()".has(line[at - 1]) and not " ()".has(line[at]) { continue }
-
-      var spaced = copy lines
-      spaced[index].insert(at, try rng.choice([" ", "\t", "  ", "\t "]))
-      text = spaced.join("\n")
-      if is_after_count {
-        expect (text, problem_in(text)) == (text, "line {index + 1}: {spaced_count}")
-      } else {
-        expect (text, touch_of(text)) == (text, some(expected))
-      }
+  is_spliced = each(false, true)
+  for _ in 0..5 {
+    plan = model.any_plan_of_kind(edit rng, is_spliced, most_bells: 8)
+    touch = plan.ring() else continue
+    length = touch.orders.size - 1
+    for limit in [rng.below(length), length - 1, length, length + 1] {
+      expect_limit_as_modeled(plan, length, limit)
     }
   }
-}
-
-test "spliced leads mean the same with no spaces between them" (seed: Int) {
-  var rng = random.new(seed)
-  plan = model.any_spliced_plan(edit rng, most_bells: 8)
-  text = plan.text()
-    .lines()
-    .map(line => if line.starts_with("leads:") { line.replace(" ", "") } else { copy line })
-    .join("\n")
-  expect (text, touch_of(text)) == (text, plan.ring())
 }
