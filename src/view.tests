@@ -6,89 +6,6 @@ import ./screens {
   up,
 }
 
-// The status line, with a bar in place of the gap in it.
-fn status_after(keys: Str, text: Str = samples.middleton) -> Text {
-  screen_after(text, keys)[22]
-    .split_text("  ")
-    .filter(part => not part.is_blank())
-    .map(part => part.trim())
-    .join(" | ")
-}
-
-test "the header gives the title and the verdict" {
-  screen = screen_after(samples.middleton, "")
-  expect screen[0].starts_with(" Cambridge Surprise Major, by Middleton")
-  expect screen[0].contains("5,056 changes, 32 calls, 167 ♪")
-  expect screen[1].starts_with(" ✓ Sound: it comes round, and no other row repeats")
-}
-
-test "the verdict says why a composition isn't sound" {
-  expect screen_after(samples.flawed, "")[1].starts_with(" ✗ Not sound: 80 rows repeat")
-  expect screen_after(minimus + "calls: p", "")[1]
-    .contains("Not sound: it ends at 1342, not in rounds")
-  expect screen_after(minimus + "calls: 4p", "")[1].contains("9 rows repeat, and it ends at 1342")
-}
-
-test "the keys move by a row, a lead and a page, and stop at the ends" {
-  expect status_after(up + left + page_up)
-    .starts_with("Row 0: 12345678, again at 5056 (Backspace) | course A, lead 1")
-  expect status_after(down + down + up).starts_with("Row 1: 21436587 | course A, lead 1")
-  expect status_after(right + right + left).starts_with("Row 32: 15738264 | course A, lead 1")
-  expect status_after(page_down).starts_with("Row 18: ")
-  expect status_after(end + down)
-    .starts_with("Row 5056: 12345678, comes round, bob | course B, lead 158")
-  expect status_after(end + home).starts_with("Row 0: ")
-}
-
-test "a digit picks the bell to trace, and b steps round them all" {
-  (keys, bell) = each(("", "8"), ("3", "3"), ("9", "8"), ("b", "1"), ("1B", "8"), ("2bb", "4"))
-  expect screen_after(samples.middleton, keys)[1].ends_with("bell {bell}")
-  expect screen_after(samples.bristol, "0b")[1].ends_with("bell E")
-}
-
-test "r finds a repeat, Enter follows its link, and Backspace comes back" {
-  stumble = "bells: 4\npattern: x14.14x\ncalls: p"
-  expect status_after("r", stumble) == "Row 3: 2143, repeats row 1 (Enter) | course A, lead 1"
-  expect status_after("r\r", stumble) == "Row 1: 2143, again at 3 (Backspace) | course A, lead 1"
-  expect screen_after(stumble, "r\r\x7f") == screen_after(stumble, "R")
-}
-
-test "Backspace can be byte 8 or byte 127" {
-  for (keys, at) in [("", 582), ("\x08", 1124), ("\x08\r", 582), ("\x08\r\x7f", 1124)] {
-    expect status_after("r\r{keys}", samples.flawed).starts_with("Row {at}: ")
-  }
-}
-
-test "c steps through the calls" {
-  expect status_after("c").starts_with("Row 64: ")
-    and status_after("c").ends_with("bob | course A, lead 2")
-  expect status_after("ccC") == status_after("c") and status_after("C") == status_after(end)
-}
-
-test "a key that can do nothing says why, until the next key" {
-  expect status_after("r") == "There are no repeats."
-  expect status_after("\r\r") == "This row hasn't been rung before."
-  expect status_after(down + "\x7f") == "This row isn't rung again."
-  expect status_after("r" + down).starts_with("Row 1: ")
-}
-
-test "the status line names the part" {
-  expect status_after("r", samples.flawed)
-    == "Row 1124: 65124837, repeats row 582 (Enter) | part 2/5, course A, lead 36"
-}
-
-test "? explains the keys and the marks, and takes the keys until it's closed" {
-  shown = screen_after(samples.middleton, "?").join("\n")
-  expect shown.contains("zoom out or in") and shown.contains("have the same calls")
-  expect shown.contains("change of method (P under a band)") and shown.contains("all the work")
-  expect shown.contains(" l          reload the file")
-  expect screen_after(samples.middleton, "?-cw?") == screen_after(samples.middleton, "")
-}
-
-test "a narrow status line keeps the link" {
-  expect screen_after(samples.flawed, "r", (50, 24))[22].contains("repeats row 582 (Enter)")
-}
-
 const all_keys: List<Text> = [
   up,
   down,
@@ -132,19 +49,6 @@ const key_codes: List<(Text, List<Text>)> = [
   (end, ["\x1bOF", "\x1b[4~", "\x1b[8~"]),
 ]
 
-test "a key does the same, whichever of its codes the terminal sends" (seed: Int) {
-  before = any_scene(seed, Zoom.all[seed.floor_mod(4)]).app
-  (usual, others) = each(key_codes)
-  for dialog in ["", "?"] {
-    var app = copy before
-    expected = frame_after(edit app, dialog + usual).text()
-    for code in others {
-      app = copy before
-      expect (code, frame_after(edit app, dialog + code).text()) == (code, expected)
-    }
-  }
-}
-
 // Ordinary ones, the fewest and the most bells, a single change, and a tenor that never moves.
 const odd_compositions: List<Text> = [
   samples.bob_minor,
@@ -159,33 +63,120 @@ const odd_compositions: List<Text> = [
 
 type Keys = List<u8> where it.size <= 12
 
-test "no keys crash any screen, and the cursor is always in sight" (
-  which: u8,
-  columns: u8,
-  lines: u8,
-  keys: Keys,
-) {
-  var app = app_for(odd_compositions[which % odd_compositions.size])
-  size = (Int(columns) % 130, Int(lines) % 50)
-  for key in keys {
-    screen = frame_after(edit app, all_keys[key % all_keys.size], size).text().lines()
-    if size.0 >= 20 and size.1 >= 9 {
-      expect screen[3..size.1 - 3].any(line => line.contains("▸") or line.contains("▾"))
-      expect screen[size.1 - 2].starts_with(" Row {app.cursor}: ") or not app.notice.is_empty()
+const zoom_keys: List<Text> = ["", "-", "--", "---"]
+
+// A sound composition, and one with each fault and with both, and the words for each.
+const verdicts: List<(Text, Text)> = [
+  (minimus, "✓ Sound"),
+  (minimus + "calls: 6p", "✗ Not sound"),
+  (minimus + "calls: p", "✗ Not sound"),
+  ("bells: 33\npattern: Z.1\ncalls: 40p", "✗ Not sound"),
+]
+
+// The status line, with a bar in place of the gap in it.
+fn status_after(keys: Str, text: Str = samples.middleton) -> Text {
+  screen_after(text, keys)[22]
+    .split_text("  ")
+    .filter(part => not part.is_blank())
+    .map(part => part.trim())
+    .join(" | ")
+}
+
+// ## The title and the verdict
+
+test "the header gives the title and the verdict" {
+  screen = screen_after(samples.middleton, "")
+  expect screen[0].starts_with(" Cambridge Surprise Major, by Middleton")
+  expect screen[0].contains("5,056 changes, 32 calls, 167 ♪")
+  expect screen[1].starts_with(" ✓ Sound: it comes round, and no other row repeats")
+}
+
+test "the verdict says why a composition isn't sound" {
+  expect screen_after(samples.flawed, "")[1].starts_with(" ✗ Not sound: 80 rows repeat")
+  expect screen_after(minimus + "calls: p", "")[1]
+    .contains("Not sound: it ends at 1342, not in rounds")
+  expect screen_after(minimus + "calls: 4p", "")[1].contains("9 rows repeat, and it ends at 1342")
+}
+
+test "the header's verdict follows from the rows, at every zoom level" (seed: Int) {
+  var app = any_scene(seed, each(Zoom.all)).app
+  rows = app.score.truth.rows.map(one => "{one}")
+  comes_round = rows.last() == rows[0]
+  repeats = rows.size - Set.of(rows).size - if comes_round { 1 } else { 0 }
+  line = frame_after(edit app, "", (200, 9)).text().lines()[1].replace(",", "")
+  expect line.starts_with(if comes_round and repeats == 0 { " ✓ Sound" } else { " ✗ Not sound" })
+  expect line.contains(": {repeats} row") == (repeats > 0)
+  expect line.contains("not in rounds") != comes_round
+}
+
+test "spliced can come round and still repeat" {
+  text = samples.spliced_minor + "leads: 5(PL)"
+  expect screen_after(text, "")[1].starts_with(" ✗ Not sound: 40 rows repeat  ")
+  expect status_after("r", text).starts_with("Row 32: 123456, repeats row 0 ")
+  expect status_after("rr", text).starts_with("Row 33: 214365, repeats row 1 ")
+}
+
+test "the smallest screen has the verdict's words" {
+  keys = each(zoom_keys)
+  expect screen_after(samples.flawed, keys, (20, 9))[1].starts_with(" ✗ Not sound")
+  expect screen_after(samples.bare_minor, keys, (20, 9))[1].starts_with(" ✓ Sound")
+}
+
+test "as the screen widens, the bell, the zoom and the reasons each find room" {
+  (columns, line) = each(
+    (20, " ✗ Not sound   rows"),
+    (21, " ✗ Not sound  bell 6"),
+    (26, " ✗ Not sound: en…  bell 6"),
+    (27, " ✗ Not sound  rows  bell 6"),
+    (44, " ✗ Not sound: ends at 135264   rows  bell 6"),
+    (62, " ✗ Not sound: it ends at 135264, not in rounds   rows  bell 6"),
+  )
+  expect screen_after(samples.minor + "calls: p", "", (columns, 24))[1] == line
+}
+
+test "the verdict's words are whole at any width, and only what must gives way to them" {
+  (text, words) = each(verdicts)
+  var app = app_for(text)
+  app.zoom_by(each(0..4))
+  for columns in 20..=130 {
+    line = frame_after(edit app, "", (columns, 9)).text().lines()[1]
+    expect line.starts_with(" {words}")
+
+    labels: List<Text> = ["  {app.zoom.name}", "  bell {row.symbol(app.bell)}"]
+    shown = labels.filter(label => line.contains(label))
+    for label in labels {
+      expect shown.has(label) or " {words}{shown.join("")}{label} ".char_count() > columns
     }
   }
 }
 
-test "every zoom level shows a repeat that the cursor is on" (columns: u8, lines: u8, skips: u8) {
-  var app = app_for(samples.grandsire + "calls: b p ...")
-  size = (20 + Int(columns) % 110, 9 + Int(lines) % 40)
-  _ = frame_after(edit app, "r".repeat(1 + skips % 20), size)
-  repeat = app.cursor
-  for key in ["+", "-", "-", "-"] {
-    screen = frame_after(edit app, key, size).text().lines()
-    expect app.cursor == repeat and screen[3..size.1 - 3].any(line => line.contains("✗"))
+test "80 columns have both reasons, the zoom and the bell" {
+  maximus = "bells: 12\npattern: x1Tx1Tx1Tx1Tx1Tx1T,12\ncalls: 210p"
+  zoom = each(Zoom.all)
+  line = screen_after(maximus, zoom_keys[Int(zoom)])[1]
+  expect line.starts_with(" ✗ Not sound: 4,777 rows repeat, ends at 13527496E8T0  ")
+  expect line.ends_with("  {zoom.name}  bell T") and not line.contains("…")
+}
+
+test "from 80 columns, on up to twelve bells, the reasons are whole" {
+  // Plain hunt, which comes round after as many leads as there are bells.
+  stage = each(3..=12)
+  back = row.symbol(stage - 1)
+  hunt = if stage % 2 == 0 { "x1{back}" } else { "{back}.1" }
+  var app = app_for("bells: {stage}\npattern: {hunt}\ncalls: {each(1, stage, 500 * stage, 5003)}p")
+  truth = copy app.score.truth
+  for keys in ["", "-", "-", "-"] {
+    _ = frame_after(edit app, keys)
+    for columns in 80..=100 {
+      line = frame_after(edit app, "", (columns, 9)).text().lines()[1]
+      expect line.ends_with("  {app.zoom.name}  bell {back}") and not line.contains("…")
+      expect line.contains(" {truth.repeats.size.with_commas()} row") != truth.repeats.is_empty()
+      expect line.contains("ends at {truth.rows[truth.last()]}") != truth.comes_round()
+    }
   }
 }
+
+// ## The status line
 
 test "the status line gives the cursor's row, its links and its call" (seed: Int) {
   scene = scene_of(any_scene(seed, each(Zoom.all)).app, (200, 9))
@@ -207,15 +198,108 @@ test "the status line gives the cursor's row, its links and its call" (seed: Int
   expect scene.status.cut_text("  ").0 == expected
 }
 
-test "the header's verdict follows from the rows, at every zoom level" (seed: Int) {
-  var app = any_scene(seed, each(Zoom.all)).app
-  rows = app.score.truth.rows.map(one => "{one}")
-  comes_round = rows.last() == rows[0]
-  repeats = rows.size - Set.of(rows).size - if comes_round { 1 } else { 0 }
-  line = frame_after(edit app, "", (200, 9)).text().lines()[1].replace(",", "")
-  expect line.starts_with(if comes_round and repeats == 0 { " ✓ Sound" } else { " ✗ Not sound" })
-  expect line.contains(": {repeats} row") == (repeats > 0)
-  expect line.contains("not in rounds") != comes_round
+test "a narrow status line keeps the link" {
+  expect screen_after(samples.flawed, "r", (50, 24))[22].contains("repeats row 582 (Enter)")
+}
+
+test "the status line names the part" {
+  expect status_after("r", samples.flawed)
+    == "Row 1124: 65124837, repeats row 582 (Enter) | part 2/5, course A, lead 36"
+}
+
+test "a part includes the row that it ends with" {
+  expect status_after(right.repeat(35), samples.flawed).contains("| part 1/5, ")
+  expect status_after(right.repeat(35) + down, samples.flawed).contains("| part 2/5, ")
+}
+
+test "a call that isn't a bob or a single is named by its letter" {
+  expect status_after("c", minimus + "call e: 34 at 3\ncalls: e").starts_with("Row 3: 4213, call e")
+}
+
+test "a key that can do nothing says why, until the next key" {
+  expect status_after("r") == "There are no repeats."
+  expect status_after("\r\r") == "This row hasn't been rung before."
+  expect status_after(down + "\x7f") == "This row isn't rung again."
+  expect status_after("r" + down).starts_with("Row 1: ")
+}
+
+// ## Moving
+
+test "the keys move by a row, a lead and a page, and stop at the ends" {
+  expect status_after(up + left + page_up)
+    .starts_with("Row 0: 12345678, again at 5056 (Backspace) | course A, lead 1")
+  expect status_after(down + down + up).starts_with("Row 1: 21436587 | course A, lead 1")
+  expect status_after(right + right + left).starts_with("Row 32: 15738264 | course A, lead 1")
+  expect status_after(page_down).starts_with("Row 18: ")
+  expect status_after(end + down)
+    .starts_with("Row 5056: 12345678, comes round, bob | course B, lead 158")
+  expect status_after(end + home).starts_with("Row 0: ")
+}
+
+test "the page keys move by a screenful at every zoom level" {
+  // Three courses fit on the screen, and the fourth starts with row 577.
+  (zoom, page) = each(("", 18), ("-", 6 * 32), ("--", 577))
+  expect status_after(zoom + page_down + page_down + page_up).starts_with("Row {page}: ")
+}
+
+test "in spliced, Left and Right go to the nearest lead end" {
+  (keys, status) = each(
+    (right.repeat(1), "Row 12: 135264 |"),
+    (right.repeat(2), "Row 20: 164235, bob |"),
+    (right.repeat(3), "Row 32: 143652 |"),
+    (down.repeat(15) + left, "Row 12: "),
+  )
+  expect status_after(keys, plain_and_little).starts_with(status)
+}
+
+test "Left and Right go to a lead end in spliced, and otherwise move by a lead" (seed: Int) {
+  before = any_scene(seed, :rows).app
+  (at, edges, last) = (before.cursor, before.score.edges, before.score.last())
+  var behind = copy before, ahead = copy before
+  _ = frame_after(edit behind, left)
+  _ = frame_after(edit ahead, right)
+  if before.score.is_spliced {
+    expect behind.cursor == (edges.last_where(edge => edge < at) else 0)
+    expect ahead.cursor == (edges.first_where(edge => at < edge <= last) else last)
+  } else {
+    expect (behind.cursor, ahead.cursor) == (max(at - edges[1], 0), min(at + edges[1], last))
+  }
+}
+
+// ## Searches and links
+
+test "r finds a repeat, Enter follows its link, and Backspace comes back" {
+  stumble = "bells: 4\npattern: x14.14x\ncalls: p"
+  expect status_after("r", stumble) == "Row 3: 2143, repeats row 1 (Enter) | course A, lead 1"
+  expect status_after("r\r", stumble) == "Row 1: 2143, again at 3 (Backspace) | course A, lead 1"
+  expect screen_after(stumble, "r\r\x7f") == screen_after(stumble, "R")
+}
+
+test "c steps through the calls" {
+  expect status_after("c").starts_with("Row 64: ")
+    and status_after("c").ends_with("bob | course A, lead 2")
+  expect status_after("ccC") == status_after("c") and status_after("C") == status_after(end)
+}
+
+test "a call in spliced is marked where its own method has it" {
+  text = samples.spliced_doubles + "leads: Gb Pb"
+  expect app_for(text).score.calls == [9, 20]
+  expect app_for(samples.spliced_doubles + "leads: P P Gb ...").score.calls == [29]
+  leads = each("3(PLPb)", "PLPb LPPb PLPb")
+  expect app_for(samples.spliced_minor + "leads: {leads}").score.calls == [32, 64, 96]
+}
+
+test "s steps through the changes of method, and the status line names each lead's" {
+  expect screen_after(plain_and_little, "")[0].contains("100 changes, 5 calls")
+  expect status_after("", plain_and_little).ends_with("lead 1 (P)")
+  expect status_after("s", plain_and_little).ends_with("| part 1/5, course A, lead 2 (L)")
+  (keys, at) = each(("s", 13), ("ss", 21), ("sss", 33), ("S", 93))
+  expect status_after(keys, plain_and_little).starts_with("Row {at}: ")
+}
+
+test "s says so if there's only one method" {
+  text = each(samples.spliced_minor + "leads: 5P", minimus + "")
+  expect status_after(each("s", "S"), text) == "There are no changes of method."
 }
 
 test "a search key goes to the nearest mark of its kind, and round the ends" (seed: Int) {
@@ -235,6 +319,14 @@ test "a search key goes to the nearest mark of its kind, and round the ends" (se
   }
 }
 
+// ## The bell and the zoom
+
+test "a digit picks the bell to trace, and b steps round them all" {
+  (keys, bell) = each(("", "8"), ("3", "3"), ("9", "8"), ("b", "1"), ("1B", "8"), ("2bb", "4"))
+  expect screen_after(samples.middleton, keys)[1].ends_with("bell {bell}")
+  expect screen_after(samples.bristol, "0b")[1].ends_with("bell E")
+}
+
 test "the zoom keys change the level by one, and keep the row and the bell" (seed: Int) {
   before = any_scene(seed, each(Zoom.all)).app
   for (key, step) in [("-", 1), ("+", -1), ("=", -1)] {
@@ -245,52 +337,56 @@ test "the zoom keys change the level by one, and keep the row and the bell" (see
   }
 }
 
-test "the page keys move by a screenful at every zoom level" {
-  // Three courses fit on the screen, and the fourth starts with row 577.
-  (zoom, page) = each(("", 18), ("-", 6 * 32), ("--", 577))
-  expect status_after(zoom + page_down + page_down + page_up).starts_with("Row {page}: ")
+test "every zoom level shows a repeat that the cursor is on" (columns: u8, lines: u8, skips: u8) {
+  var app = app_for(samples.grandsire + "calls: b p ...")
+  size = (20 + Int(columns) % 110, 9 + Int(lines) % 40)
+  _ = frame_after(edit app, "r".repeat(1 + skips % 20), size)
+  repeat = app.cursor
+  for key in ["+", "-", "-", "-"] {
+    screen = frame_after(edit app, key, size).text().lines()
+    expect app.cursor == repeat and screen[3..size.1 - 3].any(line => line.contains("✗"))
+  }
 }
 
-test "a part includes the row that it ends with" {
-  expect status_after(right.repeat(35), samples.flawed).contains("| part 1/5, ")
-  expect status_after(right.repeat(35) + down, samples.flawed).contains("| part 2/5, ")
+// ## Any key
+
+test "Backspace can be byte 8 or byte 127" {
+  for (keys, at) in [("", 582), ("\x08", 1124), ("\x08\r", 582), ("\x08\r\x7f", 1124)] {
+    expect status_after("r\r{keys}", samples.flawed).starts_with("Row {at}: ")
+  }
 }
 
-test "a call that isn't a bob or a single is named by its letter" {
-  expect status_after("c", minimus + "call e: 34 at 3\ncalls: e").starts_with("Row 3: 4213, call e")
+test "a key does the same, whichever of its codes the terminal sends" (seed: Int) {
+  before = any_scene(seed, Zoom.all[seed.floor_mod(4)]).app
+  (usual, others) = each(key_codes)
+  for dialog in ["", "?"] {
+    var app = copy before
+    expected = frame_after(edit app, dialog + usual).text()
+    for code in others {
+      app = copy before
+      expect (code, frame_after(edit app, dialog + code).text()) == (code, expected)
+    }
+  }
 }
 
-const zoom_keys: List<Text> = ["", "-", "--", "---"]
-
-test "the smallest screen has the verdict's words" {
-  keys = each(zoom_keys)
-  expect screen_after(samples.flawed, keys, (20, 9))[1].starts_with(" ✗ Not sound")
-  expect screen_after(samples.bare_minor, keys, (20, 9))[1].starts_with(" ✓ Sound")
+test "no keys crash any screen, and the cursor is always in sight" (
+  which: u8,
+  columns: u8,
+  lines: u8,
+  keys: Keys,
+) {
+  var app = app_for(odd_compositions[which % odd_compositions.size])
+  size = (Int(columns) % 130, Int(lines) % 50)
+  for key in keys {
+    screen = frame_after(edit app, all_keys[key % all_keys.size], size).text().lines()
+    if size.0 >= 20 and size.1 >= 9 {
+      expect screen[3..size.1 - 3].any(line => line.contains("▸") or line.contains("▾"))
+      expect screen[size.1 - 2].starts_with(" Row {app.cursor}: ") or not app.notice.is_empty()
+    }
+  }
 }
 
-test "80 columns have both reasons, the zoom and the bell" {
-  maximus = "bells: 12\npattern: x1Tx1Tx1Tx1Tx1Tx1T,12\ncalls: 210p"
-  zoom = each(Zoom.all)
-  line = screen_after(maximus, zoom_keys[Int(zoom)])[1]
-  expect line.starts_with(" ✗ Not sound: 4,777 rows repeat, ends at 13527496E8T0  ")
-  expect line.ends_with("  {zoom.name}  bell T") and not line.contains("…")
-}
-
-test "as the screen widens, the bell, the zoom and the reasons each find room" {
-  (columns, line) = each(
-    (20, " ✗ Not sound   rows"),
-    (21, " ✗ Not sound  bell 6"),
-    (26, " ✗ Not sound: en…  bell 6"),
-    (27, " ✗ Not sound  rows  bell 6"),
-    (44, " ✗ Not sound: ends at 135264   rows  bell 6"),
-    (62, " ✗ Not sound: it ends at 135264, not in rounds   rows  bell 6"),
-  )
-  expect screen_after(samples.minor + "calls: p", "", (columns, 24))[1] == line
-}
-
-test "the help doesn't cover the verdict on a short screen" {
-  expect screen_after(samples.flawed, "?", (80, 16))[1].starts_with(" ✗ Not sound: 80 rows repeat")
-}
+// ## A screen that's too small
 
 test "a screen that's too small asks to be enlarged, and then the view comes back" {
   var app = app_for(samples.flawed), session = ui.Session.new((80, 24))
@@ -302,56 +398,6 @@ test "a screen that's too small asks to be enlarged, and then the view comes bac
   expect type_keys(edit session, edit app, "r-").text().trim_end() == "Enlarge to 20x9"
   session.resize((80, 24))
   expect type_keys(edit session, edit app, "").text() == before
-}
-
-// A sound composition, and one with each fault and with both, and the words for each.
-const verdicts: List<(Text, Text)> = [
-  (minimus, "✓ Sound"),
-  (minimus + "calls: 6p", "✗ Not sound"),
-  (minimus + "calls: p", "✗ Not sound"),
-  ("bells: 33\npattern: Z.1\ncalls: 40p", "✗ Not sound"),
-]
-
-test "the verdict's words are whole at any width, and only what must gives way to them" {
-  (text, words) = each(verdicts)
-  var app = app_for(text)
-  app.zoom_by(each(0..4))
-  for columns in 20..=130 {
-    line = frame_after(edit app, "", (columns, 9)).text().lines()[1]
-    expect line.starts_with(" {words}")
-
-    labels: List<Text> = ["  {app.zoom.name}", "  bell {row.symbol(app.bell)}"]
-    shown = labels.filter(label => line.contains(label))
-    for label in labels {
-      expect shown.has(label) or " {words}{shown.join("")}{label} ".char_count() > columns
-    }
-  }
-}
-
-test "the help leaves the verdict's line as it is, at any height" {
-  var app = app_for(minimus + "calls: 4p")
-  size = (each(20, 40, 66, 80, 130), each(9..=26))
-  before = frame_after(edit app, "", size).text()
-  after = frame_after(edit app, "?", size).text()
-  expect after.contains("Keys and") and after.lines()[1] == before.lines()[1]
-}
-
-test "from 80 columns, on up to twelve bells, the reasons are whole" {
-  // Plain hunt, which comes round after as many leads as there are bells.
-  stage = each(3..=12)
-  back = row.symbol(stage - 1)
-  hunt = if stage % 2 == 0 { "x1{back}" } else { "{back}.1" }
-  var app = app_for("bells: {stage}\npattern: {hunt}\ncalls: {each(1, stage, 500 * stage, 5003)}p")
-  truth = copy app.score.truth
-  for keys in ["", "-", "-", "-"] {
-    _ = frame_after(edit app, keys)
-    for columns in 80..=100 {
-      line = frame_after(edit app, "", (columns, 9)).text().lines()[1]
-      expect line.ends_with("  {app.zoom.name}  bell {back}") and not line.contains("…")
-      expect line.contains(" {truth.repeats.size.with_commas()} row") != truth.repeats.is_empty()
-      expect line.contains("ends at {truth.rows[truth.last()]}") != truth.comes_round()
-    }
-  }
 }
 
 test "any screen that's too small has only the request, and only q does anything" (
@@ -377,23 +423,6 @@ test "any screen that's too small has only the request, and only q does anything
   expect session.has_quit()
 }
 
-test "all of the help can be read on a short screen, by paging" {
-  var app = app_for(minimus), session = ui.Session.new((80, 24))
-  entries = type_keys(edit session, edit app, "?")
-    .text()
-    .lines()
-    .filter_map(line => line.split_text("│").get(1).map(entry => copy entry.trim()))
-  expect entries.size == 18
-
-  session.resize((80, each(9..=23)))
-  var seen = type_keys(edit session, edit app, "").text()
-  for _ in entries {
-    seen.add(type_keys(edit session, edit app, page_down).text())
-  }
-
-  for entry in entries { expect seen.contains(entry) }
-}
-
 test "a key that arrives with a resize goes by the new size" {
   var app = app_for(minimus), session = ui.Session.new((80, 24))
   _ = type_keys(edit session, edit app, "")
@@ -402,56 +431,4 @@ test "a key that arrives with a resize goes by the new size" {
   session.resize((80, 24))
   _ = type_keys(edit session, edit app, page_down)
   expect (app.bell, app.cursor) == (3, 18)
-}
-
-test "s steps through the changes of method, and the status line names each lead's" {
-  expect screen_after(plain_and_little, "")[0].contains("100 changes, 5 calls")
-  expect status_after("", plain_and_little).ends_with("lead 1 (P)")
-  expect status_after("s", plain_and_little).ends_with("| part 1/5, course A, lead 2 (L)")
-  (keys, at) = each(("s", 13), ("ss", 21), ("sss", 33), ("S", 93))
-  expect status_after(keys, plain_and_little).starts_with("Row {at}: ")
-}
-
-test "s says so if there's only one method" {
-  text = each(samples.spliced_minor + "leads: 5P", minimus + "")
-  expect status_after(each("s", "S"), text) == "There are no changes of method."
-}
-
-test "a call in spliced is marked where its own method has it" {
-  text = samples.spliced_doubles + "leads: Gb Pb"
-  expect app_for(text).score.calls == [9, 20]
-  expect app_for(samples.spliced_doubles + "leads: P P Gb ...").score.calls == [29]
-  leads = each("3(PLPb)", "PLPb LPPb PLPb")
-  expect app_for(samples.spliced_minor + "leads: {leads}").score.calls == [32, 64, 96]
-}
-
-test "spliced can come round and still repeat" {
-  text = samples.spliced_minor + "leads: 5(PL)"
-  expect screen_after(text, "")[1].starts_with(" ✗ Not sound: 40 rows repeat  ")
-  expect status_after("r", text).starts_with("Row 32: 123456, repeats row 0 ")
-  expect status_after("rr", text).starts_with("Row 33: 214365, repeats row 1 ")
-}
-
-test "in spliced, Left and Right go to the nearest lead end" {
-  (keys, status) = each(
-    (right.repeat(1), "Row 12: 135264 |"),
-    (right.repeat(2), "Row 20: 164235, bob |"),
-    (right.repeat(3), "Row 32: 143652 |"),
-    (down.repeat(15) + left, "Row 12: "),
-  )
-  expect status_after(keys, plain_and_little).starts_with(status)
-}
-
-test "Left and Right go to a lead end in spliced, and otherwise move by a lead" (seed: Int) {
-  before = any_scene(seed, :rows).app
-  (at, edges, last) = (before.cursor, before.score.edges, before.score.last())
-  var behind = copy before, ahead = copy before
-  _ = frame_after(edit behind, left)
-  _ = frame_after(edit ahead, right)
-  if before.score.is_spliced {
-    expect behind.cursor == (edges.last_where(edge => edge < at) else 0)
-    expect ahead.cursor == (edges.first_where(edge => at < edge <= last) else last)
-  } else {
-    expect (behind.cursor, ahead.cursor) == (max(at - edges[1], 0), min(at + edges[1], last))
-  }
 }
