@@ -124,9 +124,9 @@ pub fn App.go_to_next(edit self, mark: Mark, direction: Direction) {
 
   rows: [Size] = match mark {
     :repeat => @score.truth.repeats
-    :call => @score.calls
-    :run => @score.runs
-    :method_change => @score.method_changes
+    :call => @score.call_rows
+    :run => @score.run_rows
+    :method_change => @score.method_change_rows
   }
 
   found =

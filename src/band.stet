@@ -64,7 +64,7 @@ fn Band.has_room_for_name(self, app: App, course: Course, cell: Size) -> Bool {
 
 pub fn Band.draw_runs(self, edit frame: Frame, app: App, left: Int, line: Int) {
   for cell in 0..@cell_count() {
-    count = app.score.runs_in(@edge(cell), @edge(cell + 1))
+    count = app.score.count_run_rows_in(@edge(cell), @edge(cell + 1))
     if count > 0 {
       frame.put(left + cell, line, look.runs_mark(count), look.run)
     }

@@ -22,7 +22,7 @@ test "pH rings plain leads until the tenor is home, and makes no call" {
   (calls, count, length, last) =
     each(("ppH", 0, 60, "123456"), ("p p H", 1, 60, "142356"), ("pW", 0, 12, "135264"))
   text = minor + "calls: {calls}"
-  expect end_of(text) == (length, last) and Score.new(source.parse(text)).calls.size == count
+  expect end_of(text) == (length, last) and Score.new(source.parse(text)).call_rows.size == count
 }
 
 // ## Which place each position names
@@ -67,7 +67,7 @@ test "a course of Plain Bob has the Wrong first, and ends with the Middle and th
 test "Wrong comes before Middle in Triples" {
   triples = "bells: 7\npattern: 7.1.7.1.7.1.7,127\nbob: 147\n"
   expect outcome(triples + "calls: 5(W M H)") == (420, true, 0)
-  calls = Score.new(source.parse(triples + "calls: 5(W M H)")).calls
+  calls = Score.new(source.parse(triples + "calls: 5(W M H)")).call_rows
   expect calls.size == 15 and calls[..3] == [14, 70, 84]
   expect outcome(triples + "calls: 5(M W H)") == (840, false, 505)
   expect end_of(triples + "calls: 5(M W H)") == (840, "1654327")

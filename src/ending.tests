@@ -74,7 +74,7 @@ test "three dots ring on in the last listed lead's method" {
 
 test "three dots end a spliced touch partway through a plain last lead" {
   text = spliced_with_cambridge + "leads: Pb C Ls C ..."
-  expect outcome(text) == (46, true, 0) and Score.new(source.parse(text)).calls.size == 2
+  expect outcome(text) == (46, true, 0) and Score.new(source.parse(text)).call_rows.size == 2
 }
 
 test "a last lead is rung past rounds without the dots, or if its call is still to come" {

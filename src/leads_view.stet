@@ -139,5 +139,5 @@ fn draw_marks(edit frame: Frame, app: App, left: Int, line: Int, first: Int, end
     frame.put(if right < frame.columns { right } else { 0 }, line, look.repeat_mark, look.bad)
   }
 
-  if score.runs_in(first, end) > 0 { frame.put(right + 1, line, look.run_mark, look.run) }
+  if score.count_run_rows_in(first, end) > 0 { frame.put(right + 1, line, look.run_mark, look.run) }
 }

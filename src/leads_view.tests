@@ -70,7 +70,7 @@ test "every column on the screen marks its repeats and its runs, and nothing els
       marks[(if beside < scene.columns { beside } else { 0 }, column.line(at))] = '✗'
     }
 
-    for at in score.runs.filter(at => column.has(at) and beside + 1 < scene.columns) {
+    for at in score.run_rows.filter(at => column.has(at) and beside + 1 < scene.columns) {
       marks[(beside + 1, column.line(at))] = '♪'
     }
   }
@@ -85,7 +85,7 @@ test "the calls, the cursor and the other end of its link are on their rows' lin
   for column in columns {
     heading = scenes.text_of(scene.view[1][column.left..].first_items(scene.app.score.stage))
     expect "{scene.app.score.truth.rows[column.start]}".starts_with(heading)
-    for at in reverse scene.app.score.calls.filter(at => column.has(at)) {
+    for at in reverse scene.app.score.call_rows.filter(at => column.has(at)) {
       marks[(column.left - 1, column.line(at))] = try scene.call(at)
     }
 

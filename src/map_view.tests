@@ -123,7 +123,7 @@ test "every band on the screen marks its repeats and its runs, and nothing else"
       marks[(band.column(at), band.top + 2)] = '✗'
     }
 
-    for at in scene.app.score.runs.filter(at => band.has(at)) {
+    for at in scene.app.score.run_rows.filter(at => band.has(at)) {
       spot = (band.column(at), band.top)
       marks[spot] = if marks.has(spot) { '♫' } else { '♪' }
     }
@@ -137,7 +137,7 @@ test "the calls, the cursor and the other end of its link are in their rows' cel
   (bands, cursor) = (bands_in(scene), scene.app.cursor)
   var marks = Map<(Int, Int), Char>()
   for band in bands {
-    for at in reverse scene.app.score.calls.filter(at => band.has(at)) {
+    for at in reverse scene.app.score.call_rows.filter(at => band.has(at)) {
       marks[(band.column(at), band.top + 1)] = try scene.call(at)
     }
 
@@ -314,7 +314,7 @@ test "each cell with a change of method and no repeat has the first one's letter
   for band in bands_in(scene) {
     with_repeats = Set.of(score.truth.repeats.filter(at => band.has(at)).map(at => band.column(at)))
     var letters = Map<Int, Char>()
-    for at in reverse score.method_changes.filter(at => band.has(at)) {
+    for at in reverse score.method_change_rows.filter(at => band.has(at)) {
       if not with_repeats.has(band.column(at)) { letters[band.column(at)] = try scene.method(at) }
     }
 

@@ -42,7 +42,7 @@ pub fn draw(edit frame: Frame, app: App) {
   first = look.first_shown(app.cursor, score.last() + 1, frame.rows)
   for at in first..min(first + frame.rows, score.last() + 1) {
     draw_row(edit frame, app, listing, at - first, at)
-    if score.runs_in(at, at + 1) > 0 {
+    if score.count_run_rows_in(at, at + 1) > 0 {
       frame.put(listing.marks_column(), at - first, look.run_mark, look.run)
     }
 

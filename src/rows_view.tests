@@ -90,7 +90,7 @@ test "every line has its own row, with that row's marks and its link" (seed: Int
     cut_off = max(listing.path_column - 1 - scene.columns, 0)
     expected = entry(scene, at)
     expect squeezed(cells.first_items(listing.path_column)) == expected[..expected.size - cut_off]
-    expect if cells.get(run_column) is some(cell) { (cell.char == '♪') == score.runs.has(at) }
+    expect if cells.get(run_column) is some(cell) { (cell.char == '♪') == score.run_rows.has(at) }
     if has_other_listing and at == scene.app.cursor { continue }
 
     shown = scenes.text_of(cells).cut_text("= ").1.map(rest => copy rest.cut(' ').0)

@@ -127,7 +127,7 @@ pub fn Scene.lead(self, at: Size) -> Size { @app.score.edges[1..].count(edge => 
 // The letter of the call that a row is marked with.
 pub fn Scene.call(self, at: Size) -> Char? {
   score = @app.score
-  if score.calls.has(at) { score.leads[@lead(at)].call } else { none }
+  if score.call_rows.has(at) { score.leads[@lead(at)].call } else { none }
 }
 
 // The letter of the method whose lead has this as its first row.

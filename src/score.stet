@@ -15,10 +15,10 @@ pub type Score {
   pub readonly longest_lead: Size,
   pub readonly truth: Truth,
   pub readonly leads: List<Lead>,
-  pub readonly edges: List<Size>,           // As in the composition.
-  pub readonly calls: List<Size>,           // The first row that each call alters.
-  pub readonly method_changes: List<Size>,  // The first row of each lead that changes the method.
-  pub readonly runs: List<Size>,            // The rows that have a run.
+  pub readonly edges: List<Size>,               // As in the composition.
+  pub readonly call_rows: List<Size>,           // The first row that each call alters.
+  pub readonly method_change_rows: List<Size>,  // The first row after each change of method.
+  pub readonly run_rows: List<Size>,            // The rows that have a run.
   pub readonly courses: List<Course>,
   pub readonly parts: Size,
   pub readonly work: Work,
@@ -45,9 +45,9 @@ pub fn Score.new(written: Composition) -> Score {
     longest_lead: longest_lead(written),
     leads: written.leads,
     edges: written.edges,
-    calls: call_rows(written),
-    method_changes: method_change_rows(written),
-    runs: music.rows_with_runs(found.rows),
+    call_rows: call_rows(written),
+    method_change_rows: method_change_rows(written),
+    run_rows: music.rows_with_runs(found.rows),
     courses: sections.courses(written, found.rows),
     parts: sections.part_count(written.leads),
     work: Work.new(written, found.rows),
@@ -110,16 +110,18 @@ pub fn Score.link_from(self, at: Size) -> Size? {
 
 // The letter of the first call that's made in the rows `first..end`.
 pub fn Score.call_in(self, first: Int, end: Int) -> Char? {
-  at = try marks.within(@calls, first, end).first()
+  at = try marks.within(@call_rows, first, end).first()
   @leads[@lead_of(at)].call
 }
 
 // The letter of the first method that's changed to in the rows `first..end`.
 pub fn Score.method_change_in(self, first: Int, end: Int) -> Char? {
-  @method_at(try marks.within(@method_changes, first, end).first())
+  @method_at(try marks.within(@method_change_rows, first, end).first())
 }
 
-pub fn Score.runs_in(self, first: Int, end: Int) -> Size { marks.within(@runs, first, end).size }
+pub fn Score.count_run_rows_in(self, first: Int, end: Int) -> Size {
+  marks.within(@run_rows, first, end).size
+}
 
 pub fn Score.has_repeat_in(self, first: Int, end: Int) -> Bool {
   require first <= end

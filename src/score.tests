@@ -86,9 +86,10 @@ test "a file's calls, runs, courses and parts match the model" (seed: Int) {
     if end == last or touch.orders[end].last() == touch.orders[0].last() { ends.push(end) }
   }
 
-  expect score.calls == calls and calls.all(at => at <= last)
-  expect score.method_changes == method_changes
-  expect score.runs == List.filled_by(last, at => at + 1).filter(at => has_run(touch.orders[at]))
+  expect score.call_rows == calls and calls.all(at => at <= last)
+  expect score.method_change_rows == method_changes
+  expect score.run_rows
+    == List.filled_by(last, at => at + 1).filter(at => has_run(touch.orders[at]))
   expect score.courses.map(course => course.rows.last) == ends
   expect score.courses.map(course => course.rows.start) == [0] + ends[..ends.size - 1]
 

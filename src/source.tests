@@ -66,9 +66,9 @@ test "lines can come in any order, with comments, CR LF and a byte-order mark" {
 
 test "only a line feed ends a comment" {
   ended = minor + "# one Home\ncalls: H"
-  expect end_of(ended) == (60, "142356") and Score.new(parse(ended)).calls.size == 1
+  expect end_of(ended) == (60, "142356") and Score.new(parse(ended)).call_rows.size == 1
   unended = minor + "# one Home" + each("\r", "\u{2028}") + "calls: H"
-  expect outcome(unended) == (60, true, 0) and Score.new(parse(unended)).calls.is_empty()
+  expect outcome(unended) == (60, true, 0) and Score.new(parse(unended)).call_rows.is_empty()
 }
 
 test "a dot can stand beside a cross, and have spaces round it" {

@@ -144,8 +144,8 @@ fn choose_bell(edit app: App) {
 fn title_line(score: Score) {
   counts = [
     score.last().with_noun("change", "changes"),
-    score.calls.size.with_noun("call", "calls"),
-    "{score.runs.size.with_commas()} {look.run_mark}",
+    score.call_rows.size.with_noun("call", "calls"),
+    "{score.run_rows.size.with_commas()} {look.run_mark}",
   ].join(", ")
   ui.row(gap: header_gap, padding: (header_margin, 0), () => {
     ui.label(score.title, style: look.strong, width: :fill)

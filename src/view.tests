@@ -283,10 +283,10 @@ test "c steps through the calls" {
 
 test "a call in spliced is marked where its own method has it" {
   text = samples.spliced_doubles + "leads: Gb Pb"
-  expect app_for(text).score.calls == [9, 20]
-  expect app_for(samples.spliced_doubles + "leads: P P Gb ...").score.calls == [29]
+  expect app_for(text).score.call_rows == [9, 20]
+  expect app_for(samples.spliced_doubles + "leads: P P Gb ...").score.call_rows == [29]
   leads = each("3(PLPb)", "PLPb LPPb PLPb")
-  expect app_for(samples.spliced_minor + "leads: {leads}").score.calls == [32, 64, 96]
+  expect app_for(samples.spliced_minor + "leads: {leads}").score.call_rows == [32, 64, 96]
 }
 
 test "s steps through the changes of method, and the status line names each lead's" {
@@ -307,9 +307,9 @@ test "a search key goes to the nearest mark of its kind, and round the ends" (se
   (score, at) = (app.score, app.cursor)
   for (keys, rows) in [
     ("rR", score.truth.repeats),
-    ("cC", score.calls),
-    ("mM", score.runs),
-    ("sS", score.method_changes),
+    ("cC", score.call_rows),
+    ("mM", score.run_rows),
+    ("sS", score.method_change_rows),
   ] {
     var ahead = copy app, behind = copy app
     _ = frame_after(edit ahead, keys[..1])

@@ -11,7 +11,7 @@ import ./work { MethodWork, Work }
 pub fn show(score: Score, max_lines: Size) -> Bool {
   var is_toggled = false
   is_closed = dialog.show("The work", max_lines, () => {
-    ui.text(score.method_changes.size.with_noun("change of method", "changes of method"))
+    ui.text(score.method_change_rows.size.with_noun("change of method", "changes of method"))
     ui.styled_text([verdict(score.work)])
     for method in score.work.methods { show_method(method) }
     is_toggled = ui.is_pressed(:char('w'))
