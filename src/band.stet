@@ -4,7 +4,8 @@ import ./app { App }
 import ./dots
 import ./look
 import ./path { Area }
-import ./sections { Course, Stretch }
+import ./sections { Course }
+import ./stretch { Stretch, has_row }
 
 // `width` cells stand for `span` rows. Bands that share those line up, though one may end early.
 pub data Band { rows: Stretch, span: Size, width: Size }
@@ -15,21 +16,26 @@ pub fn Band.cell_count(self) -> Size { @cell_of(@rows.last) + 1 }
 // Row 0 comes before any change, and goes with the first cell of the first band.
 pub fn Band.cell_of(self, at: Size) -> Size { max(at - @rows.start - 1, 0) * @width / @span }
 
-// A cell stands for the rows from its own edge up to the next cell's.
-pub fn Band.edge(self, cell: Size) -> Size {
-  min(@rows.start + (cell * @span).ceil_div(@width), @rows.last) + 1
+// The rows that a cell stands for, or that several do from that one on.
+pub fn Band.rows_in(self, cell: Size, cells: Size = 1) -> Stretch {
+  Stretch { start: @edge(cell), last: @edge(cell + cells) }
+}
+
+// The row that a cell starts from, which is the last row of the cell before it.
+fn Band.edge(self, cell: Size) -> Size {
+  min(@rows.start + (cell * @span).ceil_div(@width), @rows.last)
 }
 
 // Rule 6: no row falls between two cells.
 pub proof fn every_row_has_a_cell(band: Band, at: Size) {
-  require band.rows.start < at <= band.rows.last
+  require has_row(band.rows, at)
   claim band.cell_of(at) < band.cell_count() <= band.width
-  claim band.edge(band.cell_of(at)) <= at < band.edge(band.cell_of(at) + 1)
+  claim has_row(band.rows_in(band.cell_of(at)), at)
 }
 
 pub fn Band.draw_courses(self, edit frame: Frame, app: App, left: Int, line: Int) {
   for cell in 0..@cell_count() {
-    frame.put(left + cell, line, "━", look.course(app.score.course_of(@edge(cell))))
+    frame.put(left + cell, line, "━", look.course(app.score.course_of(@rows_in(cell).first())))
   }
 }
 
@@ -37,14 +43,14 @@ pub fn Band.draw_courses(self, edit frame: Frame, app: App, left: Int, line: Int
 pub fn Band.draw_labels(self, edit frame: Frame, app: App, left: Int, line: Int) {
   score = app.score
   for cell in 0..@cell_count() {
-    course = score.course_of(@edge(cell))
-    is_first_cell = cell == 0 or @edge(cell - 1) <= course.rows.start
+    course = score.course_of(@rows_in(cell).first())
+    is_first_cell = cell == 0 or not course.rows.has(@rows_in(cell - 1).first())
     if is_first_cell and @has_room_for_name(app, course, cell) {
       frame.put(left + cell, line, course.name(), Style { ..look.course(course), reverse: true })
     }
 
     // A call has its course's color, so that sections still show when every cell has a call.
-    if score.call_in(@edge(cell), @edge(cell + 1)) is some(letter) {
+    if score.call_in(@rows_in(cell)) is some(letter) {
       frame.put(left + cell, line, "{letter}", Style { ..look.course(course), bold: true })
     }
   }
@@ -53,18 +59,18 @@ pub fn Band.draw_labels(self, edit frame: Frame, app: App, left: Int, line: Int)
 // A name has to leave some of its course in sight. Nothing may cut it off or be drawn over it,
 // since a part of A2 would name another course.
 fn Band.has_room_for_name(self, app: App, course: Course, cell: Size) -> Bool {
-  end_cell = cell + course.name().size
-  (first, end) = (@edge(cell), @edge(end_cell))
-  is_covered = app.score.call_in(first, end) is not none
-    or first <= app.cursor < end
-    or (app.linked_row() is some(other) and first <= other < end)
+  cells = course.name().size
+  under = @rows_in(cell, cells)
+  is_covered = app.score.call_in(under) is not none
+    or under.has(app.cursor)
+    or (app.linked_row() is some(other) and under.has(other))
 
-  end <= course.rows.last and end_cell <= @cell_count() and not is_covered
+  under.last < course.rows.last and cell + cells <= @cell_count() and not is_covered
 }
 
 pub fn Band.draw_runs(self, edit frame: Frame, app: App, left: Int, line: Int) {
   for cell in 0..@cell_count() {
-    count = app.score.count_run_rows_in(@edge(cell), @edge(cell + 1))
+    count = app.score.count_run_rows_in(@rows_in(cell))
     if count > 0 {
       frame.put(left + cell, line, look.runs_mark(count), look.run)
     }
@@ -73,7 +79,7 @@ pub fn Band.draw_runs(self, edit frame: Frame, app: App, left: Int, line: Int) {
 
 pub fn Band.draw_method_changes(self, edit frame: Frame, app: App, left: Int, line: Int) {
   for cell in 0..@cell_count() {
-    if app.score.method_change_in(@edge(cell), @edge(cell + 1)) is some(letter) {
+    if app.score.method_change_in(@rows_in(cell)) is some(letter) {
       frame.put(left + cell, line, "{letter}", look.method)
     }
   }
@@ -81,7 +87,7 @@ pub fn Band.draw_method_changes(self, edit frame: Frame, app: App, left: Int, li
 
 pub fn Band.draw_repeats(self, edit frame: Frame, app: App, left: Int, line: Int) {
   for cell in 0..@cell_count() {
-    if app.score.has_repeat_in(@edge(cell), @edge(cell + 1)) {
+    if app.score.has_repeat_in(@rows_in(cell)) {
       frame.put(left + cell, line, look.repeat_mark, look.bad)
     }
   }
@@ -96,8 +102,7 @@ pub fn Band.draw_path(self, edit frame: Frame, app: App, left: Int, top: Int, li
     edit frame,
     app,
     area,
-    @rows.start,
-    @rows.last,
+    @rows,
     with_treble: false,
     (at, place) => (
       (at - @rows.start) * (@width * dots.cell_width - 1) / @span,

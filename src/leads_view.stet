@@ -7,7 +7,7 @@ import ./look
 import ./path { Area }
 import ./row
 import ./score { Score }
-import ./sections { Stretch }
+import ./stretch { Stretch }
 
 const rows_per_line = 2
 const heading_lines = 2
@@ -75,16 +75,15 @@ pub fn draw(edit frame: Frame, app: App) {
   (columns, here) = layout.columns_near(app)
   first = look.first_shown(here, columns.size, layout.shown)
   for index, column in columns[first..].first_items(layout.shown) {
-    last = min(column.last, app.score.last())
-    draw_column(edit frame, app, 1 + index * layout.width + margin, column.start, last)
+    rows = Stretch { ..column, last: min(column.last, app.score.last()) }
+    draw_column(edit frame, app, 1 + index * layout.width + margin, rows)
   }
 }
 
-// Draws the rows after `start`, up to and including `last`.
-fn draw_column(edit frame: Frame, app: App, left: Int, start: Size, last: Size) {
-  score = app.score
+fn draw_column(edit frame: Frame, app: App, left: Int, rows: Stretch) {
+  (score, start) = (app.score, rows.start)
   frame.put(left, 0, "{start}", look.muted)
-  if score.method_starting_at(start + 1) is some(letter) {
+  if score.method_starting_at(rows.first()) is some(letter) {
     frame.put(left - margin, 0, "{letter}", look.method)
   }
 
@@ -97,15 +96,15 @@ fn draw_column(edit frame: Frame, app: App, left: Int, start: Size, last: Size) 
     )
   }
 
-  if start == 0 { draw_marks(edit frame, app, left, 1, 0, 1) }
+  if start == 0 { draw_marks(edit frame, app, left, 1, Stretch.only(0)) }
 
-  lines = (last - start).ceil_div(rows_per_line)
+  lines = rows.size().ceil_div(rows_per_line)
   for line in 0..lines {
-    first = start + 1 + line * rows_per_line
-    end = min(first + rows_per_line, last + 1)
-    draw_marks(edit frame, app, left, heading_lines + line, first, end)
+    above = start + line * rows_per_line
+    on_line = Stretch { start: above, last: min(above + rows_per_line, rows.last) }
+    draw_marks(edit frame, app, left, heading_lines + line, on_line)
 
-    ends_a_lead = any at in first..end { score.is_lead_end(at) }
+    ends_a_lead = any at in on_line.first()..=on_line.last { score.is_lead_end(at) }
     if ends_a_lead {
       frame.put(left, heading_lines + line, "┈".repeat(score.stage), look.muted)
     }
@@ -116,28 +115,27 @@ fn draw_column(edit frame: Frame, app: App, left: Int, start: Size, last: Size) 
     edit frame,
     app,
     area,
-    start,
-    last,
+    rows,
     with_treble: true,
     (at, place) => (place * dots.cell_width, (at - start) * dots.cell_height / rows_per_line - 1),
   )
 }
 
-// Marks what's in the rows `first..end`.
-fn draw_marks(edit frame: Frame, app: App, left: Int, line: Int, first: Int, end: Int) {
+// Marks what's in the rows that one line stands for.
+fn draw_marks(edit frame: Frame, app: App, left: Int, line: Int, rows: Stretch) {
   (score, right) = (app.score, left + app.score.stage)
-  if first <= app.cursor < end {
+  if rows.has(app.cursor) {
     frame.put(left - 2, line, "▸", look.cursor)
-  } else if app.linked_row() is some(other) and first <= other < end {
+  } else if app.linked_row() is some(other) and rows.has(other) {
     frame.put(left - 2, line, look.link_mark, look.link(score, app.cursor))
   }
 
-  if score.call_in(first, end) is some(letter) { frame.put(left - 1, line, "{letter}", look.call) }
+  if score.call_in(rows) is some(letter) { frame.put(left - 1, line, "{letter}", look.call) }
 
   // Rule 6: a column that's wider than the screen is the only one, and has its repeats at the left.
-  if score.has_repeat_in(first, end) {
+  if score.has_repeat_in(rows) {
     frame.put(if right < frame.columns { right } else { 0 }, line, look.repeat_mark, look.bad)
   }
 
-  if score.count_run_rows_in(first, end) > 0 { frame.put(right + 1, line, look.run_mark, look.run) }
+  if score.count_run_rows_in(rows) > 0 { frame.put(right + 1, line, look.run_mark, look.run) }
 }

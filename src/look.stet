@@ -19,7 +19,7 @@ pub const link_mark = "◆"
 
 // The link from a row is a fault, the return to rounds, or a pointer to what comes later.
 pub fn link(score: Score, at: Size) -> Style {
-  if score.has_repeat_in(at, at + 1) { return bad }
+  if score.has_repeat_at(at) { return bad }
   if score.truth.earlier[at] is not none { good } else { muted }
 }
 

@@ -5,7 +5,7 @@ import ./band { Band }
 import ./dots { Dots }
 import ./look
 import ./score { Score }
-import ./sections { Stretch }
+import ./stretch { Stretch, has_row }
 
 // A band's runs, its sections and its repeats. Its path comes below those.
 const lines_without_path = 3
@@ -20,7 +20,7 @@ pub data Layout { stretches: List<Stretch>, span: Size, path_lines: Size, pitch:
 spec fn has_every_row(layout: Layout, score: Score) -> Bool {
   (every stretch in layout.stretches { stretch.last - stretch.start <= layout.span })
     and every at in 1..score.truth.rows.size {
-      any stretch in layout.stretches { sections.has_row(stretch, at) }
+      any stretch in layout.stretches { has_row(stretch, at) }
     }
 }
 
@@ -140,7 +140,7 @@ pub fn draw_overview(edit frame: Frame, app: App) {
 
   // Rule 6: the cursor takes the mark and the color of a repeat that it covers.
   cell = overview.cell_of(app.cursor)
-  if app.score.has_repeat_in(overview.edge(cell), overview.edge(cell + 1)) {
+  if app.score.has_repeat_in(overview.rows_in(cell)) {
     frame.put(cell, 0, look.repeat_mark, Style { ..look.cursor, color: look.bad.color })
   } else {
     frame.put(cell, 0, "▴", look.cursor)

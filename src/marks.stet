@@ -1,28 +1,29 @@
 // Finds marks, such as repeats or calls, in a rising list of the rows that have them.
+import ./stretch { Stretch, has_row }
 
-// The marks in the rows `first..end`.
-pub fn within(marks: [Size], first: Int, end: Int) -> [Size] {
-  require first <= end
+pub fn within(marks: [Size], rows: Stretch) -> [Size] {
+  require rows.start <= rows.last
   claim if marks.is_sorted() {
-    every mark in result { first <= mark < end and marks.has(mark) }
+    every mark in result { has_row(rows, mark) and marks.has(mark) }
   }
 
   claim if marks.is_sorted() {
     every mark in marks {
-      if first <= mark < end { result.has(mark) }
+      if has_row(rows, mark) { result.has(mark) }
     }
   }
 
-  marks[marks.partition_point(mark => mark < first)..marks.partition_point(mark => mark < end)]
+  first = marks.partition_point(mark => mark <= rows.start)
+  marks[first..marks.partition_point(mark => mark <= rows.last)]
 }
 
-pub fn has_any(marks: [Size], first: Int, end: Int) -> Bool {
-  require first <= end
+pub fn has_any(marks: [Size], rows: Stretch) -> Bool {
+  require rows.start <= rows.last
   claim if marks.is_sorted() {
-    result == any mark in marks { first <= mark < end }
+    result == any mark in marks { has_row(rows, mark) }
   }
 
-  not within(marks, first, end).is_empty()
+  not within(marks, rows).is_empty()
 }
 
 pub type Direction = forward | backward
@@ -51,9 +52,11 @@ pub fn next(marks: [Size], from: Size, direction: Direction) -> Size? {
   }
 }
 
-test "a range has its first row and not its end" {
-  expect within([2, 5, 9], 2, 9) == [2, 5]
-  expect not has_any([2, 5, 9], 3, 5) and has_any([2, 5, 9], 3, 6)
+test "a stretch has the mark at its last row, and not the one at its start" {
+  expect within([2, 5, 9], Stretch { start: 1, last: 8 }) == [2, 5]
+  expect within([2, 5, 9], Stretch { start: 2, last: 9 }) == [5, 9]
+  expect not has_any([2, 5, 9], Stretch { start: 2, last: 4 })
+  expect has_any([2, 5, 9], Stretch { start: 2, last: 5 })
 }
 
 test "a search goes round the ends" {

@@ -4,24 +4,25 @@ import ./app { App }
 import ./dots { Dots }
 import ./look
 import ./row { Bell }
+import ./stretch { Stretch }
 
 const treble = 0
 
 // A part of the screen, in cells.
 pub data Area { left: Int, top: Int, columns: Size, lines: Size }
 
-// Joins up the bell's places in the rows `first..=last`. `dot` says where a row and a place go in
-// the area. The treble is drawn faintly behind it if `with_treble`, since ringers steer by it.
+// Draws a line to the bell's place in each of these rows, from its place in the row before. `dot`
+// says where a row and a place go in the area. The treble is drawn faintly behind it if
+// `with_treble`, since ringers steer by it.
 pub fn draw(
   edit frame: Frame,
   app: App,
   area: Area,
-  first: Size,
-  last: Size,
+  rows: Stretch,
   with_treble: Bool,
   dot: fn(Size, Bell) -> (Int, Int),
 ) {
-  rows = app.score.truth.rows
+  rung = app.score.truth.rows
   bells: List<Bell> = if with_treble and app.bell != treble {
     [treble, app.bell]
   } else {
@@ -29,9 +30,10 @@ pub fn draw(
   }
 
   for bell in bells {
-    var picture = Dots.new(area.columns, area.lines), from = dot(first, rows[first].place_of(bell))
-    for at in first..=last {
-      to = dot(at, rows[at].place_of(bell))
+    var picture = Dots.new(area.columns, area.lines)
+    var from = dot(rows.start, rung[rows.start].place_of(bell))
+    for at in rows.start..=rows.last {
+      to = dot(at, rung[at].place_of(bell))
       picture.line(from, to)
       from = to
     }

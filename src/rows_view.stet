@@ -7,6 +7,7 @@ import ./music
 import ./path { Area }
 import ./row
 import ./score { Score }
+import ./stretch { Stretch }
 
 // Where a list of rows goes on the screen.
 data Listing { left: Int, number_width: Size, method_width: Size, stage: Size, place_width: Size }
@@ -42,7 +43,7 @@ pub fn draw(edit frame: Frame, app: App) {
   first = look.first_shown(app.cursor, score.last() + 1, frame.rows)
   for at in first..min(first + frame.rows, score.last() + 1) {
     draw_row(edit frame, app, listing, at - first, at)
-    if score.count_run_rows_in(at, at + 1) > 0 {
+    if score.has_run_at(at) {
       frame.put(listing.marks_column(), at - first, look.run_mark, look.run)
     }
 
@@ -59,13 +60,11 @@ pub fn draw(edit frame: Frame, app: App) {
     lines: frame.rows,
   }
 
-  last = min(first + frame.rows, score.last())
   path.draw(
     edit frame,
     app,
     area,
-    max(first - 1, 0),
-    last,
+    Stretch { start: max(first - 1, 0), last: min(first + frame.rows, score.last()) },
     with_treble: true,
     (at, place) => (
       place * listing.place_width * dots.cell_width + 1,
@@ -118,7 +117,7 @@ fn draw_row(edit frame: Frame, app: App, listing: Listing, line: Int, at: Size) 
     frame.put(listing.left + 1, line, number, look.muted)
   }
 
-  if score.call_in(at, at + 1) is some(letter) {
+  if score.call_at(at) is some(letter) {
     frame.put(listing.bells_column() - 2, line, "{letter}", look.call)
   }
 
@@ -126,7 +125,7 @@ fn draw_row(edit frame: Frame, app: App, listing: Listing, line: Int, at: Size) 
     frame.put(listing.bells_column() - 3, line, "{letter}", look.method)
   }
 
-  if score.has_repeat_in(at, at + 1) {
+  if score.has_repeat_at(at) {
     frame.put(listing.bells_column() - 3 - listing.method_width, line, look.repeat_mark, look.bad)
   }
 

@@ -3,7 +3,8 @@ import ./composition { Composition, Lead }
 import ./marks
 import ./music
 import ./row { Stage }
-import ./sections { Course, Stretch }
+import ./sections { Course }
+import ./stretch { Stretch, has_row }
 import ./truth { Truth }
 import ./work { Work }
 
@@ -26,7 +27,7 @@ pub type Score {
   claim @edges.size == @leads.size + 1 and @truth.rows.size - 1 <= @edges[@leads.size]
   claim @parts > 0 and @leads.size % @parts == 0
   claim every at in 1..@truth.rows.size {
-    any course in @courses { sections.has_row(course.rows, at) }
+    any course in @courses { has_row(course.rows, at) }
   }
 
 pub fn Score.new(written: Composition) -> Score {
@@ -108,29 +109,31 @@ pub fn Score.link_from(self, at: Size) -> Size? {
   @truth.earlier[at] else @truth.later[at]
 }
 
-// The letter of the first call that's made in the rows `first..end`.
-pub fn Score.call_in(self, first: Int, end: Int) -> Char? {
-  at = try marks.within(@call_rows, first, end).first()
+// The letter of the first call that's made in these rows.
+pub fn Score.call_in(self, rows: Stretch) -> Char? {
+  at = try marks.within(@call_rows, rows).first()
   @leads[@lead_of(at)].call
 }
 
-// The letter of the first method that's changed to in the rows `first..end`.
-pub fn Score.method_change_in(self, first: Int, end: Int) -> Char? {
-  @method_at(try marks.within(@method_change_rows, first, end).first())
+// The letter of the first method that's changed to in these rows.
+pub fn Score.method_change_in(self, rows: Stretch) -> Char? {
+  @method_at(try marks.within(@method_change_rows, rows).first())
 }
 
-pub fn Score.count_run_rows_in(self, first: Int, end: Int) -> Size {
-  marks.within(@run_rows, first, end).size
-}
+pub fn Score.count_run_rows_in(self, rows: Stretch) -> Size { marks.within(@run_rows, rows).size }
 
-pub fn Score.has_repeat_in(self, first: Int, end: Int) -> Bool {
-  require first <= end
+pub fn Score.has_repeat_in(self, rows: Stretch) -> Bool {
+  require rows.start <= rows.last
 
   // Rule 6: however many rows share a cell of the screen, a repeat among them is found.
-  claim result == any at in first..end { truth.is_repeat(@truth.rows, at) }
+  claim result == any at in rows.start + 1..=rows.last { truth.is_repeat(@truth.rows, at) }
 
-  marks.has_any(@truth.repeats, first, end)
+  marks.has_any(@truth.repeats, rows)
 }
+
+pub fn Score.call_at(self, at: Size) -> Char? { @call_in(Stretch.only(at)) }
+pub fn Score.has_run_at(self, at: Size) -> Bool { @count_run_rows_in(Stretch.only(at)) > 0 }
+pub fn Score.has_repeat_at(self, at: Size) -> Bool { @has_repeat_in(Stretch.only(at)) }
 
 fn longest_lead(written: Composition) -> Size {
   var longest = 0

@@ -55,11 +55,10 @@ test "a file's rows, links and verdict match the model" (
   for at, order in orders {
     earlier = orders[..at].find_last_where(other => other == order)
     expect score.truth.earlier[at] == earlier
-    expect score.has_repeat_in(at, at + 1)
-      == (earlier is not none and (at < last or order != start))
+    expect score.has_repeat_at(at) == (earlier is not none and (at < last or order != start))
 
     is_called = at > 0 and leads[(at - 1) / pattern.size] and (at - 1) % pattern.size == call_at
-    expect (score.call_in(at, at + 1) is not none) == is_called
+    expect (score.call_at(at) is not none) == is_called
   }
 }
 

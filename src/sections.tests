@@ -31,13 +31,6 @@ test "parts are found from the calls, however those were written" {
   expect part_count(each("pbpbp", "pppp", "b", "").char_list().map(call => Lead { call })) == 1
 }
 
-test "a stretch is split between leads, whatever their lengths" {
-  (most_leads, ends) = each((1, "12 20 32 33 40"), (2, "20 33 40"), (4, "33 40"), (5, "40"))
-  pieces = Stretch { start: 4, last: 40 }.split([12, 20, 32, 33], most_leads)
-  expect pieces.map(piece => "{piece.last}").join(" ") == ends
-  expect pieces.map(piece => piece.start) + [40] == [4] + pieces.map(piece => piece.last)
-}
-
 test "courses and parts match only if their methods do too" {
   (leads, names, parts) = each(("3(PLPb)", "AAA", 3), ("PLPb LPPb PLPb", "ABA", 1), ("5P", "A", 1))
   text = samples.spliced_minor + "leads: {leads}"

@@ -216,7 +216,7 @@ fn status_line(app: App) {
   var runs: List<Run> = [Run { text: " Row {at}: {score.truth.rows[at]}" }]
   if score.truth.earlier[at] is some(other) {
     runs.push(
-      if score.has_repeat_in(at, at + 1) {
+      if score.has_repeat_at(at) {
         Run { text: ", repeats row {other} (Enter)", style: look.bad }
       } else {
         Run { text: ", comes round", style: look.good }
@@ -228,7 +228,7 @@ fn status_line(app: App) {
     runs.push(Run { text: ", again at {other} (Backspace)" })
   }
 
-  if score.call_in(at, at + 1) is some(letter) {
+  if score.call_at(at) is some(letter) {
     runs.push(Run { text: ", {look.call_name(letter)}", style: look.call })
   }
 
