@@ -3,6 +3,7 @@ import io
 import extra/term_ui as ui
 import extra/tui { Frame, Run }
 import ./app { App, Steps }
+import ./header
 import ./help
 import ./leads_view
 import ./look
@@ -10,18 +11,11 @@ import ./map_view
 import ./row
 import ./rows_view
 import ./score { Score }
-import ./truth { Truth }
 import ./work_view
-
-const sound = Run { text: "✓ Sound: it comes round, and no other row repeats", style: look.good }
 
 // The smallest screen that shows a composition.
 const min_columns = 20
 const min_lines = 9
-
-const header_lines = 2
-const header_gap = 2
-const header_margin = 1
 
 pub fn show(edit app: App) {
   // Rule 12: no key reads a file that could keep it waiting. Each is looked at first, and it's an
@@ -56,8 +50,7 @@ fn show_composition(edit app: App, screen_columns: Size, screen_lines: Size) {
     false
   })
 
-  title_line(app.score)
-  verdict_line(app, screen_columns)
+  header.show(app, screen_columns)
   ui.separator()
   ui.with_size((columns, lines) => {
     ui.canvas((edit frame) => draw(edit frame, app))
@@ -80,7 +73,7 @@ fn show_composition(edit app: App, screen_columns: Size, screen_lines: Size) {
   if ui.is_pressed(:char('w')) { app.shows_work = true }
 
   // A dialog is centered, and mustn't cover the verdict.
-  dialog_lines = screen_lines - 2 * header_lines
+  dialog_lines = screen_lines - 2 * header.lines
   if app.shows_help and help.show(dialog_lines) { app.shows_help = false }
   if app.shows_work and work_view.show(app.score, dialog_lines) { app.shows_work = false }
 }
@@ -139,74 +132,6 @@ fn choose_bell(edit app: App) {
       app.trace_bell(bell)
     }
   }
-}
-
-fn title_line(score: Score) {
-  counts = [
-    score.last().with_noun("change", "changes"),
-    score.call_rows.size.with_noun("call", "calls"),
-    "{score.run_rows.size.with_commas()} {look.run_mark}",
-  ].join(", ")
-  ui.row(gap: header_gap, padding: (header_margin, 0), () => {
-    ui.label(score.title, style: look.strong, width: :fill)
-    ui.label(counts, style: look.muted)
-  })
-}
-
-// Rule 8: the room goes first to the verdict's words, then to a reload's warning or else the bell
-// and the zoom, and last to the reasons.
-fn verdict_line(app: App, columns: Size) {
-  full = verdict(app.score.truth, is_brief: false)
-  words = full.text.cut(':').0
-  bell = Run { text: "bell {row.symbol(app.bell)}", style: look.line }
-  zoom = Run { text: app.zoom.name, style: look.muted }
-
-  var room = columns - 2 * header_margin, labels = List<Run>()
-  wanted: List<Run> = if app.warning is some(warning) {
-    [Run { text: tui.truncate(warning, room - header_gap - words.char_count()), style: look.bad }]
-  } else {
-    [bell, zoom]
-  }
-
-  for label in wanted {
-    left = room - header_gap - tui.display_width(label.text)
-    if left < words.char_count() { continue }
-    labels.insert(0, label)
-    room = left
-  }
-
-  shown = if full.text.char_count() <= room {
-    full
-  } else if room > "{words}: …".char_count() {
-    verdict(app.score.truth, is_brief: true)
-  } else {
-    Run { ..full, text: words }
-  }
-
-  ui.row(gap: header_gap, padding: (header_margin, 0), () => {
-    ui.styled_text([shown], wraps: false, width: :fill)
-    for label in labels { ui.label(label.text, style: label.style) }
-  })
-}
-
-fn verdict(truth: Truth, is_brief: Bool) -> Run {
-  claim (result == sound) == truth.is_sound()
-  claim result.text.starts_with(if truth.is_sound() { "✓ Sound" } else { "✗ Not sound" })
-
-  if truth.is_sound() { return sound }
-
-  var faults = List<Text>()
-  if not truth.repeats.is_empty() {
-    faults.push(truth.repeats.size.with_noun("row repeats", "rows repeat"))
-  }
-
-  if not truth.comes_round() {
-    last = truth.rows[truth.last()]
-    faults.push(if is_brief { "ends at {last}" } else { "it ends at {last}, not in rounds" })
-  }
-
-  reasons = faults.join(if is_brief { ", " } else { ", and " })
-  Run { text: "✗ Not sound: {reasons}", style: look.bad }
 }
 
 fn status_line(app: App) {
