@@ -17,6 +17,9 @@ pub table Mark  | plural: Str {
 // From the closest to the farthest.
 pub type Zoom = rows | leads | courses | whole
 
+// The keys and the marks, or the table of the work.
+pub type Dialog = help | work
+
 // How many rows the arrows and the page keys move by, which depends on the zoom and the screen.
 pub data Steps { left: Int, right: Int, up: Int = 1, down: Int = 1, page_up: Int, page_down: Int }
 
@@ -27,8 +30,7 @@ pub type App {
   pub readonly cursor: Size = 0,
   pub readonly bell: Bell,  // The one that's traced.
   pub readonly zoom: Zoom = :rows,
-  pub shows_help: Bool = false,
-  pub shows_work: Bool = false,
+  pub dialog: Dialog? = none,          // The one that's open.
   pub notice: Text = "",               // What the last key did, or why it did nothing.
   pub readonly warning: Text? = none,  // Why the last reload failed.
 }

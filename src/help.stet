@@ -21,7 +21,7 @@ const keys: List<(Text, Text)> = [
 
 // Returns true when the user closes it.
 pub fn show(max_lines: Size) -> Bool {
-  dialog.show("Keys and marks", max_lines, () => {
+  dialog.show("Keys and marks", closing_keys: ['?'], max_lines, () => {
     for (key, meaning) in keys { entry(key, look.strong, meaning) }
     entry("⠑⢄⡠⠊", look.line, "the traced bell's path. The treble's is faint")
     entry(

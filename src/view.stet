@@ -69,13 +69,22 @@ fn show_composition(edit app: App, screen_columns: Size, screen_lines: Size) {
   if ui.is_pressed(:char('-')) { app.zoom_by(1) }
   if ui.is_pressed(:char('+')) or ui.is_pressed(:char('=')) { app.zoom_by(-1) }
   if ui.is_pressed(:char('l')) { app.reload() }
-  if ui.is_pressed(:char('?')) { app.shows_help = true }
-  if ui.is_pressed(:char('w')) { app.shows_work = true }
+  if ui.is_pressed(:char('?')) { app.dialog = :help }
+  if ui.is_pressed(:char('w')) { app.dialog = :work }
+  show_dialog(edit app, screen_lines)
+}
 
-  // A dialog is centered, and mustn't cover the verdict.
-  dialog_lines = screen_lines - 2 * header.lines
-  if app.shows_help and help.show(dialog_lines) { app.shows_help = false }
-  if app.shows_work and work_view.show(app.score, dialog_lines) { app.shows_work = false }
+fn show_dialog(edit app: App, screen_lines: Size) {
+  open = app.dialog else return
+
+  // Rule 8: a dialog is centered, and mustn't cover the verdict.
+  max_lines = screen_lines - 2 * header.lines
+  is_closed = match open {
+    :help => help.show(max_lines)
+    :work => work_view.show(app.score, max_lines)
+  }
+
+  if is_closed { app.dialog = none }
 }
 
 fn draw(edit frame: Frame, app: App) {

@@ -7,17 +7,13 @@ import ./row
 import ./score { Score }
 import ./work { MethodWork, Work }
 
-// Returns true when the user closes it. Like the help, it's also closed by the key that opens it.
+// Returns true when the user closes it.
 pub fn show(score: Score, max_lines: Size) -> Bool {
-  var is_toggled = false
-  is_closed = dialog.show("The work", max_lines, () => {
+  dialog.show("The work", closing_keys: ['w', '?'], max_lines, () => {
     ui.text(score.method_change_rows.size.with_noun("change of method", "changes of method"))
     ui.styled_text([verdict(score.work)])
     for method in score.work.methods { show_method(method) }
-    is_toggled = ui.is_pressed(:char('w'))
   })
-
-  is_closed or is_toggled
 }
 
 fn verdict(work: Work) -> Run {
