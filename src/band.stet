@@ -9,7 +9,7 @@ import ./stretch { Stretch, has_row }
 
 // `width` cells stand for `span` rows. Bands that share those line up, though one may end early.
 pub data Band { rows: Stretch, span: Size, width: Size }
-  where 0 < width <= span and rows.start < rows.last <= rows.start + span
+  where 0 < width <= span and 0 <= rows.start < rows.last <= rows.start + span
 
 pub fn Band.cell_count(self) -> Size { @cell_of(@rows.last) + 1 }
 
