@@ -30,8 +30,8 @@ Comments in the code cite these by number.
 ### What's counted
 - Row 0 is the starting order. A lead, a course or a part starts with the row that its first change makes, and includes the row that it ends with.
 - A row that's rung three times or more links to its nearest occurrences. The last row isn't counted as a repeat if it's rounds, but rounds anywhere else is.
-- A run is four or more consecutive bells, up or down, anywhere in a row. The header counts the rows that have one, apart from row 0.
-- A course ends when a lead leaves the tenor in last place. Courses with the same methods and calls in the same leads share a letter and a color.
+- The header counts the rows that have a run, apart from row 0.
+- Courses with the same methods and calls in the same leads share a letter and a color.
 - A composition has parts if its leads' methods and calls repeat exactly from start to end, however they were written. One method with no calls is one part.
 - The first lead isn't a change of method, whichever method the last one is in.
 
